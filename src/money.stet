@@ -1,0 +1,80 @@
+// Amounts of money, and how an order's charges are shared among its parcels.
+
+pub type Cents = Decimal(2)
+pub type Money = Cents where it >= 0
+
+// Returns none for an amount that's negative, too large or finer than a cent.
+pub fn read(text: Str) -> Money? { Money.of(try Cents.read(text)) }
+
+// Returns none if the product is too large to hold.
+pub fn times(price: Money, count: Int) -> Money? {
+  Money.of(Cents.units(try price.units.checked_mul(count)))
+}
+
+// Divides an amount in proportion to the weights. Cents that are left over go to the shares that
+// rounding cost the most, and to the earlier of two that it cost the same.
+pub fn share(amount: Money, weights: [Int]) -> List<Money> {
+  require weights.all(weight => weight >= 0)
+  require amount == 0 or weights.any(weight => weight > 0)
+  claim result.size == weights.size
+  claim result.sum(part => part.units) == amount.units
+
+  // Sharing no more than the weights add up to gives nobody more than their weight.
+  claim if amount.units <= weights.sum() {
+    every i in 0..weights.size { result[i].units <= weights[i] }
+  }
+
+  if amount == 0 { return List.filled(weights.size, amount) }
+  parts = Cents.units(amount.units).split_by_weights(weights) else panic("a weight is positive")
+  parts.map(part => Money(part))
+}
+
+// What an order, or one parcel of it, costs.
+pub data Charges { subtotal: Money, discount: Money, tax: Money, shipping: Money }
+
+// Says that the customer pays zero or more, and that the sum before the discount can be held.
+pub fn Charges.is_payable(self) -> Bool {
+  gross = i128(@subtotal.units) + @tax.units + @shipping.units
+  @discount.units <= gross <= Int.max_value()
+}
+
+pub fn Charges.total(self) -> Cents { @subtotal + @tax + @shipping - @discount }
+
+// The goods in one parcel.
+pub data Goods { value: Money, units: Int } where units > 0
+
+// Shares an order's charges among its parcels by the value of their goods, or by their units if the
+// goods are all free.
+pub fn Charges.share_among(self, parcels: [Goods]) -> List<Charges> {
+  require @is_payable() and not parcels.is_empty()
+  proved require parcels.sum(goods => goods.value.units) == @subtotal.units
+  claim result.size == parcels.size
+  claim every i in 0..parcels.size { result[i].subtotal == parcels[i].value }
+  claim result.sum(part => part.subtotal.units) == @subtotal.units
+  claim result.sum(part => part.discount.units) == @discount.units
+  claim result.sum(part => part.tax.units) == @tax.units
+  claim result.sum(part => part.shipping.units) == @shipping.units
+
+  // Rounding never leaves a parcel that costs less than nothing.
+  claim every part in result {
+    part.discount.units <= part.subtotal.units + part.tax.units + part.shipping.units
+  }
+
+  values = parcels.map(goods => goods.value.units)
+  weights = parcels.map(goods => if @subtotal > 0 { goods.value.units } else { goods.units })
+  taxes = share(@tax, weights)
+  shipping = share(@shipping, weights)
+
+  // A discount comes off the goods first. The rest, as with free shipping, comes off the fees.
+  on_goods = min(@discount, @subtotal)
+  fees = List.filled_by(parcels.size, i => taxes[i].units + shipping[i].units)
+  off_goods = share(on_goods, values)
+  off_fees = share(@discount - on_goods, fees)
+
+  List.filled_by(parcels.size, i => Charges {
+    subtotal: parcels[i].value,
+    discount: off_goods[i] + off_fees[i],
+    tax: taxes[i],
+    shipping: shipping[i],
+  })
+}
