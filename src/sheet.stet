@@ -1,0 +1,73 @@
+// A CSV file whose first row names its columns. Every input is one.
+import csv
+import unicode
+import ./money { Money }
+
+// A mistake in an input file, and the line that it's on.
+pub data Mistake { line: Int, message: Text }
+
+Mistake is Shown {
+  fn text(self) -> Text { "line {@line}: {@message}" }
+}
+
+pub data Row { line: Int, cells: List<Text> }
+pub data Column { name: Text, index: Size }
+
+// Column names are in lower case, and cells are as they were written.
+pub data Sheet { names: List<Text>, rows: List<Row> }
+
+// Rows with nothing in them, which spreadsheets leave behind, are skipped.
+pub fn Sheet.parse(text: Str) -> Sheet {
+  read_rows(text) catch e { fail Mistake { line: e.line, message: "{e.kind.message()}" } }
+}
+
+fn read_rows(text: Str) -> Sheet {
+  var reader = csv.named_reader(text, ','), rows = List<Row>()
+  reader.rename_columns(name => unicode.trim(name).lower_ascii())
+  while reader.next() {
+    if reader.row.all(cell => unicode.trim(cell).is_empty()) { continue }
+    rows.push(Row { line: reader.line, cells: reader.row })
+  }
+
+  Sheet { names: reader.names, rows }
+}
+
+pub fn Sheet.optional_column(self, name: Str) -> Column? {
+  Column { name, index: try @names.find_where(each => each == name) }
+}
+
+pub fn Sheet.column(self, name: Str) -> Column {
+  @optional_column(name) else fail Mistake { line: 1, message: "there's no column named {name}" }
+}
+
+pub fn Row.mistake(self, message: Str) -> Mistake { Mistake { line: @line, message } }
+
+// Returns a cell without the spaces around it.
+pub fn Row.cell(self, column: Column) -> Str {
+  from self
+
+  unicode.trim(@cells[column.index])
+}
+
+pub fn Row.is_blank(self, column: Column) -> Bool { @cell(column).is_empty() }
+
+pub fn Row.required(self, column: Column) -> Text {
+  claim if succeeds { result == @cell(column) }
+
+  if @is_blank(column) { fail @mistake("{column.name} is blank") }
+  @cell(column)
+}
+
+pub fn Row.whole_number(self, column: Column, least: Int) -> Int {
+  claim if succeeds { result >= least }
+
+  text = @required(column)
+  if text.to_int() is some(number) and number >= least { return number }
+  fail @mistake("{column.name} is {text} but has to be a whole number of {least} or more")
+}
+
+pub fn Row.amount(self, column: Column) -> Money {
+  text = @required(column)
+  money.read(text)
+    else fail @mistake("{column.name} is {text} but has to be an amount of 0 or more like 12.50")
+}
