@@ -1,0 +1,179 @@
+// Rebuilds orders from the shop's export, which has a row for each item.
+import ./money { Cents, Charges, Money }
+import ./sheet { Column, Row, Sheet }
+
+pub type Quantity = Int where it >= 1
+
+pub data Item {
+  line: Int,  // Its place in the order, counting from 1. A bundle's parts all have the bundle's.
+  ordered_sku: Text,
+  sku: Text,  // This differs from ordered_sku for a part of a bundle.
+  quantity: Quantity,
+  amount: Money,  // This is for the whole quantity, before any discount.
+}
+
+pub spec fn cents_in(items: [Item]) -> Int { items.sum(item => item.amount.units) }
+
+pub spec fn units_of(items: [Item], sku: Text) -> Int {
+  items.sum(item => if item.sku == sku { item.quantity } else { 0 })
+}
+
+pub data Order {
+  id: Text,
+  address: List<Text>,  // There's a cell for each of the export's address columns.
+  region: Text,
+  items: List<Item>,
+  charges: Charges,
+} where not items.is_empty(), charges.is_payable()
+
+const address_prefix = "ship_"
+
+// Where each fact is in the export's rows.
+pub type Columns {
+  pub readonly id: Column,
+  sku: Column,
+  quantity: Column,
+  unit_price: Column,
+  pub readonly address: List<Column>,
+  required_address: List<Column>,
+  region: Column,
+  discount: Column,
+  tax: Column,
+  shipping: Column,
+  total: Column?,
+}
+
+fn Columns.of(sheet: Sheet) -> Columns {
+  address_names = sheet.names.filter(name => name.starts_with(address_prefix))
+  Columns {
+    id: sheet.column("order_id"),
+    sku: sheet.column("sku"),
+    quantity: sheet.column("quantity"),
+    unit_price: sheet.column("unit_price"),
+    address: address_names.map(name => sheet.column(name)),
+    required_address: ["ship_name", "ship_street", "ship_city"].map(name => sheet.column(name)),
+    region: sheet.column("ship_region"),
+    discount: sheet.column("discount"),
+    tax: sheet.column("tax"),
+    shipping: sheet.column("shipping"),
+    total: sheet.optional_column("total"),
+  }
+}
+
+pub data Export {
+  names: List<Text>,
+  columns: Columns,
+  rows_by_order: Map<Text, List<Row>>,  // The orders are in the order of their first rows.
+}
+
+// A row with no order id refuses the whole export, since any order might be missing that item.
+pub fn Export.of(take sheet: Sheet) -> Export {
+  // An order's rows are all those with its id, and no others, in their original order.
+  claim if succeeds {
+    every id: Text {
+      (result.rows_by_order.get(id) else [])
+        == (old sheet).rows.filter(row => row.cell(result.columns.id) == id)
+    }
+  }
+
+  columns = Columns.of(sheet)
+  var rows_by_order = Map<Text, List<Row>>()
+  for at, row in take sheet.rows {
+    invariant every other: Text {
+      (rows_by_order.get(other) else [])
+        == (old sheet).rows[..at].filter(each => each.cell(columns.id) == other)
+    }
+
+    id = row.required(columns.id)
+    rows_by_order.get_or_insert(id, []).push(row)
+  }
+
+  Export { names: sheet.names, columns, rows_by_order }
+}
+
+// Reads one order from its own rows, and fails with the first mistake in them.
+pub fn Columns.read_order(self, rows: [Row]) -> Order {
+  require not rows.is_empty()
+
+  // The address comes from the same row as the id, so it can't be another order's.
+  claim if succeeds {
+    result.id == rows[0].cell(@id)
+      and result.address.size == @address.size
+      and every i in 0..@address.size { result.address[i] == rows[0].cell(@address[i]) }
+  }
+
+  claim if succeeds {
+    result.items.size == rows.size and cents_in(result.items) == result.charges.subtotal.units
+  }
+
+  first = rows[0]
+  for column in @required_address { _ = first.required(column) }
+  region = first.required(@region)
+  for row in rows[1..] { @refuse_second_heading(row) }
+
+  var items = List<Item>(), subtotal: Cents = 0
+  for index, row in rows {
+    item = @read_item(row, line: index + 1)
+    subtotal = subtotal.checked_add(item.amount) else fail row.mistake(too_large)
+    items.push(item)
+  }
+
+  Order {
+    id: first.cell(@id),
+    address: @address.map(column => copy first.cell(column)),
+    region,
+    items,
+    charges: @read_charges(first, subtotal),
+  }
+}
+
+const too_large = "the order's amounts are too large to add up"
+
+// An address or totals on a later row mean that the order was exported twice, or that two orders
+// have one id. Shipping those rows as more items would be wrong in both cases.
+fn Columns.refuse_second_heading(self, row: Row) {
+  for column in @address { refuse_if_filled(row, column) }
+  refuse_if_filled(row, @discount)
+  refuse_if_filled(row, @tax)
+  refuse_if_filled(row, @shipping)
+  if @total is some(column) { refuse_if_filled(row, column) }
+}
+
+fn refuse_if_filled(row: Row, column: Column) {
+  if not row.is_blank(column) {
+    fail row.mistake("{column.name} belongs only on the order's first row")
+  }
+}
+
+fn Columns.read_item(self, row: Row, line: Int) -> Item {
+  sku = row.required(@sku)
+  quantity = row.whole_number(@quantity, least: 1)
+  amount = money.times(row.amount(@unit_price), quantity) else fail row.mistake(too_large)
+  Item { line, ordered_sku: sku, sku, quantity, amount }
+}
+
+fn Columns.read_charges(self, row: Row, subtotal: Money) -> Charges {
+  charges = Charges {
+    subtotal,
+    discount: amount_or_zero(row, @discount),
+    tax: amount_or_zero(row, @tax),
+    shipping: amount_or_zero(row, @shipping),
+  }
+
+  _ = subtotal.checked_add(charges.tax)?.checked_add(charges.shipping)
+    else fail row.mistake(too_large)
+  if not charges.is_payable() {
+    fail row.mistake("the discount is more than the order costs")
+  }
+
+  // The shop's own total shows when a row is missing, as in an export that was cut short.
+  if @total is some(column) and not row.is_blank(column) and row.amount(column) != charges.total() {
+    fail row.mistake("total is {row.cell(column)} but the order adds up to {charges.total()}")
+  }
+
+  charges
+}
+
+fn amount_or_zero(row: Row, column: Column) -> Money {
+  if row.is_blank(column) { 0 } else { row.amount(column) }
+}

@@ -1,0 +1,74 @@
+import ./sheet { Mistake }
+
+const header = "order_id,sku,quantity,unit_price,ship_name,ship_street,ship_flat,ship_city,"
+  + "ship_region,discount,tax,shipping,total\n"
+
+fn export_of(rows: [Str]) -> Export { Export.of(Sheet.parse(header + rows.join("\n"))) }
+
+fn order_in(export: Export, id: Str) -> Order {
+  export.columns.read_order(export.rows_by_order[id])
+}
+
+fn mistake_in(rows: [Str]) -> Text {
+  _ = order_in(export_of(rows), "1") catch e { return "{e}" }
+  "no mistake"
+}
+
+const ann = "1,MUG,2,4.50,Ann,1 Elm St,2B,Boston,east,1.00,0.50,3.00,"
+
+test "an order's rows are gathered from anywhere in the export" {
+  export = export_of([ann, "0,TEA,1,1,Bo,2 Oak St,,Reno,west,,,,", "1,TEA,1,6.00,,,,,,,,,"])
+  expect export.rows_by_order.keys() == ["1", "0"]
+  expect order_in(export, "1") == Order {
+    id: "1",
+    address: ["Ann", "1 Elm St", "2B", "Boston", "east"],
+    region: "east",
+    items: [
+      Item { line: 1, ordered_sku: "MUG", sku: "MUG", quantity: 2, amount: 9.00 },
+      Item { line: 2, ordered_sku: "TEA", sku: "TEA", quantity: 1, amount: 6.00 },
+    ],
+    charges: Charges { subtotal: 15.00, discount: 1.00, tax: 0.50, shipping: 3.00 },
+  }
+}
+
+test "neither an address nor a part of one is carried down into the next order" {
+  export = export_of([ann, "2,TEA,1,1,,,,,,,,,", "3,TEA,1,1,Bo,2 Oak St,,Reno,west,,,,"])
+  expect order_in(export, "2") fails Mistake { line: 3, message: "ship_name is blank" }
+  expect order_in(export, "3").address == ["Bo", "2 Oak St", "", "Reno", "west"]
+  expect order_in(export, "3").charges.total() == 1.00
+}
+
+test "a row with no order id refuses the export" {
+  expect export_of([ann, ",TEA,1,1,,,,,,,,,"]) fails Mistake {
+    line: 3,
+    message: "order_id is blank",
+  }
+}
+
+test "an order that was exported twice isn't doubled" {
+  expect mistake_in([ann, ann]) == "line 3: ship_name belongs only on the order's first row"
+  expect mistake_in([ann, "1,TEA,1,1,,,,,,,0.50,,"])
+    == "line 3: tax belongs only on the order's first row"
+}
+
+test "the shop's total has to match" {
+  expect mistake_in([ann + "11.50"]) == "no mistake"
+  expect mistake_in([ann + "17.50"]) == "line 2: total is 17.50 but the order adds up to 11.50"
+}
+
+test "a discount may cover the whole order, and no more" {
+  expect mistake_in(["1,MUG,1,4,Ann,1 Elm St,,Boston,east,7.00,1,2,0"]) == "no mistake"
+  expect mistake_in(["1,MUG,1,4,Ann,1 Elm St,,Boston,east,7.01,1,2,"])
+    == "line 2: the discount is more than the order costs"
+}
+
+test "a bad item is a mistake on its own line" {
+  item = each(",1,1", "TEA,0,1", "TEA,1,", "TEA,1,-1", "TEA,1,0.999")
+  expect mistake_in([ann, "1,{item},,,,,,,,,"]).starts_with("line 3: ")
+}
+
+test "amounts that are too large are a mistake, and not a crash" {
+  most = "92233720368547758.07"
+  expect mistake_in([ann, "1,TEA,{each(1, 2)},{most},,,,,,,,,"]) == "line 3: {too_large}"
+  expect mistake_in(["1,MUG,1,4,Ann,1 Elm St,,Boston,east,,{most},,"]) == "line 2: {too_large}"
+}
