@@ -1,0 +1,99 @@
+// The warehouses, what each one has, and taking items off their shelves.
+import unicode
+import ./money
+import ./orders { Item, Quantity, cents_in, units_of }
+import ./sheet { Row, Sheet }
+
+pub type Count = Int where it >= 0
+
+pub type Warehouse {
+  pub readonly name: Text,
+  pub readonly region: Text,
+  shelves: Map<Text, Count> = Map(),
+}
+
+pub fn Warehouse.on_hand(self, sku: Str) -> Count { @shelves.get(sku) else 0 }
+
+// Returns the warehouses in the order that the table first names them.
+pub fn read_warehouses(sheet: Sheet) -> List<Warehouse> {
+  name_column = sheet.column("warehouse")
+  region_column = sheet.column("region")
+  sku_column = sheet.column("sku")
+  quantity_column = sheet.column("quantity")
+
+  // Some disks take East and east for one file name, so they can't be two warehouses.
+  var by_key = Map<Text, Warehouse>()
+  for row in sheet.rows {
+    name = row.required(name_column)
+    region = row.required(region_column)
+    sku = row.required(sku_column)
+    if not can_name_a_file(name) { fail row.mistake("{name} can't be part of a file's name") }
+
+    edit warehouse = by_key.get_or_insert(unicode.name_key(name), Warehouse { name, region })
+    if warehouse.name != name { fail row.mistake("{name} is also spelled {warehouse.name}") }
+    if unicode.name_key(warehouse.region) != unicode.name_key(region) {
+      fail row.mistake("{name} is in both {warehouse.region} and {region}")
+    }
+
+    if warehouse.shelves.has(sku) { fail row.mistake("{sku} is listed twice for {name}") }
+    warehouse.shelves[sku] = row.whole_number(quantity_column, least: 0)
+  }
+
+  by_key.values()
+}
+
+fn can_name_a_file(name: Str) -> Bool {
+  not name.starts_with(".")
+    and not name.char_list().any(c => c is '/' | '\\' or c.is_unsafe_to_print())
+}
+
+// Moves as much of what's wanted as this warehouse has into the result.
+pub fn Warehouse.pick(edit self, edit wanted: List<Item>) -> List<Item> {
+  claim every sku: Text {
+    units_of(result, sku) + @on_hand(sku) == (old self).on_hand(sku)
+  }
+
+  claim every sku: Text {
+    units_of(result, sku) + units_of(wanted, sku) == units_of(old wanted, sku)
+  }
+
+  claim cents_in(result) + cents_in(wanted) == cents_in(old wanted)
+
+  var picked = List<Item>(), left = List<Item>()
+  for at, item in wanted {
+    invariant every sku: Text {
+      units_of(picked, sku) + @on_hand(sku) == (old self).on_hand(sku)
+    }
+
+    invariant every sku: Text {
+      units_of(picked, sku) + units_of(left, sku) == units_of(wanted[..at], sku)
+    }
+
+    invariant cents_in(picked) + cents_in(left) == cents_in(wanted[..at])
+
+    on_hand = @on_hand(item.sku)
+    if on_hand == 0 {
+      left.push(item)
+    } else if on_hand >= item.quantity {
+      @shelves[item.sku] = on_hand - item.quantity
+      picked.push(item)
+    } else {
+      @shelves[item.sku] = 0
+      (part, rest) = divide(item, on_hand)
+      picked.push(part)
+      left.push(rest)
+    }
+  }
+
+  wanted = left
+  picked
+}
+
+// Returns `quantity` units of an item and the rest of it, each with its share of the amount.
+fn divide(item: Item, quantity: Quantity) -> (Item, Item) {
+  require quantity < item.quantity
+
+  rest = item.quantity - quantity
+  amount = money.share(item.amount, [quantity, rest])[0]
+  (Item { ..item, quantity, amount }, Item { ..item, quantity: rest, amount: item.amount - amount })
+}

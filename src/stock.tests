@@ -1,0 +1,39 @@
+import ./money { Money }
+import ./sheet { Mistake }
+
+fn warehouses_of(rows: [Str]) -> List<Warehouse> {
+  read_warehouses(Sheet.parse("warehouse,region,sku,quantity\n" + rows.join("\n")))
+}
+
+fn item(sku: Str, quantity: Quantity, amount: Money) -> Item {
+  Item { line: 1, ordered_sku: sku, sku, quantity, amount }
+}
+
+test "a warehouse's rows needn't be together" {
+  warehouses = warehouses_of(["Reno,west,MUG,3", "Newark,east,MUG,0", "Reno,West,TEA,5"])
+  expect warehouses.map(each => each.name) == ["Reno", "Newark"]
+  expect ["MUG", "TEA", "POT"].map(sku => warehouses[0].on_hand(sku)) == [3, 5, 0]
+}
+
+table BadRow | row: Str           | message: Str {
+  repeated   | "Reno,west,MUG,4"  | "MUG is listed twice for Reno"
+  moved      | "Reno,east,TEA,4"  | "Reno is in both west and east"
+  respelled  | "RENO,west,TEA,4"  | "RENO is also spelled Reno"
+  negative   | "Reno,west,TEA,-1" | "quantity is -1 but has to be a whole number of 0 or more"
+  path       | "a/b,west,TEA,4"   | "a/b can't be part of a file's name"
+  hidden     | "..,west,TEA,4"    | ".. can't be part of a file's name"
+  no_region  | "Ely,,TEA,4"       | "region is blank"
+}
+
+test "a table that's unclear about the stock is refused" {
+  bad = each(BadRow.all)
+  expect warehouses_of(["Reno,west,MUG,3", bad.row]) fails Mistake { line: 3, message: bad.message }
+}
+
+test "picking takes what's there, and leaves the rest wanted" {
+  var warehouses = warehouses_of(["Reno,west,MUG,3"])
+  var wanted: List<Item> = [item("MUG", 2, 8.00), item("TEA", 1, 6.00), item("MUG", 3, 10.00)]
+  expect warehouses[0].pick(edit wanted) == [item("MUG", 2, 8.00), item("MUG", 1, 3.33)]
+  expect wanted == [item("TEA", 1, 6.00), item("MUG", 2, 6.67)]
+  expect warehouses[0].on_hand("MUG") == 0
+}
