@@ -1,5 +1,6 @@
 // Rebuilds orders from the shop's export, which has a row for each item.
 import ./money { Cents, Charges, Money }
+import ./regions { Region }
 import ./sheet { Column, Row, Sheet }
 
 pub type Quantity = Int where it >= 1
@@ -21,7 +22,7 @@ pub spec fn units_of(items: [Item], sku: Text) -> Int {
 pub data Order {
   id: Text,
   address: List<Text>,  // There's a cell for each of the export's address columns.
-  region: Text,
+  region: Region,
   items: List<Item>,
   charges: Charges,
 } where not items.is_empty(), charges.is_payable()
@@ -108,7 +109,7 @@ pub fn Columns.read_order(self, rows: [Row]) -> Order {
 
   first = rows[0]
   for column in @required_address { _ = first.required(column) }
-  region = first.required(@region)
+  region = Region.named(first.required(@region))
   for row in rows[1..] { @refuse_second_heading(row) }
 
   var items = List<Item>(), subtotal: Cents = 0

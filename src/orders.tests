@@ -22,7 +22,7 @@ test "an order's rows are gathered from anywhere in the export" {
   expect order_in(export, "1") == Order {
     id: "1",
     address: ["Ann", "1 Elm St", "2B", "Boston", "east"],
-    region: "east",
+    region: Region.named("east"),
     items: [
       Item { line: 1, ordered_sku: "MUG", sku: "MUG", quantity: 2, amount: 9.00 },
       Item { line: 2, ordered_sku: "TEA", sku: "TEA", quantity: 1, amount: 6.00 },

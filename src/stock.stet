@@ -2,13 +2,14 @@
 import unicode
 import ./money
 import ./orders { Item, Quantity, cents_in, units_of }
+import ./regions { Region }
 import ./sheet { Row, Sheet }
 
 pub type Count = Int where it >= 0
 
 pub type Warehouse {
   pub readonly name: Text,
-  pub readonly region: Text,
+  pub readonly region: Region,
   shelves: Map<Text, Count> = Map(),
 }
 
@@ -25,16 +26,13 @@ pub fn read_warehouses(sheet: Sheet) -> List<Warehouse> {
   var by_key = Map<Text, Warehouse>()
   for row in sheet.rows {
     name = row.required(name_column)
-    region = row.required(region_column)
+    region = Region.named(row.required(region_column))
     sku = row.required(sku_column)
     if not can_name_a_file(name) { fail row.mistake("{name} can't be part of a file's name") }
 
     edit warehouse = by_key.get_or_insert(unicode.name_key(name), Warehouse { name, region })
     if warehouse.name != name { fail row.mistake("{name} is also spelled {warehouse.name}") }
-    if unicode.name_key(warehouse.region) != unicode.name_key(region) {
-      fail row.mistake("{name} is in both {warehouse.region} and {region}")
-    }
-
+    if warehouse.region != region { fail row.mistake("{name} is in two regions") }
     if warehouse.shelves.has(sku) { fail row.mistake("{sku} is listed twice for {name}") }
     warehouse.shelves[sku] = row.whole_number(quantity_column, least: 0)
   }

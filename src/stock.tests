@@ -17,7 +17,7 @@ test "a warehouse's rows needn't be together" {
 
 table BadRow | row: Str           | message: Str {
   repeated   | "Reno,west,MUG,4"  | "MUG is listed twice for Reno"
-  moved      | "Reno,east,TEA,4"  | "Reno is in both west and east"
+  moved      | "Reno,east,TEA,4"  | "Reno is in two regions"
   respelled  | "RENO,west,TEA,4"  | "RENO is also spelled Reno"
   negative   | "Reno,west,TEA,-1" | "quantity is -1 but has to be a whole number of 0 or more"
   path       | "a/b,west,TEA,4"   | "a/b can't be part of a file's name"

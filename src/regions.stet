@@ -1,0 +1,40 @@
+// How far a warehouse's region is from an order's.
+import unicode
+import ./sheet { Sheet }
+
+// Regions are typed by people, so their case doesn't matter.
+pub type Region = distinct Text
+
+pub fn Region.named(name: Str) -> Region { Region(unicode.name_key(name)) }
+
+// This is wide enough that a sum of distances can't overflow.
+pub type Distance = i128
+
+pub type Distances { listed: Map<(Region, Region), Distance> = Map(), unlisted: Distance = 1 }
+
+// With no table, an order's own region is near, and all the others are equally far.
+pub fn Distances.unknown() -> Distances { Distances {} }
+
+pub fn Distances.of(sheet: Sheet) -> Distances {
+  order_column = sheet.column("ship_region")
+  warehouse_column = sheet.column("warehouse_region")
+  distance_column = sheet.column("distance")
+
+  var distances = Distances {}
+  for row in sheet.rows {
+    (order, warehouse) = (row.required(order_column), row.required(warehouse_column))
+    pair = (Region.named(order), Region.named(warehouse))
+    if distances.listed.has(pair) { fail row.mistake("{warehouse} to {order} is listed twice") }
+
+    distance: Distance = row.whole_number(distance_column, least: 0)
+    distances.listed[pair] = distance
+    distances.unlisted = max(distances.unlisted, distance + 1)
+  }
+
+  distances
+}
+
+// Two different regions that the table leaves out are farther apart than any that it lists.
+pub fn Distances.between(self, order: Region, warehouse: Region) -> Distance {
+  @listed.get((order, warehouse)) else if order == warehouse { 0 } else { @unlisted }
+}
