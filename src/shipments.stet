@@ -1,0 +1,93 @@
+// Packs one order into parcels.
+import ./money { Cents, Charges, Goods }
+import ./orders { Item, Order, cents_in, units_of }
+import ./stock { Warehouse }
+
+// `warehouse` is a position in the list of warehouses.
+pub data Parcel { warehouse: Size, items: List<Item>, charges: Charges }
+
+// An order, with its bundles already broken up, and the parcels that add back to it.
+pub type Shipment { pub readonly order: Order, pub readonly parcels: List<Parcel> }
+  claim every sku: Text {
+    @parcels.sum(parcel => units_of(parcel.items, sku)) == units_of(@order.items, sku)
+  }
+  claim @parcels.sum(parcel => parcel.charges.subtotal.units) == @order.charges.subtotal.units
+  claim @parcels.sum(parcel => parcel.charges.discount.units) == @order.charges.discount.units
+  claim @parcels.sum(parcel => parcel.charges.tax.units) == @order.charges.tax.units
+  claim @parcels.sum(parcel => parcel.charges.shipping.units) == @order.charges.shipping.units
+  claim every parcel in @parcels { cents_in(parcel.items) == parcel.charges.subtotal.units }
+  claim every parcel in @parcels { costs_zero_or_more(parcel.charges) }
+
+spec fn costs_zero_or_more(charges: Charges) -> Bool {
+  charges.discount.units <= charges.subtotal.units + charges.tax.units + charges.shipping.units
+}
+
+pub spec fn units_from(parcels: [Parcel], warehouse: Int, sku: Text) -> Int {
+  parcels.sum(parcel => if parcel.warehouse == warehouse { units_of(parcel.items, sku) } else { 0 })
+}
+
+// Takes all that it can from each warehouse on the route in turn. Together they have to be enough.
+pub fn Shipment.pack(take order: Order, route: [Size], edit warehouses: [Warehouse]) -> Shipment {
+  proved require cents_in(order.items) == order.charges.subtotal.units
+  claim result.order == old order
+
+  // Whatever goes into a parcel comes out of its warehouse's stock.
+  claim every at in 0..warehouses.size {
+    every sku: Text {
+      units_from(result.parcels, at, sku) + warehouses[at].on_hand(sku)
+        == (old warehouses)[at].on_hand(sku)
+    }
+  }
+
+  picked = pick_along(route, order.items, edit warehouses)
+  charges = order.charges.share_among(picked.map(parcel => goods_in(parcel.items)))
+  parcels = List.filled_by(picked.size, at => Parcel { ..picked[at], charges: charges[at] })
+  Shipment { order, parcels }
+}
+
+// Returns parcels that have their items, but no charges yet.
+fn pick_along(route: [Size], items: [Item], edit warehouses: [Warehouse]) -> List<Parcel> {
+  claim result.sum(parcel => cents_in(parcel.items)) == cents_in(items)
+  claim every sku: Text {
+    result.sum(parcel => units_of(parcel.items, sku)) == units_of(items, sku)
+  }
+
+  claim every at in 0..warehouses.size {
+    every sku: Text {
+      units_from(result, at, sku) + warehouses[at].on_hand(sku) == (old warehouses)[at].on_hand(sku)
+    }
+  }
+
+  var wanted = copy items, parcels = List<Parcel>()
+  for warehouse in route {
+    invariant parcels.sum(parcel => cents_in(parcel.items)) + cents_in(wanted) == cents_in(items)
+    invariant every sku: Text {
+      parcels.sum(parcel => units_of(parcel.items, sku)) + units_of(wanted, sku)
+        == units_of(items, sku)
+    }
+
+    invariant every at in 0..warehouses.size {
+      every sku: Text {
+        units_from(parcels, at, sku) + warehouses[at].on_hand(sku)
+          == (old warehouses)[at].on_hand(sku)
+      }
+    }
+
+    picked = warehouses[warehouse].pick(edit wanted)
+    parcels.push(Parcel { warehouse, items: picked, charges: no_charges })
+  }
+
+  if not wanted.is_empty() { panic("the route's warehouses can fill the order") }
+  parcels
+}
+
+const no_charges = Charges { subtotal: 0, discount: 0, tax: 0, shipping: 0 }
+
+fn goods_in(items: [Item]) -> Goods {
+  claim result.value.units == cents_in(items)
+
+  Goods {
+    value: Cents.units(items.sum(item => item.amount.units)),
+    units: items.sum(item => item.quantity),
+  }
+}

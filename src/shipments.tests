@@ -1,0 +1,35 @@
+import ./money { Money }
+import ./orders { Quantity }
+import ./regions { Region }
+import ./sheet { Sheet }
+
+fn item(line: Int, sku: Str, quantity: Quantity, amount: Money) -> Item {
+  Item { line, ordered_sku: sku, sku, quantity, amount }
+}
+
+test "the first warehouse on the route sends all it can, and the next sends the rest" {
+  var warehouses = stock.read_warehouses(
+    Sheet.parse("warehouse,region,sku,quantity\nA,east,MUG,9\nA,east,TEA,1\nB,west,MUG,2\n")
+  )
+  order = Order {
+    id: "1",
+    address: ["Ann"],
+    region: Region.named("west"),
+    items: [item(1, "MUG", 3, 15.00), item(2, "TEA", 1, 15.00)],
+    charges: Charges { subtotal: 30.00, discount: 1.00, tax: 2.00, shipping: 0.01 },
+  }
+
+  expect Shipment.pack(order, [1, 0], edit warehouses).parcels == [
+    Parcel {
+      warehouse: 1,
+      items: [item(1, "MUG", 2, 10.00)],
+      charges: Charges { subtotal: 10.00, discount: 0.33, tax: 0.67, shipping: 0.00 },
+    },
+    Parcel {
+      warehouse: 0,
+      items: [item(1, "MUG", 1, 5.00), item(2, "TEA", 1, 15.00)],
+      charges: Charges { subtotal: 20.00, discount: 0.67, tax: 1.33, shipping: 0.01 },
+    },
+  ]
+  expect warehouses.map(warehouse => warehouse.on_hand("MUG")) == [8, 0]
+}
