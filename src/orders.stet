@@ -92,17 +92,18 @@ pub fn Export.of(take sheet: Sheet) -> Export {
   Export { names: sheet.names, columns, rows_by_order }
 }
 
+// The address comes from the same row as the id, so it can't be another order's.
+pub spec fn Columns.is_heading_of(self, row: Row, order: Order) -> Bool {
+  order.id == row.cell(@id)
+    and order.address.size == @address.size
+    and every i in 0..@address.size { order.address[i] == row.cell(@address[i]) }
+}
+
 // Reads one order from its own rows, and fails with the first mistake in them.
 pub fn Columns.read_order(self, rows: [Row]) -> Order {
   require not rows.is_empty()
 
-  // The address comes from the same row as the id, so it can't be another order's.
-  claim if succeeds {
-    result.id == rows[0].cell(@id)
-      and result.address.size == @address.size
-      and every i in 0..@address.size { result.address[i] == rows[0].cell(@address[i]) }
-  }
-
+  claim if succeeds { @is_heading_of(rows[0], result) }
   claim if succeeds {
     result.items.size == rows.size and cents_in(result.items) == result.charges.subtotal.units
   }
