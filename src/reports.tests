@@ -1,0 +1,47 @@
+import ./bundles { Bundles }
+import ./plan { Tables }
+import ./regions { Distances }
+import ./sheet { Sheet }
+
+const columns = "order_id,sku,quantity,unit_price,ship_name,ship_street,ship_city,ship_region,"
+  + "discount,tax,shipping"
+
+fn files_for(text: Str) -> Map<Text, Text> {
+  tables = Tables {
+    warehouses: stock.read_warehouses(
+      Sheet.parse("warehouse,region,sku,quantity\nE,east,MUG,2\nW,west,TEA,9\nN,north,POT,0\n")
+    ),
+    bundles: Bundles.of(Sheet.parse("bundle,sku,quantity\nSET,MUG,2\nSET,TEA,1\n")),
+    distances: Distances.unknown(),
+  }
+
+  export = Export.of(Sheet.parse(text))
+  reports = render(export, tables.warehouses, plan.split(export, tables))
+  Map.of(reports, report => (report.name, report.text))
+}
+
+test "each warehouse gets a header and a detail file, even if they have no rows" {
+  files = files_for("{columns}\n7,SET,1,9,\"Lee, Ann\",1 Elm St,Ely,east,1,2,3\n7,TEA,1,3,,,,,,,\n")
+  header = "order_id,parcel,parcels,ship_name,ship_street,ship_city,ship_region,"
+    + "subtotal,discount,tax,shipping,total\n"
+  detail = "order_id,line,bundle,sku,quantity,amount\n"
+  expect files.size == 7
+  expect files["E-header.csv"]
+    == header + "7,1,2,\"Lee, Ann\",1 Elm St,Ely,east,6.00,0.50,1.00,1.50,8.00\n"
+  expect files["W-header.csv"]
+    == header + "7,2,2,\"Lee, Ann\",1 Elm St,Ely,east,6.00,0.50,1.00,1.50,8.00\n"
+  expect files["N-header.csv"] == header
+  expect files["E-detail.csv"] == detail + "7,1,SET,MUG,2,6.00\n"
+  expect files["W-detail.csv"] == detail + "7,1,SET,TEA,1,3.00\n7,2,,TEA,1,3.00\n"
+  expect files["N-detail.csv"] == detail
+  expect files["waiting.csv"] == "{columns},wait_reason\n"
+}
+
+test "the waiting file keeps every cell as it was, and can be run again" {
+  first = "7,POT,1,9.5, Ann ,\"1 Elm St\nRear\",Ely,east,1,2,3,gift"
+  second = "7,TEA,1,3,,,,,,,,"
+  reason = "short of POT (needs 1 with 0 left)"
+  waiting = files_for("{columns},note\n{first}\n{second}\n")["waiting.csv"]
+  expect waiting == "{columns},note,wait_reason\n{first},{reason}\n{second},{reason}\n"
+  expect files_for(waiting)["waiting.csv"] == waiting
+}
