@@ -38,10 +38,11 @@ pub fn split(export: Export, tables: Tables) -> List<Outcome> {
     is_outcome_of(result[i], rows, export.columns)
   }
 
-  groups = export.rows_by_order.values()
+  spec groups = export.rows_by_order.values()
   var warehouses = copy tables.warehouses, outcomes = List<Outcome>()
-  for done, rows in groups {
-    invariant warehouses.size == tables.warehouses.size and outcomes.size == done
+  for _, rows in export.rows_by_order {
+    invariant warehouses.size == tables.warehouses.size
+    invariant outcomes.size + _rest.size() == groups.size
     invariant every at in 0..warehouses.size {
       every sku: Text {
         outcomes.sum(outcome => assigned(outcome, at, sku)) + warehouses[at].on_hand(sku)
@@ -49,7 +50,7 @@ pub fn split(export: Export, tables: Tables) -> List<Outcome> {
       }
     }
 
-    invariant every i in 0..done { is_outcome_of(outcomes[i], groups[i], export.columns) }
+    invariant every i in 0..outcomes.size { is_outcome_of(outcomes[i], groups[i], export.columns) }
 
     outcomes.push(decide(rows, export.columns, tables.bundles, tables.distances, edit warehouses))
   }
