@@ -14,3 +14,23 @@
 5. Every order either ships whole or is in the waiting file whole. None is lost, and none is in both.
 6. An order goes in as few parcels as the stock allows, and then from the nearest warehouses.
 7. A run writes all of its files or none, and never overwrites an earlier run's.
+
+## Other rules
+- Nearest means the least sum of the parcels' distances. Of two warehouses that are equally near and could each send the whole order, the first in the stock table does. Other ties are settled the same way in every run.
+- A pair of regions that the distance table leaves out is 1 farther than its largest distance, unless they're the same region, which is 0.
+- The nearest chosen warehouse sends all that it can, and is parcel 1. One row's quantity, or one bundle's parts, may be divided among parcels.
+- A spare cent goes to the share that rounding cost the most, and then to the earlier parcel or part.
+- If all of an order's goods are free, tax and shipping are shared by units.
+- A discount comes off the goods first, and the rest off tax and shipping. If it's more than all three, the order waits.
+- An order's rows needn't be next to each other.
+- An order waits if its name, street, city or region is blank, or if a later row has any address or totals, as when it was exported twice.
+- An order waits if its `total` is filled in and doesn't match, or if its cents or units don't fit in 63 bits.
+- A row with no `order_id` refuses the whole export, since any order might be missing that item. So does broken CSV. Rows with nothing in them are skipped.
+- Any mistake in a table refuses the run: a repeated row, a negative count, a warehouse with two regions or two spellings, a bundle that contains itself, or one with list prices for only some parts.
+- A warehouse's name can't start with a dot, or have a slash, a backslash or a control character, since it names files.
+- A product that's in no table is out of stock. Stock that's listed under a bundle's own code isn't used.
+- Spaces around a cell are ignored. Case matters in order ids and product codes, but not in regions or column names.
+- Columns that the program doesn't know are kept in waiting.csv, and left out of the warehouses' files.
+- Every warehouse in the stock table gets both files, even with no parcels.
+- The files are for programs, so a cell that a spreadsheet would take for a formula is written unaltered.
+- A line number in `wait_reason` refers to the export that was read.
