@@ -77,7 +77,7 @@ fn explain(folder: cli.File, e: error.Error) -> Text {
   if e.code == "exists" {
     "{folder.text()}: it already exists, and --out has to be a new or empty folder"
   } else {
-    "{folder.text()}: couldn't save the results: {e.operator_message()}"
+    "couldn't save the results: {e.operator_message()}"
   }
 }
 

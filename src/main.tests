@@ -90,6 +90,15 @@ test "neither an earlier run's files nor an input is overwritten" with scenarios
   })
 }
 
+test "a folder that can't be made is named once" with scenarios {
+  with_tool(() => {
+    expect run_command("orders --stock stock -o a/b") == CommandResult {
+      exit_code: 3,
+      stderr: "split-orders: couldn't save the results: a/b: no such file or folder\n",
+    }
+  })
+}
+
 test "whatever fails, there are all of the files or none" with scenarios {
   with_tool(() => check_all_or_nothing(command))
 }
