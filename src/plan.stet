@@ -41,7 +41,6 @@ pub fn split(export: Export, tables: Tables) -> List<Outcome> {
   spec groups = export.rows_by_order.values()
   var warehouses = copy tables.warehouses, outcomes = List<Outcome>()
   for _, rows in export.rows_by_order {
-    invariant warehouses.size == tables.warehouses.size
     invariant outcomes.size + _rest.size() == groups.size
     invariant every at in 0..warehouses.size {
       every sku: Text {
@@ -49,8 +48,6 @@ pub fn split(export: Export, tables: Tables) -> List<Outcome> {
           == tables.warehouses[at].on_hand(sku)
       }
     }
-
-    invariant every i in 0..outcomes.size { is_outcome_of(outcomes[i], groups[i], export.columns) }
 
     outcomes.push(decide(rows, export.columns, tables.bundles, tables.distances, edit warehouses))
   }

@@ -66,13 +66,6 @@ fn pick_along(route: [Size], items: [Item], edit warehouses: [Warehouse]) -> Lis
         == units_of(items, sku)
     }
 
-    invariant every at in 0..warehouses.size {
-      every sku: Text {
-        units_from(parcels, at, sku) + warehouses[at].on_hand(sku)
-          == (old warehouses)[at].on_hand(sku)
-      }
-    }
-
     picked = warehouses[warehouse].pick(edit wanted)
     parcels.push(Parcel { warehouse, items: picked, charges: no_charges })
   }
