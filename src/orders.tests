@@ -51,9 +51,56 @@ test "an order that was exported twice isn't doubled" {
     == "line 3: tax belongs only on the order's first row"
 }
 
+const column_names: List<Text> = header.trim().split(',').map(name => copy name)
+
+// Returns the row with another value in one of its columns.
+fn with_cell(row: Str, column: Str, value: Str) -> Text {
+  index = column_names.find_where(name => name == column) else panic("{column} is a column")
+  var cells = row.split(',').map(cell => copy cell)
+  cells[index] = value
+  cells.join(",")
+}
+
+test "an order needs each of its name, street, city and region" {
+  column = each("ship_name", "ship_street", "ship_city", "ship_region")
+  expect mistake_in([with_cell(ann, column, each("", " "))]) == "line 2: {column} is blank"
+}
+
+test "the rest of an order's first row may be blank" {
+  column = each("ship_flat", "discount", "tax", "shipping", "total")
+  expect mistake_in([with_cell(ann, column, "")]) == "no mistake"
+}
+
+const first_row_only: List<Text> = [
+  "ship_name", "ship_street", "ship_flat", "ship_city", "ship_region",
+  "discount", "tax", "shipping", "total",
+]
+
+test "no part of the address or the totals may be on any later row, even as a zero" {
+  tea = "1,TEA,1,1,,,,,,,,,"
+  column = each(first_row_only)
+  later = each(1, 2, 3)
+  var rows: List<Text> = [ann, tea, tea, tea]
+  rows[later] = with_cell(tea, column, each("0", "0.50"))
+  expect mistake_in(rows.map(row => row[..]))
+    == "line {later + 2}: {column} belongs only on the order's first row"
+}
+
+test "an export needs every column but the total and the extra address" {
+  column = each(column_names)
+  sheet = Sheet.parse(with_cell(header.trim(), column, "other"))
+  if column is "total" | "ship_flat" {
+    expect Export.of(sheet) succeeds
+  } else {
+    expect Export.of(sheet) fails Mistake { line: 1, message: "there's no column named {column}" }
+  }
+}
+
 test "the shop's total has to match" {
   expect mistake_in([ann + "11.50"]) == "no mistake"
   expect mistake_in([ann + "17.50"]) == "line 2: total is 17.50 but the order adds up to 11.50"
+  expect mistake_in([ann + "11.49"]) == "line 2: total is 11.49 but the order adds up to 11.50"
+  expect mistake_in([ann + "0"]) == "line 2: total is 0 but the order adds up to 11.50"
 }
 
 test "a discount may cover the whole order, and no more" {
@@ -65,6 +112,12 @@ test "a discount may cover the whole order, and no more" {
 test "a bad item is a mistake on its own line" {
   item = each(",1,1", "TEA,0,1", "TEA,1,", "TEA,1,-1", "TEA,1,0.999")
   expect mistake_in([ann, "1,{item},,,,,,,,,"]).starts_with("line 3: ")
+}
+
+test "a charge that can't be read isn't taken for 0" {
+  column = each("discount", "tax", "shipping", "total")
+  value = each("free", "-1", "0.001")
+  expect mistake_in([with_cell(ann, column, value)]).starts_with("line 2: {column} is {value} but")
 }
 
 test "amounts that are too large are a mistake, and not a crash" {
