@@ -17,9 +17,13 @@ data Part { product: Size, quantity: Int, list_price: Int }
 data Recipe { parts: List<Part>, has_prices: Bool }
 data Line { product: Size, quantity: Int, cents: Int }
 
+// A mistake in an order's rows, which makes it wait.
+type Flaw = no_address | blank(column: Text) | repeated(column: Text) | wrong_total | overpaid
+
 // Order n goes to a street of its own, Sn.
 data Sale {
-  has_address: Bool,
+  flaw: Flaw?,
+  left_blank: List<Text>,  // These are columns that an order needn't fill in.
   region: Int,
   lines: List<Line>,
   discount: Int,
@@ -31,6 +35,7 @@ data Depot { region: Int, shelves: List<Int> }
 
 // `distances` is by the order's region and then the warehouse's. An empty table isn't given at all.
 data Shop {
+  columns: List<Text>,
   sales: List<Sale>,
   depots: List<Depot>,
   recipes: List<Recipe>,
@@ -38,6 +43,13 @@ data Shop {
 }
 
 fn Sale.subtotal(self) -> Int { @lines.sum(line => line.quantity * line.cents) }
+
+fn Sale.total(self) -> Int { @subtotal() - @discount + @tax + @shipping }
+
+const item_columns: List<Text> = ["order_id", "sku", "quantity", "unit_price"]
+const required_address: List<Text> = ["ship_name", "ship_street", "ship_city", "ship_region"]
+const charge_columns: List<Text> = ["discount", "tax", "shipping"]
+const optional_columns: List<Text> = ["total", "ship_flat", "ship_postcode", "note"]
 
 fn indexes(count: Int) -> List<Int> { List.filled_by(count, at => at) }
 
@@ -90,7 +102,7 @@ fn random_recipe(edit rng: Rng, own_number: Int) -> Recipe {
   Recipe { parts, has_prices: rng.below(3) > 0 }
 }
 
-fn random_sale(edit rng: Rng, product_count: Int) -> Sale {
+fn random_sale(edit rng: Rng, product_count: Int, columns: [Text]) -> Sale {
   lines = List.filled_by(1 + rng.below(3), _ => Line {
     product: rng.below(product_count),
     quantity: 1 + rng.below(3),
@@ -98,15 +110,33 @@ fn random_sale(edit rng: Rng, product_count: Int) -> Sale {
   })
 
   var sale = Sale {
-    has_address: rng.below(6) > 0,
+    flaw: none,
+    left_blank: optional_columns.filter(_ => rng.below(3) == 0),
     region: rng.below(region_count),
     lines,
     discount: 0,
-    tax: rng.below(50),
+    tax: rng.below(3) * rng.below(50),
     shipping: rng.below(9),
   }
 
-  sale.discount = rng.below(sale.subtotal() + sale.tax + sale.shipping + 1)
+  // Some discounts cover all of the goods, and go on into the tax and shipping.
+  fees = sale.tax + sale.shipping
+  sale.discount = match rng.below(4) {
+    0 => 0
+    1 => sale.subtotal() + rng.below(fees + 1)
+    else => rng.below(sale.subtotal() + 1)
+  }
+
+  headings = columns.filter(column => not item_columns.has(column) and column != "note")
+  sale.flaw = match rng.below(20) {
+    0 => :no_address
+    1 => :blank(required_address[rng.below(required_address.size)])
+    2 | 3 if lines.size > 1 => :repeated(headings[rng.below(headings.size)])
+    4 if columns.has("total") => :wrong_total
+    5 => :overpaid
+    else => none
+  }
+
   sale
 }
 
@@ -125,8 +155,13 @@ fn random_distances(edit rng: Rng) -> Map<(Int, Int), Int> {
 
 fn random_shop(edit rng: Rng) -> Shop {
   recipes = List.filled_by(rng.below(5), index => random_recipe(edit rng, stocked + index))
+  var columns = item_columns + required_address + charge_columns
+  columns.append(optional_columns.filter(_ => rng.below(2) == 0))
+  rng.shuffle(edit columns)
+  sales = List.filled_by(rng.below(9), _ => random_sale(edit rng, stocked + recipes.size, columns))
   Shop {
-    sales: List.filled_by(rng.below(9), _ => random_sale(edit rng, stocked + recipes.size)),
+    columns,
+    sales,
     depots: List.filled_by(rng.below(7), _ => Depot {
       region: rng.below(region_count),
       shelves: List.filled_by(stocked, _ => rng.below(4) * rng.below(6)),
@@ -143,21 +178,56 @@ fn number(cell: Str) -> Int {
   Int(cell.replace(".", "").to_u64() else panic("{cell} isn't a number of 0 or more"))
 }
 
-fn Sale.row(self, id: Int, index: Int) -> Text {
+// Returns what the order's first row has in a column of the address or the totals, but for a flaw.
+fn Sale.heading(self, id: Int, column: Str) -> Text {
+  if @left_blank.any(each => each == column) { return "" }
+  charge = match column {
+    "discount" => @discount
+    "tax" => @tax
+    "shipping" => @shipping
+    "total" => return dollars(@total())
+    "ship_region" => return "R{@region}"
+    else => return "{column} {id}"
+  }
+
+  if charge == 0 and id % 2 == 0 { "" } else { dollars(charge) }
+}
+
+fn Sale.cell(self, id: Int, index: Int, column: Str) -> Text {
   line = @lines[index]
-  item = "{id},P{line.product},{line.quantity},{dollars(line.cents)}"
-  if index > 0 { return "{item},,,,,,," }
-  address = if @has_address { "N{id},S{id},C{id},R{@region}" } else { ",,," }
-  "{item},{address},{dollars(@discount)},{dollars(@tax)},{dollars(@shipping)}"
+  match column {
+    "order_id" => return "{id}"
+    "sku" => return "P{line.product}"
+    "quantity" => return "{line.quantity}"
+    "unit_price" => return dollars(line.cents)
+    "note" => return "note {id}.{index}"
+    else => {}
+  }
+
+  if index > 0 {
+    return if index == @lines.size - 1 and @flaw == :repeated(column) { "1" } else { "" }
+  }
+
+  match @flaw {
+    some(:no_address) if column.starts_with("ship_") => ""
+    some(:blank(missing)) if column == missing => ""
+    some(:wrong_total) if column == "total" => dollars(@total() + 1)
+    some(:overpaid) if column == "discount" => dollars(@discount + @total() + 1)
+    some(:overpaid) if column == "total" => ""
+    else => @heading(id, column)
+  }
+}
+
+fn Shop.row(self, id: Int, index: Int) -> List<Text> {
+  @columns.map(column => @sales[id].cell(id, index, column))
 }
 
 // Returns the export, stock, distances and bundles. The orders' rows are mixed in with each other.
 fn Shop.inputs(self) -> List<Text> {
-  var export = "order_id,sku,quantity,unit_price,ship_name,ship_street,ship_city,ship_region,"
-    + "discount,tax,shipping\n"
+  var export = "{@columns.join(",")}\n"
   for index in 0..3 {
     for id, sale in @sales {
-      if index < sale.lines.size { export.add("{sale.row(id, index)}\n") }
+      if index < sale.lines.size { export.add("{@row(id, index).join(",")}\n") }
     }
   }
 
@@ -204,10 +274,17 @@ fn run(inputs: [Text]) -> Map<Text, Text> {
   Map.of(files, file => (file.name, file.text))
 }
 
-fn rows_for(id: Int, file: Str) -> List<List<Text>> {
-  rows = file.lines().map(line => line.split(',').map(cell => copy cell))
-  rows.filter(row => row[0] == "{id}")
+// A row of a file, by column name.
+type Record = Map<Text, Text>
+
+fn rows_for(id: Int, file: Str) -> List<Record> {
+  lines = file.lines().map(line => line.split(',').map(cell => copy cell))
+  expect lines.all(cells => cells.size == lines[0].size)
+  rows = lines[1..].map(cells => Map.of(indexes(cells.size), at => (lines[0][at], cells[at])))
+  rows.filter(row => row["order_id"] == "{id}")
 }
+
+fn sum_of(rows: [Record], column: Str) -> Int { rows.sum(row => number(row[column])) }
 
 // Tries every set of warehouses, and returns the fewest parcels and then the least distance.
 fn Shop.best_cost(self, sale: Sale, left: [List<Int>]) -> (Int, Int)? {
@@ -226,58 +303,67 @@ fn Shop.best_cost(self, sale: Sale, left: [List<Int>]) -> (Int, Int)? {
 // Checks one order's rows in every file, and takes what it was assigned out of `left`.
 fn check_order(shop: Shop, id: Int, files: Map<Text, Text>, edit left: List<List<Int>>) {
   sale = shop.sales[id]
-  best = if sale.has_address { shop.best_cost(sale, left) } else { none }
+  best = if sale.flaw is none { shop.best_cost(sale, left) } else { none }
 
-  var headers = List<List<Text>>(), details = List<List<Text>>(), distance = 0
+  var headers = List<Record>(), details = List<Record>(), distance = 0
   for at in 0..left.size {
     own_headers = rows_for(id, files["W{at}-header.csv"])
     own_details = rows_for(id, files["W{at}-detail.csv"])
     expect own_headers.size == if own_details.is_empty() { 0 } else { 1 }
-    expect own_headers.sum(row => number(row[7])) == own_details.sum(row => number(row[5]))
-    for row in own_details { left[at][number(row[3][1..])] -= number(row[4]) }
+    expect sum_of(own_headers, "subtotal") == sum_of(own_details, "amount")
+    for row in own_details { left[at][number(row["sku"][1..])] -= number(row["quantity"]) }
     expect left[at].all(count => count >= 0)
     distance += own_headers.size * shop.distance(sale, at)
     headers.append(own_headers)
     details.append(own_details)
   }
 
-  waiting = rows_for(id, files["waiting.csv"]).map(row => row[..11].join(","))
+  waiting = rows_for(id, files["waiting.csv"]).map(row => shop.columns.map(column => row[column]))
   if best is none {
     expect headers.is_empty()
-    expect waiting == List.filled_by(sale.lines.size, index => sale.row(id, index))
+    expect waiting == List.filled_by(sale.lines.size, index => shop.row(id, index))
   } else {
     expect waiting.is_empty() and best == (headers.size, distance)
-    check_headers(sale, id, headers)
+    check_headers(shop, id, headers)
     check_details(shop, sale, details)
   }
 }
 
-fn check_headers(sale: Sale, id: Int, headers: [List<Text>]) {
-  expect headers.map(row => number(row[1])).sorted() == List.filled_by(headers.size, at => at + 1)
-  expect [7, 8, 9, 10].map(column => headers.sum(row => number(row[column])))
+fn check_headers(shop: Shop, id: Int, headers: [Record]) {
+  sale = shop.sales[id]
+  expect headers.map(row => number(row["parcel"])).sorted()
+    == indexes(headers.size).map(at => at + 1)
+  expect ["subtotal", "discount", "tax", "shipping"].map(column => sum_of(headers, column))
     == [sale.subtotal(), sale.discount, sale.tax, sale.shipping]
+
+  address = shop.columns.filter(column => column.starts_with("ship_"))
   for row in headers {
-    expect row[2..7].join(",") == "{headers.size},N{id},S{id},C{id},R{sale.region}"
-    expect number(row[11]) == number(row[7]) - number(row[8]) + number(row[9]) + number(row[10])
+    expect row.size == 8 + address.size and number(row["parcels"]) == headers.size
+    for column in address { expect row[column] == sale.heading(id, column) }
+    expect number(row["total"]) + number(row["discount"])
+      == number(row["subtotal"]) + number(row["tax"]) + number(row["shipping"])
 
     // A share is within a cent of the parcel's exact proportion.
-    for (column, whole) in [(9, sale.tax), (10, sale.shipping)] {
-      error = number(row[column]) * sale.subtotal() - whole * number(row[7])
+    for (column, whole) in [("tax", sale.tax), ("shipping", sale.shipping)] {
+      error = number(row[column]) * sale.subtotal() - whole * number(row["subtotal"])
       expect sale.subtotal() == 0 or error.abs() < sale.subtotal()
     }
   }
 }
 
-fn check_details(shop: Shop, sale: Sale, details: [List<Text>]) {
-  expect details.all(row => 1 <= number(row[1]) <= sale.lines.size and number(row[4]) > 0)
+fn check_details(shop: Shop, sale: Sale, details: [Record]) {
+  expect details.all(
+    row => 1 <= number(row["line"]) <= sale.lines.size and number(row["quantity"]) > 0
+  )
   for index, line in sale.lines {
-    rows = details.filter(row => number(row[1]) == index + 1)
-    expect rows.all(row => row[2] == if line.product < stocked { "" } else { "P{line.product}" })
-    expect rows.sum(row => number(row[5])) == line.quantity * line.cents
+    rows = details.filter(row => number(row["line"]) == index + 1)
+    expect rows.all(
+      row => row["bundle"] == if line.product < stocked { "" } else { "P{line.product}" }
+    )
+    expect sum_of(rows, "amount") == line.quantity * line.cents
     for product, lot in shop.lots_of(line) {
-      sent = rows.filter(row => row[3] == "P{product}")
-      expect sent.sum(row => number(row[4])) == lot.units
-      expect sent.sum(row => number(row[5])) == lot.cents
+      sent = rows.filter(row => row["sku"] == "P{product}")
+      expect Lot { units: sum_of(sent, "quantity"), cents: sum_of(sent, "amount") } == lot
     }
   }
 }
