@@ -300,12 +300,15 @@ fn Shop.best_cost(self, sale: Sale, left: [List<Int>]) -> (Int, Int)? {
   costs.min()
 }
 
+data Parcel { depot: Size, header: Record, details: List<Record> }
+
 // Checks one order's rows in every file, and takes what it was assigned out of `left`.
 fn check_order(shop: Shop, id: Int, files: Map<Text, Text>, edit left: List<List<Int>>) {
   sale = shop.sales[id]
   best = if sale.flaw is none { shop.best_cost(sale, left) } else { none }
 
-  var headers = List<Record>(), details = List<Record>(), distance = 0
+  before = copy left
+  var headers = List<Record>(), details = List<Record>(), parcels = List<Parcel>(), distance = 0
   for at in 0..left.size {
     own_headers = rows_for(id, files["W{at}-header.csv"])
     own_details = rows_for(id, files["W{at}-detail.csv"])
@@ -314,6 +317,10 @@ fn check_order(shop: Shop, id: Int, files: Map<Text, Text>, edit left: List<List
     for row in own_details { left[at][number(row["sku"][1..])] -= number(row["quantity"]) }
     expect left[at].all(count => count >= 0)
     distance += own_headers.size * shop.distance(sale, at)
+    for header in own_headers {
+      parcels.push(Parcel { depot: at, header, details: own_details })
+    }
+
     headers.append(own_headers)
     details.append(own_details)
   }
@@ -326,6 +333,9 @@ fn check_order(shop: Shop, id: Int, files: Map<Text, Text>, edit left: List<List
     expect waiting.is_empty() and best == (headers.size, distance)
     check_headers(shop, id, headers)
     check_details(shop, sale, details)
+    parcels.sort_by(parcel => number(parcel.header["parcel"]))
+    check_shares(sale, parcels)
+    check_picking(shop, sale, parcels, before)
   }
 }
 
@@ -344,9 +354,52 @@ fn check_headers(shop: Shop, id: Int, headers: [Record]) {
       == number(row["subtotal"]) + number(row["tax"]) + number(row["shipping"])
 
     // A share is within a cent of the parcel's exact proportion.
-    for (column, whole) in [("tax", sale.tax), ("shipping", sale.shipping)] {
+    var shared: List<(Str, Int)> = [("tax", sale.tax), ("shipping", sale.shipping)]
+    if sale.discount <= sale.subtotal() { shared.push(("discount", sale.discount)) }
+    for (column, whole) in shared {
       error = number(row[column]) * sale.subtotal() - whole * number(row["subtotal"])
       expect sale.subtotal() == 0 or error.abs() < sale.subtotal()
+    }
+  }
+}
+
+// Checks each parcel's charges to the cent. The parcels are in the order of their numbers.
+fn check_shares(sale: Sale, parcels: [Parcel]) {
+  values = parcels.map(parcel => sum_of(parcel.details, "amount"))
+  units = parcels.map(parcel => sum_of(parcel.details, "quantity"))
+  taxes = fair_shares(sale.tax, if sale.subtotal() > 0 { values } else { units })
+  shipping = fair_shares(sale.shipping, if sale.subtotal() > 0 { values } else { units })
+  discounts = if sale.discount <= sale.subtotal() {
+    fair_shares(sale.discount, values)
+  } else {
+    fees = indexes(parcels.size).map(at => taxes[at] + shipping[at])
+    off_fees = fair_shares(sale.discount - sale.subtotal(), fees)
+    indexes(parcels.size).map(at => values[at] + off_fees[at])
+  }
+
+  for at, parcel in parcels {
+    expect charge_columns.map(column => number(parcel.header[column]))
+      == [discounts[at], taxes[at], shipping[at]]
+  }
+}
+
+// The nearest warehouse goes first, and each sends all that it can, at its share of the price.
+fn check_picking(shop: Shop, sale: Sale, parcels: [Parcel], shelves: [List<Int>]) {
+  expect parcels.map(parcel => (shop.distance(sale, parcel.depot), parcel.depot)).is_sorted()
+  var wanted = sale.lines.map(line => shop.lots_of(line))
+  for parcel in parcels {
+    for product in 0..stocked {
+      var on_hand = shelves[parcel.depot][product]
+      for index, edit lots in wanted {
+        edit lot = lots[product]
+        units = min(lot.units, on_hand)
+        cents = fair_shares(lot.cents, [units, lot.units - units])[0]
+        sent =
+          parcel.details.filter(row => row["line"] == "{index + 1}" and row["sku"] == "P{product}")
+        expect sum_of(sent, "quantity") == units and sum_of(sent, "amount") == cents
+        lot = Lot { units: lot.units - units, cents: lot.cents - cents }
+        on_hand -= units
+      }
     }
   }
 }
@@ -376,6 +429,36 @@ test "the files keep every rule" (seed: u64) {
     var left = shop.depots.map(depot => depot.shelves)
     for id in 0..shop.sales.size { check_order(shop, id, files, edit left) }
   }
+}
+
+test "the random shops reach the cases that the checks are for" {
+  var rng = random.new(1), seen = Set<Text>()
+  for _ in 0..300 {
+    shop = random_shop(edit rng)
+    files = run(shop.inputs())
+    for id, sale in shop.sales {
+      if indexes(shop.depots.size).count(at => rows_for(id, files["W{at}-header.csv"]).size > 0)
+          < 2 {
+        continue
+      }
+
+      if sale.subtotal() == 0 and sale.shipping > 0 { seen.add("free goods") }
+      if sale.subtotal() < sale.discount and sale.total() > 0 { seen.add("discount off fees") }
+      if shop.distances.is_empty() { seen.add("no distances") }
+      if shop.columns.has("total") and not sale.left_blank.has("total") { seen.add("total") }
+      if shop.columns.has("ship_flat") { seen.add("extra address") }
+      for line in sale.lines.filter(line => line.product >= stocked) {
+        parts = shop.recipes[line.product - stocked].parts
+        if parts.any(part => part.product >= stocked) { seen.add("bundle in a bundle") }
+      }
+    }
+  }
+
+  // Each of these is an order that was divided among parcels.
+  expect seen.keys().sorted() == [
+    "bundle in a bundle", "discount off fees", "extra address", "free goods", "no distances",
+    "total",
+  ]
 }
 
 table Damage | text: Str {
