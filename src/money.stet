@@ -11,6 +11,12 @@ pub fn times(price: Money, count: Int) -> Money? {
   Money.of(Cents.units(try price.units.checked_mul(count)))
 }
 
+// Says that `part` is less than a cent away from amount * weight / whole. It says nothing if
+// `whole` is 0, since there's no proportion then.
+pub spec fn is_in_proportion(part: Int, amount: Int, weight: Int, whole: Int) -> Bool {
+  whole == 0 or -whole < part * whole - amount * weight < whole
+}
+
 // Divides an amount in proportion to the weights. Cents that are left over go to the shares that
 // rounding cost the most, and to the earlier of two that it cost the same.
 pub fn share(amount: Money, weights: [Int]) -> List<Money> {
@@ -18,6 +24,9 @@ pub fn share(amount: Money, weights: [Int]) -> List<Money> {
   require amount == 0 or weights.any(weight => weight > 0)
   claim result.size == weights.size
   claim result.sum(part => part.units) == amount.units
+  claim every i in 0..weights.size {
+    is_in_proportion(result[i].units, amount.units, weights[i], weights.sum())
+  }
 
   // Sharing no more than the weights add up to gives nobody more than their weight.
   claim if amount.units <= weights.sum() {
@@ -40,6 +49,24 @@ pub fn Charges.is_payable(self) -> Bool {
 
 pub fn Charges.total(self) -> Cents { @subtotal + @tax + @shipping - @discount }
 
+// A parcel's tax, shipping and discount follow the value of its goods. A discount that's more than
+// the goods cost covers each parcel's goods, and the rest of it follows the tax and shipping.
+pub spec fn Charges.is_fair_part_of(self, order: Charges) -> Bool {
+  (value, whole) = (@subtotal.units, order.subtotal.units)
+  is_in_proportion(@tax.units, order.tax.units, value, whole)
+    and is_in_proportion(@shipping.units, order.shipping.units, value, whole)
+    and if order.discount <= order.subtotal {
+      is_in_proportion(@discount.units, order.discount.units, value, whole)
+    } else {
+      is_in_proportion(
+        @discount.units - value,
+        order.discount.units - whole,
+        @tax.units + @shipping.units,
+        order.tax.units + order.shipping.units,
+      )
+    }
+}
+
 // The goods in one parcel.
 pub data Goods { value: Money, units: Int } where units > 0
 
@@ -54,6 +81,7 @@ pub fn Charges.share_among(self, parcels: [Goods]) -> List<Charges> {
   claim result.sum(part => part.discount.units) == @discount.units
   claim result.sum(part => part.tax.units) == @tax.units
   claim result.sum(part => part.shipping.units) == @shipping.units
+  claim every part in result { part.is_fair_part_of(self) }
 
   // Rounding never leaves a parcel that costs less than nothing.
   claim every part in result {
@@ -70,6 +98,25 @@ pub fn Charges.share_among(self, parcels: [Goods]) -> List<Charges> {
   fees = List.filled_by(parcels.size, i => taxes[i].units + shipping[i].units)
   off_goods = share(on_goods, values)
   off_fees = share(@discount - on_goods, fees)
+
+  prove values.sum() == @subtotal.units
+  prove fees.sum() == @tax.units + @shipping.units
+  prove if @subtotal > 0 { weights.sum() == @subtotal.units }
+  prove every i in 0..parcels.size {
+    is_in_proportion(taxes[i].units, @tax.units, values[i], @subtotal.units)
+  }
+
+  prove every i in 0..parcels.size {
+    is_in_proportion(shipping[i].units, @shipping.units, values[i], @subtotal.units)
+  }
+
+  prove if @discount <= @subtotal {
+    every i in 0..parcels.size { off_fees[i] == 0 }
+  }
+
+  prove if @discount > @subtotal {
+    every i in 0..parcels.size { off_goods[i].units == values[i] }
+  }
 
   List.filled_by(parcels.size, i => Charges {
     subtotal: parcels[i].value,

@@ -17,6 +17,7 @@ pub type Shipment { pub readonly order: Order, pub readonly parcels: List<Parcel
   claim @parcels.sum(parcel => parcel.charges.shipping.units) == @order.charges.shipping.units
   claim every parcel in @parcels { cents_in(parcel.items) == parcel.charges.subtotal.units }
   claim every parcel in @parcels { costs_zero_or_more(parcel.charges) }
+  claim every parcel in @parcels { parcel.charges.is_fair_part_of(@order.charges) }
 
 spec fn costs_zero_or_more(charges: Charges) -> Bool {
   charges.discount.units <= charges.subtotal.units + charges.tax.units + charges.shipping.units
