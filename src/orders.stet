@@ -73,7 +73,7 @@ pub fn Export.of(take sheet: Sheet) -> Export {
   claim if succeeds {
     every id: Text {
       (result.rows_by_order.get(id) else [])
-        == (old sheet).rows.filter(row => row.cell(result.columns.id) == id)
+        == (old sheet).rows.filter(row => row.text_in(result.columns.id) == id)
     }
   }
 
@@ -82,7 +82,7 @@ pub fn Export.of(take sheet: Sheet) -> Export {
   for at, row in take sheet.rows {
     invariant every other: Text {
       (rows_by_order.get(other) else [])
-        == (old sheet).rows[..at].filter(each => each.cell(columns.id) == other)
+        == (old sheet).rows[..at].filter(each => each.text_in(columns.id) == other)
     }
 
     id = row.required(columns.id)
@@ -94,18 +94,48 @@ pub fn Export.of(take sheet: Sheet) -> Export {
 
 // The address comes from the same row as the id, so it can't be another order's.
 pub spec fn Columns.is_heading_of(self, row: Row, order: Order) -> Bool {
-  order.id == row.cell(@id)
+  order.id == row.text_in(@id)
     and order.address.size == @address.size
-    and every i in 0..@address.size { order.address[i] == row.cell(@address[i]) }
+    and (every i in 0..@address.size { order.address[i] == row.text_in(@address[i]) })
+    and order.region == Region.named(row.text_in(@region))
+}
+
+pub spec fn Columns.sku_in(self, row: Row) -> Str { row.text_in(@sku) }
+pub spec fn Columns.quantity_in(self, row: Row) -> Int { row.number_in(@quantity) else 0 }
+
+spec fn Columns.amount_in(self, row: Row) -> Int {
+  @quantity_in(row) * (row.cents_in(@unit_price) else 0)
+}
+
+spec fn Columns.is_item_of(self, row: Row, item: Item) -> Bool {
+  item.sku == @sku_in(row)
+    and item.quantity == @quantity_in(row)
+    and item.amount.units == @amount_in(row)
+}
+
+// The subtotal comes from all of the rows, and the rest from the first, where a blank is 0.
+pub spec fn Columns.are_charges_of(self, rows: [Row], charges: Charges) -> Bool {
+  rows.size > 0
+    and charges.subtotal.units == rows.sum(row => @amount_in(row))
+    and charges.discount.units == (rows[0].cents_in(@discount) else 0)
+    and charges.tax.units == (rows[0].cents_in(@tax) else 0)
+    and charges.shipping.units == (rows[0].cents_in(@shipping) else 0)
 }
 
 // Reads one order from its own rows, and fails with the first mistake in them.
 pub fn Columns.read_order(self, rows: [Row]) -> Order {
   require not rows.is_empty()
 
-  claim if succeeds { @is_heading_of(rows[0], result) }
+  claim if succeeds {
+    @is_heading_of(rows[0], result) and @are_charges_of(rows, result.charges)
+  }
+
   claim if succeeds {
     result.items.size == rows.size and cents_in(result.items) == result.charges.subtotal.units
+  }
+
+  claim if succeeds {
+    every i, row in rows { @is_item_of(row, result.items[i]) }
   }
 
   first = rows[0]
@@ -115,6 +145,9 @@ pub fn Columns.read_order(self, rows: [Row]) -> Order {
 
   var items = List<Item>(), subtotal: Cents = 0
   for index, row in rows {
+    invariant items.size == index and every i in 0..index { @is_item_of(rows[i], items[i]) }
+    invariant subtotal.units == rows[..index].sum(each => @amount_in(each))
+
     item = @read_item(row, line: index + 1)
     subtotal = subtotal.checked_add(item.amount) else fail row.mistake(too_large)
     items.push(item)
@@ -148,6 +181,8 @@ fn refuse_if_filled(row: Row, column: Column) {
 }
 
 fn Columns.read_item(self, row: Row, line: Int) -> Item {
+  claim if succeeds { @is_item_of(row, result) }
+
   sku = row.required(@sku)
   quantity = row.whole_number(@quantity, least: 1)
   amount = money.times(row.amount(@unit_price), quantity) else fail row.mistake(too_large)
@@ -177,5 +212,7 @@ fn Columns.read_charges(self, row: Row, subtotal: Money) -> Charges {
 }
 
 fn amount_or_zero(row: Row, column: Column) -> Money {
+  claim if succeeds { result.units == (row.cents_in(column) else 0) }
+
   if row.is_blank(column) { 0 } else { row.amount(column) }
 }

@@ -15,10 +15,12 @@ spec fn assigned(outcome: Outcome, warehouse: Int, sku: Text) -> Int {
   if outcome is :ships(shipment) { units_from(shipment.parcels, warehouse, sku) } else { 0 }
 }
 
-// An order that ships has the id and address of its first row, and one that waits keeps every row.
+// An order that ships has the id and address of its first row, and the charges of its rows. One
+// that waits keeps every row.
 spec fn is_outcome_of(outcome: Outcome, rows: [Row], columns: Columns) -> Bool {
   match outcome {
-    :ships(shipment) => rows.size > 0 and columns.is_heading_of(rows[0], shipment.order)
+    :ships(shipment) => columns.are_charges_of(rows, shipment.order.charges)
+      and columns.is_heading_of(rows[0], shipment.order)
     :waits(kept, _) => kept == rows
   }
 }

@@ -1,7 +1,7 @@
 // A CSV file whose first row names its columns. Every input is one.
 import csv
 import unicode
-import ./money { Money }
+import ./money { Cents, Money }
 
 // A mistake in an input file, and the line that it's on.
 pub data Mistake { line: Int, message: Text }
@@ -42,9 +42,18 @@ pub fn Sheet.column(self, name: Str) -> Column {
 
 pub fn Row.mistake(self, message: Str) -> Mistake { Mistake { line: @line, message } }
 
+// What a cell says, as text, as a whole number and as an amount in cents.
+pub spec fn Row.text_in(self, column: Column) -> Str {
+  if column.index < @cells.size { unicode.trim(@cells[column.index]) } else { "" }
+}
+
+pub spec fn Row.number_in(self, column: Column) -> Int? { @text_in(column).to_int() }
+pub spec fn Row.cents_in(self, column: Column) -> Int? { Cents.read(@text_in(column))?.units }
+
 // Returns a cell without the spaces around it.
 pub fn Row.cell(self, column: Column) -> Str {
   from self
+  claim result == @text_in(column)
 
   unicode.trim(@cells[column.index])
 }
@@ -52,14 +61,16 @@ pub fn Row.cell(self, column: Column) -> Str {
 pub fn Row.is_blank(self, column: Column) -> Bool { @cell(column).is_empty() }
 
 pub fn Row.required(self, column: Column) -> Text {
-  claim if succeeds { result == @cell(column) }
+  claim succeeds == (@text_in(column) != "")
+  claim if succeeds { result == @text_in(column) }
 
   if @is_blank(column) { fail @mistake("{column.name} is blank") }
   @cell(column)
 }
 
 pub fn Row.whole_number(self, column: Column, least: Int) -> Int {
-  claim if succeeds { result >= least }
+  claim succeeds == (@number_in(column) is some(number) and number >= least)
+  claim if succeeds { result >= least and @number_in(column) == result }
 
   text = @required(column)
   if text.to_int() is some(number) and number >= least { return number }
@@ -67,6 +78,9 @@ pub fn Row.whole_number(self, column: Column, least: Int) -> Int {
 }
 
 pub fn Row.amount(self, column: Column) -> Money {
+  claim succeeds == (@cents_in(column) is some(cents) and cents >= 0)
+  claim if succeeds { @cents_in(column) == result.units }
+
   text = @required(column)
   money.read(text)
     else fail @mistake("{column.name} is {text} but has to be an amount of 0 or more like 12.50")
