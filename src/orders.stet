@@ -44,7 +44,36 @@ pub type Columns {
   total: Column?,
 }
 
+// Each fact is looked for under its own name, and the address has every ship_… column.
+pub spec fn Columns.match_names(self, names: [Text]) -> Bool {
+  is_named(@id, "order_id", names)
+    and is_named(@sku, "sku", names)
+    and is_named(@quantity, "quantity", names)
+    and is_named(@unit_price, "unit_price", names)
+    and is_named(@region, "ship_region", names)
+    and is_named(@discount, "discount", names)
+    and is_named(@tax, "tax", names)
+    and is_named(@shipping, "shipping", names)
+    and (if @total is some(total) {
+      is_named(total, "total", names)
+    } else {
+      not names.has("total")
+    })
+    and are_named(@required_address, ["ship_name", "ship_street", "ship_city"], names)
+    and are_named(@address, names.filter(name => name.starts_with("ship_")), names)
+}
+
+spec fn is_named(column: Column, name: Str, names: [Text]) -> Bool {
+  column.name == name and column.is_among(names)
+}
+
+spec fn are_named(columns: [Column], wanted: [Text], names: [Text]) -> Bool {
+  columns.size == wanted.size and every i, column in columns { is_named(column, wanted[i], names) }
+}
+
 fn Columns.of(sheet: Sheet) -> Columns {
+  claim if succeeds { result.match_names(sheet.names) }
+
   address_names = sheet.names.filter(name => name.starts_with(address_prefix))
   Columns {
     id: sheet.column("order_id"),
@@ -69,6 +98,10 @@ pub data Export {
 
 // A row with no order id refuses the whole export, since any order might be missing that item.
 pub fn Export.of(take sheet: Sheet) -> Export {
+  claim if succeeds {
+    result.names == (old sheet).names and result.columns.match_names(result.names)
+  }
+
   // An order's rows are all those with its id, and no others, in their original order.
   claim if succeeds {
     every id: Text {
@@ -122,10 +155,53 @@ pub spec fn Columns.are_charges_of(self, rows: [Row], charges: Charges) -> Bool 
     and charges.shipping.units == (rows[0].cents_in(@shipping) else 0)
 }
 
+// Says that an order's rows have no mistake.
+pub spec fn Columns.are_sound(self, rows: [Row]) -> Bool {
+  rows.size > 0
+    and (every column in @required_address { rows[0].text_in(column) != "" })
+    and rows[0].text_in(@region) != ""
+    and (every i in 1..rows.size { @has_no_heading(rows[i]) })
+    and (every row in rows { @has_item(row) })
+    and @has_charges(rows[0], subtotal: rows.sum(row => @amount_in(row)))
+}
+
+spec fn Columns.has_no_heading(self, row: Row) -> Bool {
+  (every column in @address { row.text_in(column) == "" })
+    and row.text_in(@discount) == ""
+    and row.text_in(@tax) == ""
+    and row.text_in(@shipping) == ""
+    and if @total is some(column) { row.text_in(column) == "" }
+}
+
+spec fn Columns.has_item(self, row: Row) -> Bool {
+  @sku_in(row) != ""
+    and @quantity_in(row) >= 1
+    and row.cents_in(@unit_price) is some(price)
+    and price >= 0
+    and @amount_in(row) <= Int.max_value()
+}
+
+spec fn Columns.has_charges(self, row: Row, subtotal: Int) -> Bool {
+  discount = row.cents_in(@discount) else 0
+  gross = subtotal + (row.cents_in(@tax) else 0) + (row.cents_in(@shipping) else 0)
+  is_blank_or_amount(row, @discount)
+    and is_blank_or_amount(row, @tax)
+    and is_blank_or_amount(row, @shipping)
+    and discount <= gross <= Int.max_value()
+    and if @total is some(column) and row.text_in(column) != "" {
+      row.cents_in(column) is some(total) and total == gross - discount
+    }
+}
+
+spec fn is_blank_or_amount(row: Row, column: Column) -> Bool {
+  row.text_in(column) == "" or (row.cents_in(column) is some(cents) and cents >= 0)
+}
+
 // Reads one order from its own rows, and fails with the first mistake in them.
 pub fn Columns.read_order(self, rows: [Row]) -> Order {
   require not rows.is_empty()
 
+  claim succeeds == @are_sound(rows)
   claim if succeeds {
     @is_heading_of(rows[0], result) and @are_charges_of(rows, result.charges)
   }
@@ -167,6 +243,8 @@ const too_large = "the order's amounts are too large to add up"
 // An address or totals on a later row mean that the order was exported twice, or that two orders
 // have one id. Shipping those rows as more items would be wrong in both cases.
 fn Columns.refuse_second_heading(self, row: Row) {
+  claim succeeds == @has_no_heading(row)
+
   for column in @address { refuse_if_filled(row, column) }
   refuse_if_filled(row, @discount)
   refuse_if_filled(row, @tax)
@@ -181,6 +259,7 @@ fn refuse_if_filled(row: Row, column: Column) {
 }
 
 fn Columns.read_item(self, row: Row, line: Int) -> Item {
+  claim succeeds == @has_item(row)
   claim if succeeds { @is_item_of(row, result) }
 
   sku = row.required(@sku)
@@ -190,6 +269,8 @@ fn Columns.read_item(self, row: Row, line: Int) -> Item {
 }
 
 fn Columns.read_charges(self, row: Row, subtotal: Money) -> Charges {
+  claim succeeds == @has_charges(row, subtotal.units)
+
   charges = Charges {
     subtotal,
     discount: amount_or_zero(row, @discount),
@@ -212,6 +293,7 @@ fn Columns.read_charges(self, row: Row, subtotal: Money) -> Charges {
 }
 
 fn amount_or_zero(row: Row, column: Column) -> Money {
+  claim succeeds == is_blank_or_amount(row, column)
   claim if succeeds { result.units == (row.cents_in(column) else 0) }
 
   if row.is_blank(column) { 0 } else { row.amount(column) }

@@ -19,7 +19,8 @@ spec fn assigned(outcome: Outcome, warehouse: Int, sku: Text) -> Int {
 // that waits keeps every row.
 spec fn is_outcome_of(outcome: Outcome, rows: [Row], columns: Columns) -> Bool {
   match outcome {
-    :ships(shipment) => columns.are_charges_of(rows, shipment.order.charges)
+    :ships(shipment) => columns.are_sound(rows)
+      and columns.are_charges_of(rows, shipment.order.charges)
       and columns.is_heading_of(rows[0], shipment.order)
     :waits(kept, _) => kept == rows
   }

@@ -13,6 +13,10 @@ Mistake is Shown {
 pub data Row { line: Int, cells: List<Text> }
 pub data Column { name: Text, index: Size }
 
+pub spec fn Column.is_among(self, names: [Text]) -> Bool {
+  @index < names.size and names[@index] == @name
+}
+
 // Column names are in lower case, and cells are as they were written.
 pub data Sheet { names: List<Text>, rows: List<Row> }
 
@@ -33,10 +37,15 @@ fn read_rows(text: Str) -> Sheet {
 }
 
 pub fn Sheet.optional_column(self, name: Str) -> Column? {
+  claim (result is none) == not @names.any(each => each == name)
+  claim if result is some(column) { column.name == name and column.is_among(@names) }
+
   Column { name, index: try @names.find_where(each => each == name) }
 }
 
 pub fn Sheet.column(self, name: Str) -> Column {
+  claim if succeeds { result.name == name and result.is_among(@names) }
+
   @optional_column(name) else fail Mistake { line: 1, message: "there's no column named {name}" }
 }
 
