@@ -1,16 +1,45 @@
 // The bundle table, and breaking a bundle up into the things that warehouses stock.
 import graph { Graph }
 import ./money
-import ./orders { Item, Quantity, cents_in }
+import ./orders { Item, Quantity, cents_in, units_of }
 import ./sheet { Column, Mistake, Row, Sheet }
 
 // A part's weight sets its share of the bundle's price.
 data Part { sku: Text, quantity: Quantity, weight: Int }
 
-// A bundle's rank is higher than that of any bundle inside it.
-data Bundle { parts: List<Part>, rank: Int }
+data Bundle { parts: List<Part>, rank: Size }
 
+// A bundle's rank is higher than that of anything inside it, so none contains itself.
 pub type Bundles { by_sku: Map<Text, Bundle> = Map() }
+  where every _, bundle in by_sku {
+    every part in bundle.parts { rank_in(by_sku, part.sku) < bundle.rank }
+  }
+
+fn rank_in(by_sku: Map<Text, Bundle>, sku: Str) -> Int { by_sku.get(sku)?.rank else -1 }
+
+pub spec fn Bundles.is_bundle(self, sku: Str) -> Bool { @by_sku.has(sku) }
+
+// How many units of a product one `sku` comes to, once every bundle in it is opened.
+pub spec fn Bundles.units_in_one(self, sku: Str, product: Text) -> Int {
+  decreases (rank_in(@by_sku, sku) + 1, 0)
+
+  bundle = @by_sku.get(sku) else return if sku == product { 1 } else { 0 }
+  @units_in_parts(bundle.parts, bundle.rank, product)
+}
+
+// `rank` is only here to show that the recursion ends.
+spec fn Bundles.units_in_parts(self, parts: [Part], rank: Int, product: Text) -> Int {
+  require rank >= 0, every part in parts { rank_in(@by_sku, part.sku) < rank }
+  decreases (rank, parts.size)
+
+  last = parts.last() else return 0
+  @units_in_parts(parts[..parts.size - 1], rank, product)
+    + last.quantity * @units_in_one(last.sku, product)
+}
+
+pub spec fn Bundles.units_in(self, items: [Item], product: Text) -> Int {
+  items.sum(item => item.quantity * @units_in_one(item.sku, product))
+}
 
 pub fn Bundles.empty() -> Bundles { Bundles {} }
 
@@ -76,24 +105,60 @@ pub data TooMany { sku: Text }
 // Replaces each bundle by its parts, and those that are bundles by theirs.
 pub fn Bundles.break_up(self, items: [Item]) -> List<Item> {
   claim if succeeds { cents_in(result) == cents_in(items) }
+  claim if succeeds {
+    every product: Text { units_of(result, product) == @units_in(items, product) }
+  }
+
+  // An item that isn't a bundle is left as it is, and can't be the cause of a failure.
+  claim if succeeds {
+    every item in items { @is_bundle(item.sku) or result.has(item) }
+  }
+
+  claim if fails {
+    any item in items { @is_bundle(item.sku) }
+  }
 
   var loose = List<Item>()
-  for item in items { loose.append(@parts_of(item)) }
+  for at, item in items {
+    invariant every product: Text { units_of(loose, product) == @units_in(items[..at], product) }
+    invariant every each in items[..at] { @is_bundle(each.sku) or loose.has(each) }
+
+    loose.append(@parts_of(item))
+  }
+
   loose
 }
 
 // Opening the outermost bundle first opens each just once, however many others it's inside.
 fn Bundles.parts_of(self, item: Item) -> List<Item> {
   claim if succeeds { cents_in(result) == item.amount.units }
+  claim if succeeds {
+    every product: Text {
+      units_of(result, product) == item.quantity * @units_in_one(item.sku, product)
+    }
+  }
+
+  claim if not @is_bundle(item.sku) { succeeds and result == [item] }
 
   var parts: List<Item> = [item]
-  while parts.find_max_by(part => @by_sku.get(part.sku)?.rank else -1) is some(outermost) {
+  while parts.find_max_by(part => rank_in(@by_sku, part.sku)) is some(outermost) {
     invariant cents_in(parts) == item.amount.units
+    invariant @is_bundle(item.sku) or parts == [item]
+    invariant every product: Text {
+      @units_in(parts, product) == item.quantity * @units_in_one(item.sku, product)
+    }
 
     bundle = @by_sku.get(parts[outermost].sku) else break
     whole = parts.remove(outermost)
     amounts = money.share(whole.amount, bundle.parts.map(part => part.weight))
+    spec others = parts
     for index, part in bundle.parts {
+      invariant every product: Text {
+        @units_in(parts, product)
+          == @units_in(others, product)
+            + whole.quantity * @units_in_parts(bundle.parts[..index], bundle.rank, product)
+      }
+
       invariant cents_in(parts) + amounts[index..].sum(each => each.units) == item.amount.units
 
       quantity = whole.quantity.checked_mul(part.quantity) else fail TooMany { sku: part.sku }
@@ -101,10 +166,21 @@ fn Bundles.parts_of(self, item: Item) -> List<Item> {
     }
   }
 
+  prove every part in parts { not @is_bundle(part.sku) }
   parts
 }
 
 fn add(edit items: List<Item>, take item: Item) {
+  claim if succeeds {
+    every bundles: Bundles {
+      every product: Text {
+        bundles.units_in(items, product)
+          == bundles.units_in(old items, product)
+            + (old item).quantity * bundles.units_in_one((old item).sku, product)
+      }
+    }
+  }
+
   claim if succeeds {
     cents_in(items) == cents_in(old items) + (old item).amount.units
   }
