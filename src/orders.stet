@@ -140,7 +140,7 @@ spec fn Columns.amount_in(self, row: Row) -> Int {
   @quantity_in(row) * (row.cents_in(@unit_price) else 0)
 }
 
-spec fn Columns.is_item_of(self, row: Row, item: Item) -> Bool {
+pub spec fn Columns.is_item_of(self, row: Row, item: Item) -> Bool {
   item.sku == @sku_in(row)
     and item.quantity == @quantity_in(row)
     and item.amount.units == @amount_in(row)

@@ -1,6 +1,6 @@
 // Decides, for each order in turn, which parcels it goes in or why it has to wait.
 import ./bundles { Bundles }
-import ./orders { Columns, Export, Item, Order }
+import ./orders { Columns, Export, Item, Order, units_of }
 import ./regions { Distances, Region }
 import ./routing { Offer }
 import ./sheet { Row }
@@ -15,13 +15,32 @@ spec fn assigned(outcome: Outcome, warehouse: Int, sku: Text) -> Int {
   if outcome is :ships(shipment) { units_from(shipment.parcels, warehouse, sku) } else { 0 }
 }
 
-// An order that ships has the id and address of its first row, and the charges of its rows. One
-// that waits keeps every row.
-spec fn is_outcome_of(outcome: Outcome, rows: [Row], columns: Columns) -> Bool {
+// How many units of a product an order's rows ask for, with each bundle counted as its parts.
+spec fn units_ordered(rows: [Row], columns: Columns, bundles: Bundles, sku: Text) -> Int {
+  rows.sum(row => columns.quantity_in(row) * bundles.units_in_one(columns.sku_in(row), sku))
+}
+
+// An order that ships has no mistake in its rows, and goes to the address on the first of them.
+// Its parcels add back to the quantities and charges that the rows give.
+spec fn is_shipment_of(
+  shipment: Shipment,
+  rows: [Row],
+  columns: Columns,
+  bundles: Bundles,
+) -> Bool {
+  columns.are_sound(rows)
+    and columns.is_heading_of(rows[0], shipment.order)
+    and columns.are_charges_of(rows, shipment.order.charges)
+    and every sku: Text {
+      shipment.parcels.sum(parcel => units_of(parcel.items, sku))
+        == units_ordered(rows, columns, bundles, sku)
+    }
+}
+
+// An order that waits keeps every row.
+spec fn is_outcome_of(outcome: Outcome, rows: [Row], columns: Columns, bundles: Bundles) -> Bool {
   match outcome {
-    :ships(shipment) => columns.are_sound(rows)
-      and columns.are_charges_of(rows, shipment.order.charges)
-      and columns.is_heading_of(rows[0], shipment.order)
+    :ships(shipment) => is_shipment_of(shipment, rows, columns, bundles)
     :waits(kept, _) => kept == rows
   }
 }
@@ -38,7 +57,7 @@ pub fn split(export: Export, tables: Tables) -> List<Outcome> {
   // Every order has exactly one outcome.
   claim result.size == export.rows_by_order.size
   claim every i, rows in export.rows_by_order.values() {
-    is_outcome_of(result[i], rows, export.columns)
+    is_outcome_of(result[i], rows, export.columns, tables.bundles)
   }
 
   spec groups = export.rows_by_order.values()
@@ -65,7 +84,7 @@ fn decide(
   distances: Distances,
   edit warehouses: [Warehouse],
 ) -> Outcome {
-  claim is_outcome_of(result, rows, columns)
+  claim is_outcome_of(result, rows, columns, bundles)
   claim every at in 0..warehouses.size {
     every sku: Text {
       assigned(result, at, sku) + warehouses[at].on_hand(sku) == (old warehouses)[at].on_hand(sku)
@@ -73,12 +92,33 @@ fn decide(
   }
 
   ordered = columns.read_order(rows) catch mistake { return :waits(rows, "{mistake}") }
+  prove every sku: Text {
+    bundles.units_in(ordered.items, sku) == units_ordered(rows, columns, bundles, sku)
+  } by {
+    items_count_as_rows(ordered.items, rows, columns, bundles, sku)
+  }
+
   items = bundles.break_up(ordered.items) catch _ { return :waits(rows, too_many) }
   needs = needs_of(items) else return :waits(rows, too_many)
   offers = offers_for(needs, ordered.region, distances, warehouses)
   route =
     routing.choose(offers, needs.values()) else return :waits(rows, shortage(needs, warehouses))
   :ships(Shipment.pack(Order { ..ordered, items }, route, edit warehouses))
+}
+
+proof fn items_count_as_rows(
+  items: [Item],
+  rows: [Row],
+  columns: Columns,
+  bundles: Bundles,
+  sku: Text,
+) {
+  require items.size == rows.size, every i, row in rows { columns.is_item_of(row, items[i]) }
+  claim bundles.units_in(items, sku) == units_ordered(rows, columns, bundles, sku)
+
+  if rows.size > 0 {
+    items_count_as_rows(items[..items.size - 1], rows[..rows.size - 1], columns, bundles, sku)
+  }
 }
 
 const too_many = "the order has too many units to count"
