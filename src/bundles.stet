@@ -7,7 +7,7 @@ import ./sheet { Column, Mistake, Row, Sheet }
 // A part's weight sets its share of the bundle's price.
 data Part { sku: Text, quantity: Quantity, weight: Int }
 
-data Bundle { parts: List<Part>, rank: Size }
+data Bundle { parts: List<Part>, rank: Size } where not parts.is_empty()
 
 // A bundle's rank is higher than that of anything inside it, so none contains itself.
 pub type Bundles { by_sku: Map<Text, Bundle> = Map() }
@@ -104,7 +104,10 @@ pub data TooMany { sku: Text }
 
 // Replaces each bundle by its parts, and those that are bundles by theirs.
 pub fn Bundles.break_up(self, items: [Item]) -> List<Item> {
-  claim if succeeds { cents_in(result) == cents_in(items) }
+  claim if succeeds {
+    cents_in(result) == cents_in(items) and result.size >= items.size
+  }
+
   claim if succeeds {
     every product: Text { units_of(result, product) == @units_in(items, product) }
   }
@@ -121,6 +124,7 @@ pub fn Bundles.break_up(self, items: [Item]) -> List<Item> {
   var loose = List<Item>()
   for at, item in items {
     invariant every product: Text { units_of(loose, product) == @units_in(items[..at], product) }
+    invariant loose.size >= at
     invariant every each in items[..at] { @is_bundle(each.sku) or loose.has(each) }
 
     loose.append(@parts_of(item))
@@ -131,7 +135,10 @@ pub fn Bundles.break_up(self, items: [Item]) -> List<Item> {
 
 // Opening the outermost bundle first opens each just once, however many others it's inside.
 fn Bundles.parts_of(self, item: Item) -> List<Item> {
-  claim if succeeds { cents_in(result) == item.amount.units }
+  claim if succeeds {
+    cents_in(result) == item.amount.units and not result.is_empty()
+  }
+
   claim if succeeds {
     every product: Text {
       units_of(result, product) == item.quantity * @units_in_one(item.sku, product)
@@ -142,7 +149,7 @@ fn Bundles.parts_of(self, item: Item) -> List<Item> {
 
   var parts: List<Item> = [item]
   while parts.find_max_by(part => rank_in(@by_sku, part.sku)) is some(outermost) {
-    invariant cents_in(parts) == item.amount.units
+    invariant cents_in(parts) == item.amount.units and not parts.is_empty()
     invariant @is_bundle(item.sku) or parts == [item]
     invariant every product: Text {
       @units_in(parts, product) == item.quantity * @units_in_one(item.sku, product)
@@ -159,6 +166,7 @@ fn Bundles.parts_of(self, item: Item) -> List<Item> {
             + whole.quantity * @units_in_parts(bundle.parts[..index], bundle.rank, product)
       }
 
+      invariant index == 0 or not parts.is_empty()
       invariant cents_in(parts) + amounts[index..].sum(each => each.units) == item.amount.units
 
       quantity = whole.quantity.checked_mul(part.quantity) else fail TooMany { sku: part.sku }

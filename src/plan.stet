@@ -2,9 +2,9 @@
 import ./bundles { Bundles }
 import ./orders { Columns, Export, Item, Order, units_of }
 import ./regions { Distances, Region }
-import ./routing { Offer }
+import ./routing { Offer, are_offers, fills, is_route, supply }
 import ./sheet { Row }
-import ./shipments { Shipment, units_from }
+import ./shipments { Shipment, can_send, on_hand_along, units_from }
 import ./stock { Warehouse }
 
 pub data Tables { warehouses: List<Warehouse>, bundles: Bundles, distances: Distances }
@@ -103,6 +103,7 @@ fn decide(
   offers = offers_for(needs, ordered.region, distances, warehouses)
   route =
     routing.choose(offers, needs.values()) else return :waits(rows, shortage(needs, warehouses))
+  proof fills_if_can_send(route, offers, needs, items, warehouses)
   :ships(Shipment.pack(Order { ..ordered, items }, route, edit warehouses))
 }
 
@@ -123,10 +124,46 @@ proof fn items_count_as_rows(
 
 const too_many = "the order has too many units to count"
 
+spec fn are_needs_of(needs: Map<Text, Int>, items: [Item]) -> Bool {
+  (every sku: Text { (needs.get(sku) else 0) == units_of(items, sku) })
+    and (every _, need in needs { need > 0 })
+    and (needs.size == 0) == (items.size == 0)
+}
+
+spec fn offer_their_stock(offers: [Offer], needs: Map<Text, Int>, warehouses: [Warehouse]) -> Bool {
+  offers.size == warehouses.size
+    and are_offers(offers, needs.values())
+    and every at, offer in offers {
+      every product, sku in needs.keys() { offer.units[product] == warehouses[at].on_hand(sku) }
+    }
+}
+
+proof fn fills_if_can_send(
+  route: [Size],
+  offers: [Offer],
+  needs: Map<Text, Int>,
+  items: [Item],
+  warehouses: [Warehouse],
+) {
+  require are_needs_of(needs, items), offer_their_stock(offers, needs, warehouses)
+  claim fills(offers, route, needs.values()) == can_send(route, warehouses, items)
+
+  prove every product, sku in needs.keys() {
+    supply(offers, route, product) == on_hand_along(route, warehouses, sku)
+  }
+
+  prove every product, sku in needs.keys() { needs.values()[product] == units_of(items, sku) }
+  prove every sku: Text { on_hand_along(route, warehouses, sku) >= 0 }
+}
+
 // Returns the units of each product, or none if there are too many in all to count.
 fn needs_of(items: [Item]) -> Map<Text, Int>? {
+  claim if result is some(needs) { are_needs_of(needs, items) }
+
   var needs = Map<Text, Int>(), total = 0
-  for item in items {
+  for at, item in items {
+    invariant are_needs_of(needs, items[..at])
+
     total = try total.checked_add(item.quantity)
     needs.get_or_insert(item.sku, 0) += item.quantity
   }
@@ -140,6 +177,8 @@ fn offers_for(
   distances: Distances,
   warehouses: [Warehouse],
 ) -> List<Offer> {
+  claim offer_their_stock(result, needs, warehouses)
+
   List.filled_by(warehouses.size, at => Offer {
     warehouse: at,
     distance: distances.between(region, warehouses[at].region),

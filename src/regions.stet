@@ -11,6 +11,7 @@ pub fn Region.named(name: Str) -> Region { Region(unicode.name_key(name)) }
 pub type Distance = i128
 
 pub type Distances { listed: Map<(Region, Region), Distance> = Map(), unlisted: Distance = 1 }
+  claim @unlisted > 0 and every _, distance in @listed { 0 <= distance < @unlisted }
 
 // With no table, an order's own region is near, and all the others are equally far.
 pub fn Distances.unknown() -> Distances { Distances {} }
@@ -36,5 +37,7 @@ pub fn Distances.of(sheet: Sheet) -> Distances {
 
 // Two different regions that the table leaves out are farther apart than any that it lists.
 pub fn Distances.between(self, order: Region, warehouse: Region) -> Distance {
+  claim result >= 0
+
   @listed.get((order, warehouse)) else if order == warehouse { 0 } else { @unlisted }
 }

@@ -1,6 +1,7 @@
 // Packs one order into parcels.
 import ./money { Cents, Charges, Goods }
 import ./orders { Item, Order, cents_in, units_of }
+import ./routing { is_route }
 import ./stock { Warehouse }
 
 // `warehouse` is a position in the list of warehouses.
@@ -27,10 +28,22 @@ pub spec fn units_from(parcels: [Parcel], warehouse: Int, sku: Text) -> Int {
   parcels.sum(parcel => if parcel.warehouse == warehouse { units_of(parcel.items, sku) } else { 0 })
 }
 
-// Takes all that it can from each warehouse on the route in turn. Together they have to be enough.
+pub spec fn on_hand_along(route: [Size], warehouses: [Warehouse], sku: Text) -> Int {
+  route.sum(at => if at < warehouses.size { warehouses[at].on_hand(sku) } else { 0 })
+}
+
+pub spec fn can_send(route: [Size], warehouses: [Warehouse], items: [Item]) -> Bool {
+  every sku: Text {
+    units_of(items, sku) <= on_hand_along(route, warehouses, sku)
+  }
+}
+
+// Takes all that it can from each warehouse on the route in turn.
 pub fn Shipment.pack(take order: Order, route: [Size], edit warehouses: [Warehouse]) -> Shipment {
   proved require cents_in(order.items) == order.charges.subtotal.units
+  proved require is_route(route, warehouses.size) and can_send(route, warehouses, order.items)
   claim result.order == old order
+  claim result.parcels.map(parcel => parcel.warehouse) == route
 
   // Whatever goes into a parcel comes out of its warehouse's stock.
   claim every at in 0..warehouses.size {
@@ -48,6 +61,8 @@ pub fn Shipment.pack(take order: Order, route: [Size], edit warehouses: [Warehou
 
 // Returns parcels that have their items, but no charges yet.
 fn pick_along(route: [Size], items: [Item], edit warehouses: [Warehouse]) -> List<Parcel> {
+  proved require is_route(route, warehouses.size) and can_send(route, warehouses, items)
+  claim result.map(parcel => parcel.warehouse) == route
   claim result.sum(parcel => cents_in(parcel.items)) == cents_in(items)
   claim every sku: Text {
     result.sum(parcel => units_of(parcel.items, sku)) == units_of(items, sku)
@@ -60,18 +75,33 @@ fn pick_along(route: [Size], items: [Item], edit warehouses: [Warehouse]) -> Lis
   }
 
   var wanted = copy items, parcels = List<Parcel>()
-  for warehouse in route {
+  for done, warehouse in route {
+    invariant parcels.map(parcel => parcel.warehouse) == route[..done]
+    invariant every at in 0..warehouses.size {
+      route[..done].has(at) or identical(warehouses[at], (old warehouses)[at])
+    }
+
+    invariant every sku: Text {
+      units_of(wanted, sku)
+        == max(0, units_of(items, sku) - on_hand_along(route[..done], old warehouses, sku))
+    }
+
     invariant parcels.sum(parcel => cents_in(parcel.items)) + cents_in(wanted) == cents_in(items)
     invariant every sku: Text {
       parcels.sum(parcel => units_of(parcel.items, sku)) + units_of(wanted, sku)
         == units_of(items, sku)
     }
 
+    prove not route[..done].has(warehouse)
     picked = warehouses[warehouse].pick(edit wanted)
     parcels.push(Parcel { warehouse, items: picked, charges: no_charges })
   }
 
-  if not wanted.is_empty() { panic("the route's warehouses can fill the order") }
+  // Nothing is left unpicked.
+  prove wanted.is_empty() by {
+    if wanted.size > 0 { prove units_of(wanted, wanted[0].sku) > 0 }
+  }
+
   parcels
 }
 

@@ -55,6 +55,9 @@ pub fn Warehouse.pick(edit self, edit wanted: List<Item>) -> List<Item> {
     units_of(result, sku) + units_of(wanted, sku) == units_of(old wanted, sku)
   }
 
+  // It sends all that it can.
+  claim every sku: Text { @on_hand(sku) == 0 or units_of(wanted, sku) == 0 }
+
   claim cents_in(result) + cents_in(wanted) == cents_in(old wanted)
 
   var picked = List<Item>(), left = List<Item>()
@@ -67,6 +70,7 @@ pub fn Warehouse.pick(edit self, edit wanted: List<Item>) -> List<Item> {
       units_of(picked, sku) + units_of(left, sku) == units_of(wanted[..at], sku)
     }
 
+    invariant every sku: Text { @on_hand(sku) == 0 or units_of(left, sku) == 0 }
     invariant cents_in(picked) + cents_in(left) == cents_in(wanted[..at])
 
     on_hand = @on_hand(item.sku)
