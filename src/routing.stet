@@ -2,6 +2,8 @@
 //
 // This is a set cover problem, so the search is exact but can take exponential time. Its bounds
 // keep that from showing until an order needs a dozen or so parcels out of many warehouses.
+part routing_proofs
+
 import ./regions { Distance }
 
 // What one warehouse could send. `units` has a count for each product in the order.
@@ -11,12 +13,11 @@ data Route { warehouses: List<Size>, distance: Distance }
 
 // There's an offer for each warehouse, in order, and it has a count for each product.
 pub spec fn are_offers(offers: [Offer], needs: [Int]) -> Bool {
-  every at, offer in offers {
-    offer.warehouse == at
-      and offer.distance >= 0
-      and offer.units.size == needs.size
-      and every count in offer.units { count >= 0 }
-  }
+  every at, offer in offers { offer.warehouse == at and offer.is_plain(needs.size) }
+}
+
+spec fn Offer.is_plain(self, products: Int) -> Bool {
+  @distance >= 0 and @units.size == products and every count in @units { count >= 0 }
 }
 
 // A route names only warehouses that exist, and each at most once.
@@ -28,8 +29,18 @@ pub spec fn supply(offers: [Offer], route: [Size], product: Int) -> Int {
   route.sum(at => offers.get(at)?.units.get(product) else 0)
 }
 
+pub spec fn distance_of(offers: [Offer], route: [Size]) -> Int {
+  route.sum(at => offers.get(at)?.distance else 0)
+}
+
 pub spec fn fills(offers: [Offer], route: [Size], needs: [Int]) -> Bool {
   every product, need in needs { supply(offers, route, product) >= need }
+}
+
+// Says that `route` has fewer parcels than `rival`, or as many and no more distance.
+pub spec fn is_no_worse(offers: [Offer], route: [Size], rival: [Size]) -> Bool {
+  route.size < rival.size
+    or (route.size == rival.size and distance_of(offers, route) <= distance_of(offers, rival))
 }
 
 // Returns the warehouses to use, nearest first, or none if all of them together have too little.
@@ -41,44 +52,30 @@ pub fn choose(offers: [Offer], needs: [Int]) -> List<Size>? {
     every i in 1..route.size { offers[route[i - 1]].distance <= offers[route[i]].distance }
   }
 
+  // If any route can fill the order, the chosen one is at least as good.
+  claim every rival: List<Size> {
+    if is_route(rival, offers.size) and fills(offers, rival, needs) {
+      result is some(route) and is_no_worse(offers, route, rival)
+    }
+  }
+
   nearest_first = useful_offers(offers, needs).sorted_by(offer => offer.distance)
+  proof rivals_are_met(offers, needs, useful_offers(offers, needs), nearest_first)
   if not might_fill(nearest_first, needs, nearest_first.size) { return none }
 
   for parcels in 1..=nearest_first.size {
+    invariant are_too_few(parcels - 1, nearest_first, needs)
+
     var best: Route? = none
     start = Route { warehouses: [], distance: 0 }
     search(nearest_first, needs, parcels, start, edit best, proof_only(offers))
+    proof fewest_are_found(nearest_first, needs, parcels, best)
     if best is some(route) {
       return route.warehouses.sorted_by(at => (offers[at].distance, at))
     }
   }
 
   panic("all the warehouses together can fill the order")
-}
-
-// Says that `offers` is what's left of `all` after the route `so_far`: some of the other
-// warehouses, each once, with no more than it offered.
-spec fn are_left_of(offers: [Offer], all: [Offer], so_far: [Size], needs: [Int]) -> Bool {
-  (every at in so_far { at < all.size })
-    and (every offer in offers { is_part_of(offer, all, needs.size) })
-    and every at: Size {
-      so_far.count_of(at) + offers.count(offer => offer.warehouse == at) <= 1
-    }
-}
-
-spec fn is_part_of(offer: Offer, all: [Offer], products: Int) -> Bool {
-  all.get(offer.warehouse) is some(whole)
-    and offer.distance == whole.distance
-    and offer.units.size == products
-    and whole.units.size == products
-    and every product in 0..products { offer.units[product] <= whole.units[product] }
-}
-
-// Says that the route has all that `so_far` has, and what's still needed too.
-spec fn completes(route: Route, so_far: Route, needs: [Int], all: [Offer]) -> Bool {
-  is_route(route.warehouses, all.size) and every product, need in needs {
-    supply(all, route.warehouses, product) >= supply(all, so_far.warehouses, product) + need
-  }
 }
 
 // Looks for a nearer route than `best` that adds exactly `parcels` of the offers to `so_far`.
@@ -91,40 +88,62 @@ fn search(
   edit best: Route?,
   all: ProofOnly<[Offer]>,
 ) {
-  proved require are_left_of(offers, all, so_far.warehouses, needs)
-  claim best == old best or (best is some(found) and completes(found, so_far, needs, all))
+  proved require parcels >= 1 and so_far.distance == distance_of(all, so_far.warehouses)
+  proved require are_left_of(offers, all, so_far.warehouses, needs) and are_ready(offers, needs)
+  claim best == old best or completes(best, so_far, needs, parcels, all)
+  claim is_as_near(best, old best)
+  claim none_is_nearer(best, so_far.distance, old offers, needs, parcels)
 
   while offers.size >= parcels {
-    invariant are_left_of(offers, all, so_far.warehouses, needs)
-    invariant best == old best or (best is some(found) and completes(found, so_far, needs, all))
+    invariant are_left_of(offers, all, so_far.warehouses, needs) and are_ready(offers, needs)
+    invariant best == old best or completes(best, so_far, needs, parcels, all)
+    invariant is_as_near(best, old best)
+    invariant nearer_are_among(offers, best, so_far.distance, old offers, needs, parcels)
 
+    proof nearest_bound_every_goal(offers, parcels)
     least_distance = so_far.distance + offers[..parcels].sum(offer => offer.distance)
     if not is_improvement(least_distance, best) { return }
     if not might_fill(offers, needs, parcels) { return }
 
     // Try the routes that have this offer now, and those that don't in later rounds.
-    offer = offers.remove(next_to_try(offers, needs))
+    spec untried = offers
+    spec best_before = best
+    next = next_to_try(offers, needs)
+    offer = offers.remove(next)
     route = Route {
       warehouses: so_far.warehouses + [offer.warehouse],
       distance: so_far.distance + offer.distance,
     }
 
     still_needed = List.filled_by(needs.size, product => needs[product] - offer.units[product])
-    prove is_part_of(offer, all, needs.size)
-    prove are_left_of(offers, all, route.warehouses, still_needed)
-    prove every product in 0..needs.size {
-      supply(all, route.warehouses, product)
-        >= supply(all, so_far.warehouses, product) + offer.units[product]
-    }
-
+    proof stay_ready(untried, next, needs)
+    proof stay_left(untried, next, all, so_far.warehouses, needs)
     if still_needed.all(need => need == 0) {
       if is_improvement(route.distance, best) { best = route }
     } else if parcels > 1 {
-      search(useful_offers(offers, still_needed), still_needed, parcels - 1, route, edit best, all)
+      useful = useful_offers(offers, still_needed)
+      proof alike_take_as_many(useful, offers, still_needed)
+      search(useful, still_needed, parcels - 1, route, edit best, all)
     }
 
+    prove none_is_nearer(best, so_far.distance + offer.distance, offers, still_needed, parcels - 1)
+    prove is_as_near(best, best_before)
+    proof round_loses_nothing(
+      old offers,
+      untried,
+      next,
+      best_before,
+      best,
+      so_far.distance,
+      needs,
+      still_needed,
+      parcels,
+    )
     offers.retain(other => not offer.is_as_good_as(other))
+    prove offers == not_outdone(untried.without(next), offer)
   }
+
+  proof nearest_bound_every_goal(offers, parcels)
 }
 
 fn is_improvement(distance: Distance, best: Route?) -> Bool {
@@ -141,8 +160,18 @@ fn useful_offers(offers: [Offer], needs: [Int]) -> List<Offer> {
     result.count(offer => offer.warehouse == at) <= offers.count(offer => offer.warehouse == at)
   }
 
+  claim are_alike(result, offers, needs)
+  claim if is_nearest_first(offers) { is_nearest_first(result) }
+
   var useful = List<Offer>()
   for index, offer in offers {
+    invariant are_alike(useful, offers[..index], needs)
+    invariant if is_nearest_first(offers) {
+      is_nearest_first(useful) and every cut in useful {
+        every later in offers[index..] { cut.distance <= later.distance }
+      }
+    }
+
     invariant every cut in useful {
       any each in offers { is_cut_from(cut, each, needs) }
     }
@@ -153,6 +182,7 @@ fn useful_offers(offers: [Offer], needs: [Int]) -> List<Offer> {
     }
 
     units = List.filled_by(needs.size, product => min(offer.units[product], needs[product]))
+    proof cut_is_alike(useful, offers[..index], offer, Offer { ..offer, units }, needs)
     if units.any(count => count > 0) { useful.push(Offer { ..offer, units }) }
   }
 
@@ -170,6 +200,8 @@ spec fn is_cut_from(cut: Offer, offer: Offer, needs: [Int]) -> Bool {
 
 // A route that has `other` and lacks this offer would be no worse with the two swapped.
 fn Offer.is_as_good_as(self, other: Offer) -> Bool {
+  claim if @is_plain(other.units.size) { result == outdoes(self, other) }
+
   if @distance > other.distance { return false }
   for product, count in @units {
     if count < other.units[product] { return false }
@@ -180,6 +212,8 @@ fn Offer.is_as_good_as(self, other: Offer) -> Bool {
 
 // Returns the nearest offer of the product that has the fewest, since every route has one of those.
 fn next_to_try(offers: [Offer], needs: [Int]) -> Size {
+  claim result < offers.size
+
   products = List.filled_by(needs.size, product => product).filter(product => needs[product] > 0)
   scarcest = products.min_by(product => offers.count(offer => offer.units[product] > 0))
     else panic("something is still needed")
@@ -188,20 +222,32 @@ fn next_to_try(offers: [Offer], needs: [Int]) -> Size {
 
 // Returns false if even the largest offers have too little, of one product or of all together.
 fn might_fill(offers: [Offer], needs: [Int], parcels: Int) -> Bool {
+  proved require parcels >= 0 and every offer in offers { offer.is_plain(needs.size) }
+  claim result or are_too_few(parcels, offers, needs)
+
   for product, need in needs {
-    if need > 0 and sum_of_largest(offers, parcels, offer => offer.units[product]) < need {
-      return false
-    }
+    if need <= 0 { continue }
+    counts = offers.map(offer => i128(offer.units[product]))
+    proof product_bounds_every_goal(offers, counts, needs, parcels, product)
+    if sum_of_largest(counts, parcels) < need { return false }
   }
 
-  sum_of_largest(offers, parcels, offer => total(offer.units)) >= total(needs)
+  totals = offers.map(offer => total(offer.units))
+  proof total_bounds_every_goal(offers, totals, needs, parcels)
+  sum_of_largest(totals, parcels) >= total(needs)
 }
 
-fn total(counts: [Int]) -> i128 { counts.sum(count => i128(count)) }
+fn total(counts: [Int]) -> i128 {
+  claim result == counts.sum()
 
-fn sum_of_largest(offers: [Offer], count: Int, measure: fn(Offer) -> i128) -> i128 {
-  var sizes = offers.map(measure)
+  counts.sum(count => i128(count))
+}
+
+fn sum_of_largest(take sizes: List<i128>, count: Int) -> i128 {
+  claim result >= most_of(old sizes, count)
+
   sizes.retain(size => size > 0)
   if sizes.size > count { sizes.sort() }
+  proof if count > 0 { last_are_most(old sizes, sizes, count) }
   sizes.last_items(count).sum()
 }
