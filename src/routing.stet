@@ -63,7 +63,8 @@ pub fn choose(offers: [Offer], needs: [Int]) -> List<Size>? {
   proof rivals_are_met(offers, needs, useful_offers(offers, needs), nearest_first)
   if not might_fill(nearest_first, needs, nearest_first.size) { return none }
 
-  for parcels in 1..=nearest_first.size {
+  proof all_together_meet(nearest_first, needs)
+  for parcels in 1..nearest_first.size + 1 {
     invariant are_too_few(parcels - 1, nearest_first, needs)
 
     var best: Route? = none
@@ -75,6 +76,7 @@ pub fn choose(offers: [Offer], needs: [Int]) -> List<Size>? {
     }
   }
 
+  prove false  // The last round allows every offer, so it finds a route.
   panic("all the warehouses together can fill the order")
 }
 
@@ -224,10 +226,16 @@ fn next_to_try(offers: [Offer], needs: [Int]) -> Size {
 fn might_fill(offers: [Offer], needs: [Int], parcels: Int) -> Bool {
   proved require parcels >= 0 and every offer in offers { offer.is_plain(needs.size) }
   claim result or are_too_few(parcels, offers, needs)
+  claim if result {
+    every product, need in needs { need <= on_offer(offers, product) }
+  }
 
   for product, need in needs {
+    invariant every done in 0..product { needs[done] <= on_offer(offers, done) }
+
     if need <= 0 { continue }
     counts = offers.map(offer => i128(offer.units[product]))
+    prove counts.sum(count => max(count, 0)) == on_offer(offers, product)
     proof product_bounds_every_goal(offers, counts, needs, parcels, product)
     if sum_of_largest(counts, parcels) < need { return false }
   }
@@ -244,10 +252,12 @@ fn total(counts: [Int]) -> i128 {
 }
 
 fn sum_of_largest(take sizes: List<i128>, count: Int) -> i128 {
-  claim result >= most_of(old sizes, count)
+  proved require count >= 0
+  claim most_of(old sizes, count) <= result <= (old sizes).sum(size => max(size, 0))
 
   sizes.retain(size => size > 0)
   if sizes.size > count { sizes.sort() }
   proof if count > 0 { last_are_most(old sizes, sizes, count) }
+  proof last_are_some(old sizes, sizes, max(sizes.size - count, 0))
   sizes.last_items(count).sum()
 }

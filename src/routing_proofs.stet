@@ -69,6 +69,21 @@ proof fn all_are_enough(offers: [Offer], goal: Goal, parcels: Int) {
   }
 }
 
+spec fn on_offer(offers: [Offer], product: Int) -> Int {
+  offers.sum(offer => offer.units_of(product))
+}
+
+proof fn all_together_meet(offers: [Offer], needs: [Int]) {
+  require every product, need in needs { need <= on_offer(offers, product) }
+  claim can_meet(offers, goal_of(needs, offers.size, offers.sum(offer => max(offer.distance, 0))))
+
+  if offers.last() is some(last) {
+    others = offers[..offers.size - 1]
+    rest = goal_of(needs, offers.size, offers.sum(offer => max(offer.distance, 0))).after(last)
+    all_together_meet(others, rest.needs)
+  }
+}
+
 proof fn either_first(goal: Goal, a: Offer, b: Offer) {
   claim goal.after(a).after(b) == goal.after(b).after(a)
 
@@ -330,6 +345,16 @@ proof fn last_are_most(sizes: [Int], sorted: [Int], count: Int) {
   prove excess(sorted[..start], level) == 0
   all_above(sorted[start..], level)
   prove excess(sorted, level) == excess(sorted[..start], level) + excess(sorted[start..], level)
+}
+
+proof fn last_are_some(sizes: [Int], sorted: [Int], start: Int) {
+  require is_permutation(sorted, sizes.filter(size => size > 0)), 0 <= start <= sorted.size
+  claim sorted[start..].sum() <= sizes.sum(size => max(size, 0))
+
+  prove every size in sorted { size > 0 }
+  prove sizes.filter(size => size > 0).sum() == sizes.sum(size => max(size, 0))
+  prove sorted.sum() == sorted[..start].sum() + sorted[start..].sum()
+  prove sorted[..start].sum() >= 0
 }
 
 proof fn all_above(sizes: [Int], level: Int) {
