@@ -1,8 +1,10 @@
 // Decides, for each order in turn, which parcels it goes in or why it has to wait.
+part plan_proofs
+
 import ./bundles { Bundles }
 import ./orders { Columns, Export, Item, Order, units_of }
 import ./regions { Distances, Region }
-import ./routing { Offer, are_offers, fills, is_route, supply }
+import ./routing { Offer, are_offers, distance_of, fills, is_route, supply }
 import ./sheet { Row }
 import ./shipments { Shipment, can_send, on_hand_along, units_from }
 import ./stock { Warehouse }
@@ -45,6 +47,56 @@ spec fn is_outcome_of(outcome: Outcome, rows: [Row], columns: Columns, bundles: 
   }
 }
 
+// One order's rows, and the outcomes of those that were ahead of it.
+spec data Turn { rows: List<Row>, columns: Columns, tables: Tables, earlier: List<Outcome> }
+
+spec fn Turn.left(self, at: Size, sku: Text) -> Int {
+  warehouse = @tables.warehouses.get(at) else return 0
+  warehouse.on_hand(sku) - @earlier.sum(outcome => assigned(outcome, at, sku))
+}
+
+spec fn Turn.can_be_filled_by(self, route: [Size]) -> Bool {
+  is_route(route, @tables.warehouses.size) and every sku: Text {
+    units_ordered(@rows, @columns, @tables.bundles, sku) <= route.sum(at => @left(at, sku))
+  }
+}
+
+spec fn Turn.distance(self, region: Region, at: Size) -> Int {
+  warehouse = @tables.warehouses.get(at) else return 0
+  @tables.distances.between(region, warehouse.region)
+}
+
+spec fn Turn.distance_along(self, region: Region, route: [Size]) -> Int {
+  route.sum(at => @distance(region, at))
+}
+
+// The route can fill the order, and no other does so in fewer parcels, or in as few and from
+// nearer. Its nearest warehouse comes first.
+spec fn Turn.has_best_route(self, region: Region, route: [Size]) -> Bool {
+  @can_be_filled_by(route)
+    and (every i in 1..route.size {
+      @distance(region, route[i - 1]) <= @distance(region, route[i])
+    })
+    and every rival: List<Size> {
+      if @can_be_filled_by(rival) {
+        route.size < rival.size
+          or (route.size == rival.size
+            and @distance_along(region, route) <= @distance_along(region, rival))
+      }
+    }
+}
+
+// An order waits only for a mistake in its rows, for too many units, or if no route can fill it.
+spec fn Turn.has_best_outcome(self, outcome: Outcome) -> Bool {
+  match outcome {
+    :ships(shipment) =>
+      @has_best_route(shipment.order.region, shipment.parcels.map(parcel => parcel.warehouse))
+    :waits(_, reason) => not @columns.are_sound(@rows)
+      or reason == too_many
+      or every route: List<Size> { not @can_be_filled_by(route) }
+  }
+}
+
 // Orders get stock in the order of their first rows. One that waits reserves nothing.
 pub fn split(export: Export, tables: Tables) -> List<Outcome> {
   // No warehouse is assigned more than it has.
@@ -60,6 +112,11 @@ pub fn split(export: Export, tables: Tables) -> List<Outcome> {
     is_outcome_of(result[i], rows, export.columns, tables.bundles)
   }
 
+  // Each order does as well as the stock that's left allows.
+  claim every i, rows in export.rows_by_order.values() {
+    Turn { rows, columns: export.columns, tables, earlier: result[..i] }.has_best_outcome(result[i])
+  }
+
   spec groups = export.rows_by_order.values()
   var warehouses = copy tables.warehouses, outcomes = List<Outcome>()
   for _, rows in export.rows_by_order {
@@ -71,7 +128,17 @@ pub fn split(export: Export, tables: Tables) -> List<Outcome> {
       }
     }
 
-    outcomes.push(decide(rows, export.columns, tables.bundles, tables.distances, edit warehouses))
+    invariant every at, warehouse in warehouses { warehouse.region == tables.warehouses[at].region }
+    invariant every i, outcome in outcomes {
+      Turn {
+        rows: groups[i],
+        columns: export.columns,
+        tables,
+        earlier: outcomes[..i],
+      }.has_best_outcome(outcome)
+    }
+
+    outcomes.push(decide(rows, export.columns, tables, proof_only(outcomes), edit warehouses))
   }
 
   outcomes
@@ -80,11 +147,15 @@ pub fn split(export: Export, tables: Tables) -> List<Outcome> {
 fn decide(
   rows: [Row],
   columns: Columns,
-  bundles: Bundles,
-  distances: Distances,
+  tables: Tables,
+  earlier: ProofOnly<[Outcome]>,
   edit warehouses: [Warehouse],
 ) -> Outcome {
-  claim is_outcome_of(result, rows, columns, bundles)
+  spec turn = Turn { rows, columns, tables, earlier }
+  proved require turn.has_left(warehouses)
+  claim is_outcome_of(result, rows, columns, tables.bundles)
+  claim turn.has_best_outcome(result)
+  claim every at, warehouse in warehouses { warehouse.region == (old warehouses)[at].region }
   claim every at in 0..warehouses.size {
     every sku: Text {
       assigned(result, at, sku) + warehouses[at].on_hand(sku) == (old warehouses)[at].on_hand(sku)
@@ -92,69 +163,18 @@ fn decide(
   }
 
   ordered = columns.read_order(rows) catch mistake { return :waits(rows, "{mistake}") }
-  prove every sku: Text {
-    bundles.units_in(ordered.items, sku) == units_ordered(rows, columns, bundles, sku)
-  } by {
-    items_count_as_rows(ordered.items, rows, columns, bundles, sku)
-  }
-
-  items = bundles.break_up(ordered.items) catch _ { return :waits(rows, too_many) }
+  proof items_count_as_rows(ordered.items, rows, columns, tables.bundles)
+  items = tables.bundles.break_up(ordered.items) catch _ { return :waits(rows, too_many) }
   needs = needs_of(items) else return :waits(rows, too_many)
-  offers = offers_for(needs, ordered.region, distances, warehouses)
+  offers = offers_for(needs, ordered.region, tables.distances, warehouses)
+  proof offers_stand_for_turn(turn, ordered.region, offers, needs, items, warehouses)
   route =
     routing.choose(offers, needs.values()) else return :waits(rows, shortage(needs, warehouses))
   proof fills_if_can_send(route, offers, needs, items, warehouses)
   :ships(Shipment.pack(Order { ..ordered, items }, route, edit warehouses))
 }
 
-proof fn items_count_as_rows(
-  items: [Item],
-  rows: [Row],
-  columns: Columns,
-  bundles: Bundles,
-  sku: Text,
-) {
-  require items.size == rows.size, every i, row in rows { columns.is_item_of(row, items[i]) }
-  claim bundles.units_in(items, sku) == units_ordered(rows, columns, bundles, sku)
-
-  if rows.size > 0 {
-    items_count_as_rows(items[..items.size - 1], rows[..rows.size - 1], columns, bundles, sku)
-  }
-}
-
 const too_many = "the order has too many units to count"
-
-spec fn are_needs_of(needs: Map<Text, Int>, items: [Item]) -> Bool {
-  (every sku: Text { (needs.get(sku) else 0) == units_of(items, sku) })
-    and (every _, need in needs { need > 0 })
-    and (needs.size == 0) == (items.size == 0)
-}
-
-spec fn offer_their_stock(offers: [Offer], needs: Map<Text, Int>, warehouses: [Warehouse]) -> Bool {
-  offers.size == warehouses.size
-    and are_offers(offers, needs.values())
-    and every at, offer in offers {
-      every product, sku in needs.keys() { offer.units[product] == warehouses[at].on_hand(sku) }
-    }
-}
-
-proof fn fills_if_can_send(
-  route: [Size],
-  offers: [Offer],
-  needs: Map<Text, Int>,
-  items: [Item],
-  warehouses: [Warehouse],
-) {
-  require are_needs_of(needs, items), offer_their_stock(offers, needs, warehouses)
-  claim fills(offers, route, needs.values()) == can_send(route, warehouses, items)
-
-  prove every product, sku in needs.keys() {
-    supply(offers, route, product) == on_hand_along(route, warehouses, sku)
-  }
-
-  prove every product, sku in needs.keys() { needs.values()[product] == units_of(items, sku) }
-  prove every sku: Text { on_hand_along(route, warehouses, sku) >= 0 }
-}
 
 // Returns the units of each product, or none if there are too many in all to count.
 fn needs_of(items: [Item]) -> Map<Text, Int>? {
@@ -178,6 +198,9 @@ fn offers_for(
   warehouses: [Warehouse],
 ) -> List<Offer> {
   claim offer_their_stock(result, needs, warehouses)
+  claim every at, offer in result {
+    offer.distance == distances.between(region, warehouses[at].region)
+  }
 
   List.filled_by(warehouses.size, at => Offer {
     warehouse: at,

@@ -43,6 +43,7 @@ pub fn Shipment.pack(take order: Order, route: [Size], edit warehouses: [Warehou
   proved require cents_in(order.items) == order.charges.subtotal.units
   proved require is_route(route, warehouses.size) and can_send(route, warehouses, order.items)
   claim result.order == old order
+  claim every at, warehouse in warehouses { warehouse.region == (old warehouses)[at].region }
   claim result.parcels.map(parcel => parcel.warehouse) == route
 
   // Whatever goes into a parcel comes out of its warehouse's stock.
@@ -63,6 +64,7 @@ pub fn Shipment.pack(take order: Order, route: [Size], edit warehouses: [Warehou
 fn pick_along(route: [Size], items: [Item], edit warehouses: [Warehouse]) -> List<Parcel> {
   proved require is_route(route, warehouses.size) and can_send(route, warehouses, items)
   claim result.map(parcel => parcel.warehouse) == route
+  claim every at, warehouse in warehouses { warehouse.region == (old warehouses)[at].region }
   claim result.sum(parcel => cents_in(parcel.items)) == cents_in(items)
   claim every sku: Text {
     result.sum(parcel => units_of(parcel.items, sku)) == units_of(items, sku)

@@ -1,0 +1,81 @@
+// Ties the counts that routing works on to an order's rows and the warehouses' shelves.
+part of plan
+
+proof fn items_count_as_rows(items: [Item], rows: [Row], columns: Columns, bundles: Bundles) {
+  require items.size == rows.size, every i, row in rows { columns.is_item_of(row, items[i]) }
+  claim every sku: Text {
+    bundles.units_in(items, sku) == units_ordered(rows, columns, bundles, sku)
+  }
+
+  if rows.size > 0 {
+    items_count_as_rows(items[..items.size - 1], rows[..rows.size - 1], columns, bundles)
+  }
+}
+
+spec fn are_needs_of(needs: Map<Text, Int>, items: [Item]) -> Bool {
+  (every sku: Text { (needs.get(sku) else 0) == units_of(items, sku) })
+    and (every _, need in needs { need > 0 })
+    and (needs.size == 0) == (items.size == 0)
+}
+
+spec fn offer_their_stock(offers: [Offer], needs: Map<Text, Int>, warehouses: [Warehouse]) -> Bool {
+  offers.size == warehouses.size
+    and are_offers(offers, needs.values())
+    and every at, offer in offers {
+      every product, sku in needs.keys() { offer.units[product] == warehouses[at].on_hand(sku) }
+    }
+}
+
+proof fn fills_if_can_send(
+  route: [Size],
+  offers: [Offer],
+  needs: Map<Text, Int>,
+  items: [Item],
+  warehouses: [Warehouse],
+) {
+  require are_needs_of(needs, items), offer_their_stock(offers, needs, warehouses)
+  claim fills(offers, route, needs.values()) == can_send(route, warehouses, items)
+
+  prove every product, sku in needs.keys() {
+    supply(offers, route, product) == on_hand_along(route, warehouses, sku)
+  }
+
+  prove every product, sku in needs.keys() { needs.values()[product] == units_of(items, sku) }
+  prove every sku: Text { on_hand_along(route, warehouses, sku) >= 0 }
+}
+
+spec fn Turn.has_left(self, warehouses: [Warehouse]) -> Bool {
+  warehouses.size == @tables.warehouses.size and every at, warehouse in warehouses {
+    warehouse.region == @tables.warehouses[at].region
+      and every sku: Text { warehouse.on_hand(sku) == @left(at, sku) }
+  }
+}
+
+// Any route fills the order, and is as far, by the offers just as it is by the rows and the tables.
+proof fn offers_stand_for_turn(
+  turn: Turn,
+  region: Region,
+  offers: [Offer],
+  needs: Map<Text, Int>,
+  items: [Item],
+  warehouses: [Warehouse],
+) {
+  require turn.has_left(warehouses), are_needs_of(needs, items)
+  require offer_their_stock(offers, needs, warehouses)
+  require every at, offer in offers { offer.distance == turn.distance(region, at) }
+  require every sku: Text {
+    units_of(items, sku) == units_ordered(turn.rows, turn.columns, turn.tables.bundles, sku)
+  }
+
+  claim every route: List<Size> {
+    if is_route(route, warehouses.size) {
+      fills(offers, route, needs.values()) == turn.can_be_filled_by(route)
+        and distance_of(offers, route) == turn.distance_along(region, route)
+    }
+  } by {
+    fills_if_can_send(route, offers, needs, items, warehouses)
+    prove every sku: Text {
+      on_hand_along(route, warehouses, sku) == route.sum(at => turn.left(at, sku))
+    }
+  }
+}
