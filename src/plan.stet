@@ -6,7 +6,7 @@ import ./orders { Columns, Export, Item, Order, units_of }
 import ./regions { Distances, Region }
 import ./routing { Offer, are_offers, distance_of, fills, is_route, supply }
 import ./sheet { Row }
-import ./shipments { Shipment, can_send, on_hand_along, units_from }
+import ./shipments { Shipment, can_send, is_just_enough, on_hand_along, units_from }
 import ./stock { Warehouse }
 
 pub data Tables { warehouses: List<Warehouse>, bundles: Bundles, distances: Distances }
@@ -170,7 +170,7 @@ fn decide(
   proof offers_stand_for_turn(turn, ordered.region, offers, needs, items, warehouses)
   route =
     routing.choose(offers, needs.values()) else return :waits(rows, shortage(needs, warehouses))
-  proof fills_if_can_send(route, offers, needs, items, warehouses)
+  proof fewest_are_just_enough(route, offers, needs, items, warehouses)
   :ships(Shipment.pack(Order { ..ordered, items }, route, edit warehouses))
 }
 

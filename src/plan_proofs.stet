@@ -79,3 +79,29 @@ proof fn offers_stand_for_turn(
     }
   }
 }
+
+// A route that could spare a warehouse wouldn't have the fewest.
+proof fn fewest_are_just_enough(
+  route: [Size],
+  offers: [Offer],
+  needs: Map<Text, Int>,
+  items: [Item],
+  warehouses: [Warehouse],
+) {
+  require are_needs_of(needs, items), offer_their_stock(offers, needs, warehouses)
+  require is_route(route, offers.size), fills(offers, route, needs.values())
+  require every rival: List<Size> {
+    if is_route(rival, offers.size) and fills(offers, rival, needs.values()) {
+      route.size <= rival.size
+    }
+  }
+
+  require route.size <= 1 << 48
+  claim is_just_enough(route, warehouses, items)
+
+  fills_if_can_send(route, offers, needs, items, warehouses)
+  prove every i in 0..route.size { not can_send(route.without(i), warehouses, items) } by {
+    fills_if_can_send(route.without(i), offers, needs, items, warehouses)
+    prove is_route(route.without(i), offers.size)
+  }
+}

@@ -16,6 +16,7 @@ pub type Shipment { pub readonly order: Order, pub readonly parcels: List<Parcel
   claim @parcels.sum(parcel => parcel.charges.discount.units) == @order.charges.discount.units
   claim @parcels.sum(parcel => parcel.charges.tax.units) == @order.charges.tax.units
   claim @parcels.sum(parcel => parcel.charges.shipping.units) == @order.charges.shipping.units
+  claim every parcel in @parcels { not parcel.items.is_empty() }
   claim every parcel in @parcels { cents_in(parcel.items) == parcel.charges.subtotal.units }
   claim every parcel in @parcels { costs_zero_or_more(parcel.charges) }
   claim every parcel in @parcels { parcel.charges.is_fair_part_of(@order.charges) }
@@ -38,10 +39,17 @@ pub spec fn can_send(route: [Size], warehouses: [Warehouse], items: [Item]) -> B
   }
 }
 
+// The route can send the items, but couldn't without any one of its warehouses.
+pub spec fn is_just_enough(route: [Size], warehouses: [Warehouse], items: [Item]) -> Bool {
+  is_route(route, warehouses.size)
+    and can_send(route, warehouses, items)
+    and every i in 0..route.size { not can_send(route.without(i), warehouses, items) }
+}
+
 // Takes all that it can from each warehouse on the route in turn.
 pub fn Shipment.pack(take order: Order, route: [Size], edit warehouses: [Warehouse]) -> Shipment {
   proved require cents_in(order.items) == order.charges.subtotal.units
-  proved require is_route(route, warehouses.size) and can_send(route, warehouses, order.items)
+  proved require is_just_enough(route, warehouses, order.items)
   claim result.order == old order
   claim every at, warehouse in warehouses { warehouse.region == (old warehouses)[at].region }
   claim result.parcels.map(parcel => parcel.warehouse) == route
@@ -62,7 +70,9 @@ pub fn Shipment.pack(take order: Order, route: [Size], edit warehouses: [Warehou
 
 // Returns parcels that have their items, but no charges yet.
 fn pick_along(route: [Size], items: [Item], edit warehouses: [Warehouse]) -> List<Parcel> {
-  proved require is_route(route, warehouses.size) and can_send(route, warehouses, items)
+  proved require is_just_enough(route, warehouses, items)
+  claim items.is_empty() or not result.is_empty()
+  claim every parcel in result { not parcel.items.is_empty() }
   claim result.map(parcel => parcel.warehouse) == route
   claim every at, warehouse in warehouses { warehouse.region == (old warehouses)[at].region }
   claim result.sum(parcel => cents_in(parcel.items)) == cents_in(items)
@@ -78,6 +88,7 @@ fn pick_along(route: [Size], items: [Item], edit warehouses: [Warehouse]) -> Lis
 
   var wanted = copy items, parcels = List<Parcel>()
   for done, warehouse in route {
+    invariant every parcel in parcels { not parcel.items.is_empty() }
     invariant parcels.map(parcel => parcel.warehouse) == route[..done]
     invariant every at in 0..warehouses.size {
       route[..done].has(at) or identical(warehouses[at], (old warehouses)[at])
@@ -96,8 +107,23 @@ fn pick_along(route: [Size], items: [Item], edit warehouses: [Warehouse]) -> Lis
 
     prove not route[..done].has(warehouse)
     picked = warehouses[warehouse].pick(edit wanted)
+    prove if picked.is_empty() { can_send(route.without(done), old warehouses, items) } by {
+      prove every sku: Text {
+        units_of(items, sku) <= on_hand_along(route.without(done), old warehouses, sku)
+      } by {
+        prove on_hand_along(route.without(done), old warehouses, sku)
+          == on_hand_along(route, old warehouses, sku) - (old warehouses)[warehouse].on_hand(sku)
+        prove route.without(done) == route[..done] + route[done + 1..]
+        prove on_hand_along(route[done + 1..], old warehouses, sku) >= 0
+        prove on_hand_along(route.without(done), old warehouses, sku)
+          >= on_hand_along(route[..done], old warehouses, sku)
+      }
+    }
+
     parcels.push(Parcel { warehouse, items: picked, charges: no_charges })
   }
+
+  prove if items.size > 0 { units_of(items, items[0].sku) > 0 }
 
   // Nothing is left unpicked.
   prove wanted.is_empty() by {
@@ -110,6 +136,7 @@ fn pick_along(route: [Size], items: [Item], edit warehouses: [Warehouse]) -> Lis
 const no_charges = Charges { subtotal: 0, discount: 0, tax: 0, shipping: 0 }
 
 fn goods_in(items: [Item]) -> Goods {
+  proved require not items.is_empty()
   claim result.value.units == cents_in(items)
 
   Goods {
