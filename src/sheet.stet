@@ -43,7 +43,13 @@ pub fn Sheet.optional_column(self, name: Str) -> Column? {
   Column { name, index: try @names.find_where(each => each == name) }
 }
 
+// The column that a claim means by a name. It's only used where the sheet has one.
+pub spec fn Sheet.named(self, name: Str) -> Column {
+  Column { name, index: @names.find_where(each => each == name) else 0 }
+}
+
 pub fn Sheet.column(self, name: Str) -> Column {
+  claim if succeeds { result == @named(name) }
   claim if succeeds { result.name == name and result.is_among(@names) }
 
   @optional_column(name) else fail Mistake { line: 1, message: "there's no column named {name}" }

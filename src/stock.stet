@@ -15,8 +15,44 @@ pub type Warehouse {
 
 pub fn Warehouse.on_hand(self, sku: Str) -> Count { @shelves.get(sku) else 0 }
 
+// How many units of a product these rows of the stock table give one warehouse.
+spec fn units_listed(sheet: Sheet, rows: [Row], name: Text, sku: Text) -> Int {
+  rows.sum(row => {
+    is_match =
+      row.text_in(sheet.named("warehouse")) == name and row.text_in(sheet.named("sku")) == sku
+    if is_match { row.number_in(sheet.named("quantity")) else 0 } else { 0 }
+  })
+}
+
+spec fn is_named_by(warehouse: Warehouse, sheet: Sheet, row: Row) -> Bool {
+  warehouse.name == row.text_in(sheet.named("warehouse"))
+    and warehouse.region == Region.named(row.text_in(sheet.named("region")))
+}
+
 // Returns the warehouses in the order that the table first names them.
 pub fn read_warehouses(sheet: Sheet) -> List<Warehouse> {
+  // A warehouse has just what the table lists for it, and no two warehouses count the same rows.
+  claim if succeeds {
+    every warehouse in result {
+      every sku: Text {
+        warehouse.on_hand(sku) == units_listed(sheet, sheet.rows, warehouse.name, sku)
+      }
+    }
+  }
+
+  claim if succeeds {
+    every j in 0..result.size {
+      every i in 0..j { result[i].name != result[j].name }
+    }
+  }
+
+  // None is left out, and each is in the region that its rows give.
+  claim if succeeds {
+    every row in sheet.rows {
+      any warehouse in result { is_named_by(warehouse, sheet, row) }
+    }
+  }
+
   name_column = sheet.column("warehouse")
   region_column = sheet.column("region")
   sku_column = sheet.column("sku")
@@ -24,11 +60,29 @@ pub fn read_warehouses(sheet: Sheet) -> List<Warehouse> {
 
   // Some disks take East and east for one file name, so they can't be two warehouses.
   var by_key = Map<Text, Warehouse>()
-  for row in sheet.rows {
+  for at, row in sheet.rows {
+    invariant every key, each in by_key { key == unicode.name_key(each.name) }
+    invariant every earlier in sheet.rows[..at] {
+      any _, each in by_key { is_named_by(each, sheet, earlier) }
+    }
+
+    invariant every _, each in by_key {
+      every product: Text {
+        each.on_hand(product) == units_listed(sheet, sheet.rows[..at], each.name, product)
+      }
+    }
+
     name = row.required(name_column)
     region = Region.named(row.required(region_column))
     sku = row.required(sku_column)
     if not can_name_a_file(name) { fail row.mistake("{name} can't be part of a file's name") }
+
+    // A warehouse that's new here has had no rows yet.
+    prove if not by_key.has(unicode.name_key(name)) {
+      every product: Text { units_listed(sheet, sheet.rows[..at], name, product) == 0 }
+    } by {
+      prove every earlier in sheet.rows[..at] { earlier.text_in(name_column) != name }
+    }
 
     edit warehouse = by_key.get_or_insert(unicode.name_key(name), Warehouse { name, region })
     if warehouse.name != name { fail row.mistake("{name} is also spelled {warehouse.name}") }
