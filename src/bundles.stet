@@ -2,7 +2,7 @@
 import graph { Graph }
 import ./money
 import ./orders { Item, Quantity, cents_in, units_of }
-import ./sheet { Column, Mistake, Row, Sheet }
+import ./sheet { Column, Mistake, Row, Sheet, group_rows }
 
 // A part's weight sets its share of the bundle's price.
 data Part { sku: Text, quantity: Quantity, weight: Int }
@@ -43,30 +43,72 @@ pub spec fn Bundles.units_in(self, items: [Item], product: Text) -> Int {
 
 pub fn Bundles.empty() -> Bundles { Bundles {} }
 
+spec fn are_parts_of(parts: [Part], rows: [Row], sku: Column, quantity: Column) -> Bool {
+  parts.size == rows.size and every i, part in parts {
+    part.sku == rows[i].text_in(sku) and rows[i].number_in(quantity) == part.quantity
+  }
+}
+
 pub fn Bundles.of(sheet: Sheet) -> Bundles {
+  // A bundle has a part for each of its rows, with that row's product and quantity.
+  claim if succeeds {
+    every sku, bundle in result.by_sku {
+      rows = sheet.rows.filter(row => row.text_in(sheet.named("bundle")) == sku)
+      are_parts_of(bundle.parts, rows, sheet.named("sku"), sheet.named("quantity"))
+    }
+  }
+
+  claim if succeeds {
+    every row in sheet.rows { result.is_bundle(row.text_in(sheet.named("bundle"))) }
+  }
+
   bundle_column = sheet.column("bundle")
   sku_column = sheet.column("sku")
   quantity_column = sheet.column("quantity")
   price_column = sheet.optional_column("list_price")
 
-  groups = sheet.rows.group_by(row => row.required(bundle_column))
+  groups = group_rows(sheet.rows, bundle_column)
   skus = groups.keys()
   parts = skus.map(sku => read_parts(groups[sku], sku_column, quantity_column, price_column))
+  prove every sku, rows in groups {
+    rows == sheet.rows.filter(row => row.text_in(bundle_column) == sku)
+  }
+
+  prove every i, sku in skus {
+    are_parts_of(parts[i], groups[sku], sku_column, quantity_column)
+  }
+
   innermost_first = nesting(skus, parts).reverse_toposort() catch cycle {
     sku = skus[cycle.nodes[0]]
     fail groups[sku][0].mistake("{sku} contains itself")
   }
 
   var by_sku = Map<Text, Bundle>()
-  for rank, index in innermost_first { by_sku[skus[index]] = Bundle { parts: parts[index], rank } }
+  for rank, index in innermost_first {
+    invariant every sku, bundle in by_sku {
+      groups.get(sku) is some(rows)
+        and are_parts_of(bundle.parts, rows, sku_column, quantity_column)
+    }
+
+    invariant every done in 0..rank { by_sku.has(skus[innermost_first[done]]) }
+
+    by_sku[skus[index]] = Bundle { parts: parts[index], rank }
+  }
+
+  prove every i in 0..skus.size { by_sku.has(skus[i]) }
+  prove every row in sheet.rows { groups.has(row.text_in(bundle_column)) }
   Bundles { by_sku }
 }
 
 // Parts are weighed by their list prices. If there are none, or all are 0, each unit weighs the
 // same.
 fn read_parts(rows: [Row], sku: Column, quantity: Column, list_price: Column?) -> List<Part> {
+  claim if succeeds { are_parts_of(result, rows, sku, quantity) }
+
   var parts = List<Part>(), seen = Set<Text>()
-  for row in rows {
+  for at, row in rows {
+    invariant are_parts_of(parts, rows[..at], sku, quantity)
+
     part = Part {
       sku: row.required(sku),
       quantity: row.whole_number(quantity, least: 1),
@@ -94,6 +136,8 @@ fn read_parts(rows: [Row], sku: Column, quantity: Column, list_price: Column?) -
 
 // Has an edge from each bundle to each bundle that's one of its parts.
 fn nesting(skus: [Text], parts: [List<Part>]) -> Graph {
+  claim result.node_count == parts.size
+
   var indexes = Map<Text, Int>()
   for index, sku in skus { indexes[sku] = index }
   Graph.of_lists(parts.map(each => each.filter_map(part => indexes.get(part.sku))))

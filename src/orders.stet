@@ -1,7 +1,7 @@
 // Rebuilds orders from the shop's export, which has a row for each item.
 import ./money { Cents, Charges, Money }
 import ./regions { Region }
-import ./sheet { Column, Row, Sheet }
+import ./sheet { Column, Row, Sheet, group_rows }
 
 pub type Quantity = Int where it >= 1
 
@@ -111,17 +111,7 @@ pub fn Export.of(take sheet: Sheet) -> Export {
   }
 
   columns = Columns.of(sheet)
-  var rows_by_order = Map<Text, List<Row>>()
-  for at, row in take sheet.rows {
-    invariant every other: Text {
-      (rows_by_order.get(other) else [])
-        == (old sheet).rows[..at].filter(each => each.text_in(columns.id) == other)
-    }
-
-    id = row.required(columns.id)
-    rows_by_order.get_or_insert(id, []).push(row)
-  }
-
+  rows_by_order = group_rows(take sheet.rows, columns.id)
   Export { names: sheet.names, columns, rows_by_order }
 }
 

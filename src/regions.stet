@@ -1,6 +1,6 @@
 // How far a warehouse's region is from an order's.
 import unicode
-import ./sheet { Sheet }
+import ./sheet { Row, Sheet }
 
 // Regions are typed by people, so their case doesn't matter.
 pub type Region = distinct Text
@@ -16,7 +16,20 @@ pub type Distances { listed: Map<(Region, Region), Distance> = Map(), unlisted: 
 // With no table, an order's own region is near, and all the others are equally far.
 pub fn Distances.unknown() -> Distances { Distances {} }
 
+spec fn pair_in(sheet: Sheet, row: Row) -> (Region, Region) {
+  order = Region.named(row.text_in(sheet.named("ship_region")))
+  (order, Region.named(row.text_in(sheet.named("warehouse_region"))))
+}
+
 pub fn Distances.of(sheet: Sheet) -> Distances {
+  // The pairs that are listed are the table's, each with its own row's distance.
+  claim if succeeds {
+    result.listed.size == sheet.rows.size and every row in sheet.rows {
+      row.number_in(sheet.named("distance")) is some(distance)
+        and result.listed.get(pair_in(sheet, row)) == distance
+    }
+  }
+
   order_column = sheet.column("ship_region")
   warehouse_column = sheet.column("warehouse_region")
   distance_column = sheet.column("distance")

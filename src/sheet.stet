@@ -55,6 +55,34 @@ pub fn Sheet.column(self, name: Str) -> Column {
   @optional_column(name) else fail Mistake { line: 1, message: "there's no column named {name}" }
 }
 
+// Groups rows by a column that each has to fill in. The groups are in the order of their first
+// rows.
+pub fn group_rows(take rows: List<Row>, column: Column) -> Map<Text, List<Row>> {
+  claim if succeeds {
+    every key: Text {
+      (result.get(key) else []) == (old rows).filter(row => row.text_in(column) == key)
+    }
+  }
+
+  claim if succeeds {
+    every row in old rows { result.has(row.text_in(column)) }
+  }
+
+  var groups = Map<Text, List<Row>>()
+  for at, row in take rows {
+    invariant every other: Text {
+      (groups.get(other) else []) == (old rows)[..at].filter(each => each.text_in(column) == other)
+    }
+
+    invariant every each in (old rows)[..at] { groups.has(each.text_in(column)) }
+
+    key = row.required(column)
+    groups.get_or_insert(key, []).push(row)
+  }
+
+  groups
+}
+
 pub fn Row.mistake(self, message: Str) -> Mistake { Mistake { line: @line, message } }
 
 // What a cell says, as text, as a whole number and as an amount in cents.
