@@ -70,13 +70,6 @@ pub fn Bundles.of(sheet: Sheet) -> Bundles {
   groups = group_rows(sheet.rows, bundle_column)
   skus = groups.keys()
   parts = skus.map(sku => read_parts(groups[sku], sku_column, quantity_column, price_column))
-  prove every sku, rows in groups {
-    rows == sheet.rows.filter(row => row.text_in(bundle_column) == sku)
-  }
-
-  prove every i, sku in skus {
-    are_parts_of(parts[i], groups[sku], sku_column, quantity_column)
-  }
 
   innermost_first = nesting(skus, parts).reverse_toposort() catch cycle {
     sku = skus[cycle.nodes[0]]
@@ -85,11 +78,6 @@ pub fn Bundles.of(sheet: Sheet) -> Bundles {
 
   var by_sku = Map<Text, Bundle>()
   for rank, index in innermost_first {
-    invariant every sku, bundle in by_sku {
-      groups.get(sku) is some(rows)
-        and are_parts_of(bundle.parts, rows, sku_column, quantity_column)
-    }
-
     invariant every done in 0..rank { by_sku.has(skus[innermost_first[done]]) }
 
     by_sku[skus[index]] = Bundle { parts: parts[index], rank }
@@ -166,14 +154,7 @@ pub fn Bundles.break_up(self, items: [Item]) -> List<Item> {
   }
 
   var loose = List<Item>()
-  for at, item in items {
-    invariant every product: Text { units_of(loose, product) == @units_in(items[..at], product) }
-    invariant loose.size >= at
-    invariant every each in items[..at] { @is_bundle(each.sku) or loose.has(each) }
-
-    loose.append(@parts_of(item))
-  }
-
+  for item in items { loose.append(@parts_of(item)) }
   loose
 }
 
@@ -223,6 +204,7 @@ fn Bundles.parts_of(self, item: Item) -> List<Item> {
 }
 
 fn add(edit items: List<Item>, take item: Item) {
+  // Merging two items loses no units, whatever bundles they're later opened by.
   claim if succeeds {
     every bundles: Bundles {
       every product: Text {

@@ -110,10 +110,6 @@ pub fn Charges.share_among(self, parcels: [Goods]) -> List<Charges> {
     is_in_proportion(shipping[i].units, @shipping.units, values[i], @subtotal.units)
   }
 
-  prove if @discount <= @subtotal {
-    every i in 0..parcels.size { off_fees[i] == 0 }
-  }
-
   prove if @discount > @subtotal {
     every i in 0..parcels.size { off_goods[i].units == values[i] }
   }

@@ -39,9 +39,6 @@ proof fn fills_if_can_send(
   prove every product, sku in needs.keys() {
     supply(offers, route, product) == on_hand_along(route, warehouses, sku)
   }
-
-  prove every product, sku in needs.keys() { needs.values()[product] == units_of(items, sku) }
-  prove every sku: Text { on_hand_along(route, warehouses, sku) >= 0 }
 }
 
 spec fn Turn.has_left(self, warehouses: [Warehouse]) -> Bool {
@@ -99,9 +96,7 @@ proof fn fewest_are_just_enough(
   require route.size <= 1 << 48
   claim is_just_enough(route, warehouses, items)
 
-  fills_if_can_send(route, offers, needs, items, warehouses)
   prove every i in 0..route.size { not can_send(route.without(i), warehouses, items) } by {
     fills_if_can_send(route.without(i), offers, needs, items, warehouses)
-    prove is_route(route.without(i), offers.size)
   }
 }

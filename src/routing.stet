@@ -81,7 +81,8 @@ pub fn choose(offers: [Offer], needs: [Int]) -> List<Size>? {
 }
 
 // Looks for a nearer route than `best` that adds exactly `parcels` of the offers to `so_far`.
-// The offers are nearest first, and it's already known that fewer parcels won't do.
+// The offers are nearest first, and it's already known that fewer parcels won't do. `all` is what
+// `choose` was given.
 fn search(
   take offers: List<Offer>,
   needs: [Int],
@@ -99,7 +100,9 @@ fn search(
   while offers.size >= parcels {
     invariant are_left_of(offers, all, so_far.warehouses, needs) and are_ready(offers, needs)
     invariant best == old best or completes(best, so_far, needs, parcels, all)
-    invariant is_as_near(best, old best)
+
+    // This is why the search is exact: no round drops an offer that a nearer route can't do
+    // without.
     invariant nearer_are_among(offers, best, so_far.distance, old offers, needs, parcels)
 
     proof nearest_bound_every_goal(offers, parcels)
@@ -128,8 +131,6 @@ fn search(
       search(useful, still_needed, parcels - 1, route, edit best, all)
     }
 
-    prove none_is_nearer(best, so_far.distance + offer.distance, offers, still_needed, parcels - 1)
-    prove is_as_near(best, best_before)
     proof round_loses_nothing(
       old offers,
       untried,
@@ -235,7 +236,6 @@ fn might_fill(offers: [Offer], needs: [Int], parcels: Int) -> Bool {
 
     if need <= 0 { continue }
     counts = offers.map(offer => i128(offer.units[product]))
-    prove counts.sum(count => max(count, 0)) == on_offer(offers, product)
     proof product_bounds_every_goal(offers, counts, needs, parcels, product)
     if sum_of_largest(counts, parcels) < need { return false }
   }

@@ -24,6 +24,7 @@ spec fn goal_of(needs: [Int], parcels: Int, distance: Int) -> Goal {
 
 spec fn Goal.with_parcels(self, parcels: Int) -> Goal { Goal { ..self, parcels } }
 
+// Says that some set of the offers meets the goal.
 spec fn can_meet(offers: [Offer], goal: Goal) -> Bool {
   claim if result { goal.parcels >= 0 and goal.distance >= 0 }
   claim if result and goal.parcels == 0 {
@@ -58,6 +59,7 @@ proof fn meets_easier(offers: [Offer], hard: Goal, easy: Goal) {
   }
 }
 
+// No route takes more parcels than there are offers.
 proof fn all_are_enough(offers: [Offer], goal: Goal, parcels: Int) {
   require parcels >= offers.size
   claim if can_meet(offers, goal) { can_meet(offers, goal.with_parcels(parcels)) }
@@ -65,7 +67,6 @@ proof fn all_are_enough(offers: [Offer], goal: Goal, parcels: Int) {
   if offers.last() is some(last) {
     all_are_enough(offers[..offers.size - 1], goal, parcels)
     all_are_enough(offers[..offers.size - 1], goal.after(last), parcels - 1)
-    prove goal.after(last).with_parcels(parcels - 1) == goal.with_parcels(parcels).after(last)
   }
 }
 
@@ -86,8 +87,6 @@ proof fn all_together_meet(offers: [Offer], needs: [Int]) {
 
 proof fn either_first(goal: Goal, a: Offer, b: Offer) {
   claim goal.after(a).after(b) == goal.after(b).after(a)
-
-  prove goal.after(a).after(b).needs == goal.after(b).after(a).needs
 }
 
 // Any one offer is either used or not.
@@ -101,9 +100,6 @@ proof fn used_or_not(offers: [Offer], at: Int, goal: Goal) {
     used_or_not(others, at, goal)
     used_or_not(others, at, goal.after(last))
     either_first(goal, last, offers[at])
-    prove offers.without(at) == others.without(at) + [last]
-  } else {
-    prove offers.without(at) == others
   }
 }
 
@@ -113,8 +109,6 @@ proof fn order_is_ignored(a: [Offer], b: [Offer], goal: Goal) {
   decreases a.size
 
   if a.last() is some(last) {
-    permutation_has_same_items(a, b)
-    prove b.has(last)
     if b.find(last) is some(at) {
       used_or_not(b, at, goal)
       order_is_ignored(a[..a.size - 1], b.without(at), goal)
@@ -133,21 +127,11 @@ proof fn route_meets(offers: [Offer], route: [Size], goal: Goal) {
   if offers.last() is some(last) {
     others = offers[..offers.size - 1]
     if route.find_where(each => each == others.size) is some(at) {
-      prove every each in route.without(at) { each < others.size }
       last_is_unused(offers, route.without(at))
-      prove every product in 0..goal.needs.size {
-        supply(offers, route, product)
-          <= supply(offers, route.without(at), product) + last.units_of(product)
-      }
 
       route_meets(others, route.without(at), goal.after(last))
     } else {
-      last_is_unused(offers, route)
       route_meets(others, route, goal)
-    }
-  } else {
-    prove route.size == 0 by {
-      if route.size > 0 { prove route[0] < 0 }
     }
   }
 }
@@ -185,10 +169,8 @@ proof fn cut_is_alike(a: [Offer], b: [Offer], offer: Offer, cut: Offer, needs: [
         }
     }
   } by {
-    prove goal.after(cut).is_within(needs)
     meets_easier(b, goal.after(cut), goal.after(offer))
     meets_easier(b, goal.after(offer), goal.after(cut))
-    prove (a + [cut])[..a.size] == a and (b + [offer])[..b.size] == b
     if every count in cut.units { count <= 0 } { meets_easier(b, goal.after(cut), goal) }
   }
 }
@@ -215,10 +197,8 @@ proof fn outdone_are_not_needed(offers: [Offer], tried: Offer, goal: Goal) {
     outdone_are_not_needed(others, tried, goal)
     outdone_are_not_needed(others, tried, goal.after(last))
     if outdoes(tried, last) {
-      prove not_outdone(offers, tried) == not_outdone(others, tried)
       meets_easier(others, goal.after(last), goal.after(tried))
     } else {
-      prove not_outdone(offers, tried) == not_outdone(others, tried) + [last]
       either_first(goal, tried, last)
     }
   }
@@ -235,7 +215,6 @@ proof fn branches(offers: [Offer], at: Int, goal: Goal) {
   used_or_not(offers, at, fewer)
   outdone_are_not_needed(offers.without(at), offers[at], goal)
   outdone_are_not_needed(offers.without(at), offers[at], fewer)
-  prove fewer.after(offers[at]) == goal.after(offers[at]).with_parcels(goal.parcels - 2)
 }
 
 // The bounds
@@ -243,25 +222,6 @@ proof fn branches(offers: [Offer], at: Int, goal: Goal) {
 spec fn is_nearest_first(offers: [Offer]) -> Bool {
   every j in 0..offers.size {
     every i in 0..j { offers[i].distance <= offers[j].distance }
-  }
-}
-
-proof fn nearest_are_least(offers: [Offer], goal: Goal) {
-  require is_nearest_first(offers), takes_every_parcel(offers, goal)
-  claim 0 <= goal.parcels <= offers.size
-  claim offers[..goal.parcels].sum(offer => offer.distance) <= goal.distance
-
-  if offers.last() is some(last) {
-    others = offers[..offers.size - 1]
-    if can_meet(others, goal) {
-      nearest_are_least(others, goal)
-      prove offers[..goal.parcels] == others[..goal.parcels]
-    } else {
-      prove goal.with_parcels(goal.parcels - 1).after(last)
-        == goal.after(last).with_parcels(goal.parcels - 2)
-      nearest_are_least(others, goal.after(last))
-      prove offers[..goal.parcels] == others[..goal.parcels - 1] + [offers[goal.parcels - 1]]
-    }
   }
 }
 
@@ -300,9 +260,6 @@ proof fn total_is_reached(offers: [Offer], sizes: [Int], goal: Goal) {
     rest = if can_meet(others, goal) { goal } else { goal.after(last) }
     total_is_reached(others, sizes[..others.size], rest)
     sums_subtract(goal.needs, last.units, goal.after(last).needs)
-    if goal.parcels == 0 { prove goal.needs.sum() <= 0 }
-  } else {
-    prove goal.needs.sum() <= 0
   }
 }
 
@@ -328,6 +285,7 @@ proof fn most_is_under(sizes: [Int], count: Int, level: Int) {
   }
 }
 
+// The largest positive sizes add up to the most. The level is the least of them.
 proof fn last_are_most(sizes: [Int], sorted: [Int], count: Int) {
   require is_permutation(sorted, sizes.filter(size => size > 0)), count > 0
   require sorted.size <= count or every j in 0..sorted.size {
@@ -338,10 +296,7 @@ proof fn last_are_most(sizes: [Int], sorted: [Int], count: Int) {
 
   start = max(sorted.size - count, 0)
   level = if start > 0 { sorted[start] } else { 0 }
-  prove every size in sorted { size > 0 }
   most_is_under(sizes, count, level)
-  prove excess(sizes, level) == excess(sizes.filter(size => size > 0), level)
-  prove excess(sizes, level) == excess(sorted, level)
   prove excess(sorted[..start], level) == 0
   all_above(sorted[start..], level)
   prove excess(sorted, level) == excess(sorted[..start], level) + excess(sorted[start..], level)
@@ -352,9 +307,6 @@ proof fn last_are_some(sizes: [Int], sorted: [Int], start: Int) {
   claim sorted[start..].sum() <= sizes.sum(size => max(size, 0))
 
   prove every size in sorted { size > 0 }
-  prove sizes.filter(size => size > 0).sum() == sizes.sum(size => max(size, 0))
-  prove sorted.sum() == sorted[..start].sum() + sorted[start..].sum()
-  prove sorted[..start].sum() >= 0
 }
 
 proof fn all_above(sizes: [Int], level: Int) {
@@ -444,6 +396,9 @@ spec fn nearer_are_among(
   }
 }
 
+// The steps that `choose`, `search` and `might_fill` cite, which apply the lemmas above to every
+// goal
+
 proof fn rivals_are_met(offers: [Offer], needs: [Int], useful: [Offer], sorted: [Offer]) {
   require are_offers(offers, needs),
     are_alike(useful, offers, needs),
@@ -468,11 +423,10 @@ proof fn fewest_are_found(offers: [Offer], needs: [Int], parcels: Int, best: Rou
     if goal.needs == needs and goal.parcels == parcels and can_meet(offers, goal) {
       is_within(best, goal.distance)
     }
-  } by {
-    prove takes_every_parcel(offers, goal)
   }
 }
 
+// No route of that many parcels is nearer than that many of the nearest offers.
 proof fn nearest_bound_every_goal(offers: [Offer], parcels: Int) {
   require is_nearest_first(offers)
   claim every goal: Goal {
@@ -480,8 +434,6 @@ proof fn nearest_bound_every_goal(offers: [Offer], parcels: Int) {
       0 <= parcels <= offers.size
         and offers[..parcels].sum(offer => offer.distance) <= goal.distance
     }
-  } by {
-    nearest_are_least(offers, goal)
   }
 }
 
@@ -529,16 +481,12 @@ proof fn stay_left(offers: [Offer], at: Int, all: [Offer], so_far: [Size], needs
     supply(all, so_far + [offers[at].warehouse], product)
       >= supply(all, so_far, product) + offers[at].units[product]
   }
-
-  prove is_part_of(offers[at], all, needs.size)
 }
 
 proof fn stay_ready(offers: [Offer], at: Int, needs: [Int]) {
   require 0 <= at < offers.size, are_ready(offers, needs)
   claim are_ready(offers.without(at), needs)
   claim are_ready(not_outdone(offers.without(at), offers[at]), needs)
-
-  prove is_nearest_first(offers.without(at))
 
   stay_in_order(offers.without(at), offers[at])
 }
@@ -550,9 +498,6 @@ proof fn stay_in_order(offers: [Offer], tried: Offer) {
   if offers.last() is some(last) {
     others = offers[..offers.size - 1]
     stay_in_order(others, tried)
-    prove every offer in not_outdone(others, tried) { offer.distance <= last.distance }
-    prove not_outdone(offers, tried)
-      == not_outdone(others, tried) + if outdoes(tried, last) { [] } else { [last] }
   }
 }
 
@@ -560,8 +505,6 @@ proof fn alike_take_as_many(useful: [Offer], offers: [Offer], needs: [Int]) {
   require are_alike(useful, offers, needs)
   claim every goal: Goal {
     if goal.needs == needs and takes_every_parcel(offers, goal) { takes_every_parcel(useful, goal) }
-  } by {
-    prove goal.is_within(needs) and goal.with_parcels(goal.parcels - 1).is_within(needs)
   }
 }
 

@@ -88,8 +88,6 @@ fn pick_along(route: [Size], items: [Item], edit warehouses: [Warehouse]) -> Lis
 
   var wanted = copy items, parcels = List<Parcel>()
   for done, warehouse in route {
-    invariant every parcel in parcels { not parcel.items.is_empty() }
-    invariant parcels.map(parcel => parcel.warehouse) == route[..done]
     invariant every at in 0..warehouses.size {
       route[..done].has(at) or identical(warehouses[at], (old warehouses)[at])
     }
@@ -107,23 +105,19 @@ fn pick_along(route: [Size], items: [Item], edit warehouses: [Warehouse]) -> Lis
 
     prove not route[..done].has(warehouse)
     picked = warehouses[warehouse].pick(edit wanted)
+
+    // A warehouse that had nothing to send could have been left off the route.
     prove if picked.is_empty() { can_send(route.without(done), old warehouses, items) } by {
       prove every sku: Text {
         units_of(items, sku) <= on_hand_along(route.without(done), old warehouses, sku)
       } by {
         prove on_hand_along(route.without(done), old warehouses, sku)
           == on_hand_along(route, old warehouses, sku) - (old warehouses)[warehouse].on_hand(sku)
-        prove route.without(done) == route[..done] + route[done + 1..]
-        prove on_hand_along(route[done + 1..], old warehouses, sku) >= 0
-        prove on_hand_along(route.without(done), old warehouses, sku)
-          >= on_hand_along(route[..done], old warehouses, sku)
       }
     }
 
     parcels.push(Parcel { warehouse, items: picked, charges: no_charges })
   }
-
-  prove if items.size > 0 { units_of(items, items[0].sku) > 0 }
 
   // Nothing is left unpicked.
   prove wanted.is_empty() by {

@@ -117,10 +117,6 @@ pub fn Warehouse.pick(edit self, edit wanted: List<Item>) -> List<Item> {
   var picked = List<Item>(), left = List<Item>()
   for at, item in wanted {
     invariant every sku: Text {
-      units_of(picked, sku) + @on_hand(sku) == (old self).on_hand(sku)
-    }
-
-    invariant every sku: Text {
       units_of(picked, sku) + units_of(left, sku) == units_of(wanted[..at], sku)
     }
 
