@@ -34,3 +34,9 @@ test "a discount of everything leaves every parcel at zero" {
   half = Goods { value: 1.00, units: 1 }
   expect order.share_among([half, half]).map(part => part.total()) == [0.00, 0.00]
 }
+
+test "a discount comes off all of the goods before any of the tax and shipping" {
+  order = Charges { subtotal: 2.00, discount: 2.01, tax: 0.01, shipping: 0.01 }
+  half = Goods { value: 1.00, units: 1 }
+  expect order.share_among([half, half]).map(part => part.discount) == [1.01, 1.00]
+}
