@@ -51,21 +51,22 @@ The proofs start from the cells of the input files, and end at the plan that's m
 memory. They hold for every run that makes a plan.
 - An order is made from all the rows with its id and no others. Its address, and the region that
   it's routed by, come from the first of those.
-- Each order either ships or waits, and one that waits keeps all of its rows. An order with a mistake
-  in its rows never ships, such as one with a blank city, or with totals on a later row.
-- An order's parcels add back to the quantity of each product that its rows ask for, with each bundle
-  counted as the parts that the bundle table lists. No parcel is empty.
+- Each order either ships or waits, and one that waits keeps all of its rows. An order with a
+  mistake in its rows never ships, such as one with a blank city, or with totals on a later row.
+- An order's parcels add back to the quantity of each product that its rows ask for, with each
+  bundle counted as the parts that the bundle table lists. No parcel is empty.
 - They add back to the subtotal, discount, tax and shipping on its rows, and no parcel costs less
   than nothing.
-- Unless all of an order's goods are free, each parcel's tax, shipping and discount are within a cent
-  of its share by value. A discount that's more than the goods cost covers them all, and the rest is
-  within a cent of the parcel's share of the tax and shipping.
-- No warehouse is assigned more of a product than the stock table lists, over all the orders together.
+- Unless all of an order's goods are free, each parcel's tax, shipping and discount are within a
+  cent of its share by value. A discount that's more than the goods cost covers them all, and the
+  rest is within a cent of the parcel's share of the tax and shipping.
+- No warehouse is assigned more of a product than the stock table lists, over all the orders
+  together.
 - With the stock that the orders ahead of it have left, no set of warehouses could send an order in
   fewer parcels, or in as few over less distance. Each warehouse sends at most one of its parcels,
   and the nearest goes first.
-- An order with no mistake waits only if that stock can't fill it, or with the reason that it has too
-  many units to count.
+- An order with no mistake waits only if that stock can't fill it, or with the reason that it has
+  too many units to count.
 
 It isn't proved that a run always finishes, or never crashes. The claims are in the modules, and the
 longer proofs are in src/routing_proofs.stet and src/plan_proofs.stet.
@@ -80,7 +81,8 @@ model in src/whole_run.tests.
 - Cutting the CSV files into cells, which files are refused, and writing the plan into the output
   files.
 - That orders take their turns in the order of their first rows.
-- The distance between regions that the table leaves out, and which of two equally good routes wins.
+- Just how much farther a pair of regions is when the distance table leaves it out, and which of two
+  equally good routes wins.
 - Which parcel gets a spare cent, and how charges are shared when all the goods are free.
 - How a bundle's price is shared among its parts, and a row's price among parcels. Only the order's
   sum is proved.

@@ -51,6 +51,11 @@ pub fn Distances.of(sheet: Sheet) -> Distances {
 // Two different regions that the table leaves out are farther apart than any that it lists.
 pub fn Distances.between(self, order: Region, warehouse: Region) -> Distance {
   claim result >= 0
+  claim match @listed.get((order, warehouse)) {
+    some(distance) => result == distance
+    none if order == warehouse => result == 0
+    none => result > 0 and every _, distance in @listed { result > distance }
+  }
 
   @listed.get((order, warehouse)) else if order == warehouse { 0 } else { @unlisted }
 }
