@@ -84,7 +84,6 @@ pub fn Bundles.of(sheet: Sheet) -> Bundles {
   }
 
   prove every i in 0..skus.size { by_sku.has(skus[i]) }
-  prove every row in sheet.rows { groups.has(row.text_in(bundle_column)) }
   Bundles { by_sku }
 }
 

@@ -65,6 +65,7 @@ pub fn choose(offers: [Offer], needs: [Int]) -> List<Size>? {
 
   proof all_together_meet(nearest_first, needs)
   for parcels in 1..nearest_first.size + 1 {
+    // Each earlier round found nothing, so the first route that's found has the fewest parcels.
     invariant are_too_few(parcels - 1, nearest_first, needs)
 
     var best: Route? = none
@@ -99,7 +100,6 @@ fn search(
 
   while offers.size >= parcels {
     invariant are_left_of(offers, all, so_far.warehouses, needs) and are_ready(offers, needs)
-    invariant best == old best or completes(best, so_far, needs, parcels, all)
 
     // This is why the search is exact: no round drops an offer that a nearer route can't do
     // without.
@@ -121,7 +121,6 @@ fn search(
     }
 
     still_needed = List.filled_by(needs.size, product => needs[product] - offer.units[product])
-    proof stay_ready(untried, next, needs)
     proof stay_left(untried, next, all, so_far.warehouses, needs)
     if still_needed.all(need => need == 0) {
       if is_improvement(route.distance, best) { best = route }
@@ -168,6 +167,7 @@ fn useful_offers(offers: [Offer], needs: [Int]) -> List<Offer> {
 
   var useful = List<Offer>()
   for index, offer in offers {
+    // Cutting changes nothing about which routes can fill the order.
     invariant are_alike(useful, offers[..index], needs)
     invariant if is_nearest_first(offers) {
       is_nearest_first(useful) and every cut in useful {

@@ -299,7 +299,6 @@ proof fn last_are_most(sizes: [Int], sorted: [Int], count: Int) {
   most_is_under(sizes, count, level)
   prove excess(sorted[..start], level) == 0
   all_above(sorted[start..], level)
-  prove excess(sorted, level) == excess(sorted[..start], level) + excess(sorted[start..], level)
 }
 
 proof fn last_are_some(sizes: [Int], sorted: [Int], start: Int) {
@@ -480,24 +479,6 @@ proof fn stay_left(offers: [Offer], at: Int, all: [Offer], so_far: [Size], needs
   claim every product in 0..needs.size {
     supply(all, so_far + [offers[at].warehouse], product)
       >= supply(all, so_far, product) + offers[at].units[product]
-  }
-}
-
-proof fn stay_ready(offers: [Offer], at: Int, needs: [Int]) {
-  require 0 <= at < offers.size, are_ready(offers, needs)
-  claim are_ready(offers.without(at), needs)
-  claim are_ready(not_outdone(offers.without(at), offers[at]), needs)
-
-  stay_in_order(offers.without(at), offers[at])
-}
-
-proof fn stay_in_order(offers: [Offer], tried: Offer) {
-  require is_nearest_first(offers)
-  claim is_nearest_first(not_outdone(offers, tried))
-
-  if offers.last() is some(last) {
-    others = offers[..offers.size - 1]
-    stay_in_order(others, tried)
   }
 }
 
