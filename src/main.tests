@@ -1,6 +1,7 @@
 // These tests run the real main on a simulated machine, which starts with the example's files.
 import server/scenarios {
-  CommandResult, check_all_or_nothing, check_concurrent, read_file, run_command, write_file,
+  CommandResult, check_all_or_nothing, check_concurrent, read_file, run_command, set_disk_fault,
+  start_command, write_file,
 }
 
 const example_orders: [u8] = embed "../example/orders.csv"
@@ -96,6 +97,29 @@ test "a folder that can't be made is named once" with scenarios {
       exit_code: 3,
       stderr: "split-orders: couldn't save the results: a/b: no such file or folder\n",
     }
+  })
+}
+
+test "a run whose summary can't be printed has still succeeded" with scenarios {
+  with_tool(() => {
+    tool = start_command(command)
+    tool.close_output()
+    expect tool.wait_for_exit(10s) == 0
+    expect rows_of("waiting.csv").size == 2
+    expect tool.stderr().starts_with("split-orders: the results were saved, but ")
+  })
+}
+
+fn has_results() -> Bool { read_file("out/waiting.csv") is not none }
+
+test "a disk that fails once the files are in place isn't reported as saving nothing"
+    with scenarios {
+  with_tool(() => {
+    // There's a sync for each of the five files and three for folders, before the one that fails.
+    set_disk_fault(:error_after(8))
+    result = run_command(command)
+    expect has_results() and result.exit_code == 4
+    expect result.stderr.starts_with("split-orders: the results may have been saved, so look in ")
   })
 }
 
