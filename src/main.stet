@@ -82,6 +82,9 @@ fn explain(folder: cli.File, e: error.Error) -> Text {
 }
 
 fn run(options: Options) {
+  // Console ends the program when its output is lost, with an exit code of its own.
+  claim never uses Console
+
   tables = load_tables(options)
   export = load(options.orders, sheet => Export.of(sheet))
   outcomes = plan.split(export, tables)
@@ -90,6 +93,9 @@ fn run(options: Options) {
 }
 
 fn main() -> u8 {
+  // A run that seemed to fail after saving would be run again, and its orders would ship twice.
+  claim if run called { (result == 0) == (save returned _) }
+
   options = cli.read<Options>("split-orders", reject_repeats: true) catch e { return cli.report(e) }
   run(options) catch failure {
     message = system.unquoted_line(failure.message)

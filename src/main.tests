@@ -123,6 +123,16 @@ test "a disk that fails once the files are in place isn't reported as saving not
   })
 }
 
+test "whatever fails, the exit code says whether the files were written" with scenarios {
+  is_output_lost = each(false, true)
+  with_tool(() => simulate(except: [:crash, :power_loss], () => {
+    tool = start_command(command)
+    if is_output_lost { tool.close_output() }
+    code = tool.wait_for_exit(1h)
+    expect if has_results() { code is some(0 | 4) } else { code is some(2 | 3) }
+  }))
+}
+
 test "whatever fails, there are all of the files or none" with scenarios {
   with_tool(() => check_all_or_nothing(command))
 }
