@@ -14,6 +14,7 @@
 5. Every order either ships whole or is in the waiting file whole. None is lost, and none is in both.
 6. An order goes in as few parcels as the stock allows, and then from the nearest warehouses.
 7. A run writes all of its files or none, and never overwrites an earlier run's.
+8. A run that has written its files never reports that it hasn't.
 
 ## Other rules
 - Nearest means the least sum of the parcels' distances. Of two warehouses that are equally near and could each send the whole order, the first in the stock table does. Other ties are settled the same way in every run.

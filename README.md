@@ -40,7 +40,9 @@ run one that's up to date.
 
 The exit code is 0 if the files were written, even if orders wait. It's 1 for a mistake that spoils
 a whole input file, 2 for a wrong command line or a file that can't be read, and 3 if the results
-couldn't be saved.
+couldn't be saved. After those, nothing was written. It's 4 if the disk failed and the files may be
+there, though a power cut could still lose them. Look in the folder before you run it again, or the
+orders could ship twice.
 
 The whole export is held in memory. A million rows take about 3 seconds and 1 GB. The search for the
 fewest parcels is exact, so it slows down sharply for an order that needs ten or more parcels out of
@@ -87,4 +89,5 @@ model in src/whole_run.tests.
 - How a bundle's price is shared among its parts, and a row's price among parcels. Only the order's
   sum is proved.
 - That only an order with too many units is given that reason, and the wording of the other reasons.
-- That a run leaves all of its files or none, even after a crash or beside another run.
+- That a run leaves all of its files or none, even after a crash or beside another run, and that
+  its exit code says which.

@@ -29,6 +29,7 @@ table Trouble      | exit_code: u8 {
   mistake_in_input | 1
   unreadable_input | 2
   not_written      | 3
+  maybe_written    | 4
 }
 
 data Failure { trouble: Trouble, message: Text }
@@ -69,8 +70,21 @@ fn save(folder: cli.File, files: [Report]) {
   file_trees.save_tree_with(folder.path(), options, (edit tree) => {
     for file in files { tree.add_file(file.name, add => add(file.text)) }
   }) catch e {
+    if not e.had_no_effect() and may_have_results(folder) {
+      fail Failure {
+        trouble: :maybe_written,
+        message: "the results may have been saved, so look in {folder.text()} before running "
+          + "this again: {e.operator_message()}",
+      }
+    }
+
     fail Failure { trouble: :not_written, message: explain(folder, e) }
   }
+}
+
+// A disk can fail after the folder is in place, and then it may not answer this either.
+fn may_have_results(folder: cli.File) -> Bool {
+  io.exists("{folder.path()}/{reports.waiting_name}") catch _ { true }
 }
 
 fn explain(folder: cli.File, e: error.Error) -> Text {
@@ -82,14 +96,16 @@ fn explain(folder: cli.File, e: error.Error) -> Text {
 }
 
 fn run(options: Options) {
-  // Console ends the program when its output is lost, with an exit code of its own.
-  claim never uses Console
+  // Any other way of printing ends the program if the output is lost, with its own exit code.
+  claim never uses Console except [io.write_stdout]
 
   tables = load_tables(options)
   export = load(options.orders, sheet => Export.of(sheet))
   outcomes = plan.split(export, tables)
   save(options.out, reports.render(export, tables.warehouses, outcomes))
-  Console.print(reports.summary(outcomes))
+  io.write_stdout("{reports.summary(outcomes)}\n") catch e {
+    io.print_error("split-orders: the results were saved, but the summary was lost: {e.unquoted()}")
+  }
 }
 
 fn main() -> u8 {

@@ -129,7 +129,14 @@ test "whatever fails, the exit code says whether the files were written" with sc
     tool = start_command(command)
     if is_output_lost { tool.close_output() }
     code = tool.wait_for_exit(1h)
-    expect if has_results() { code is some(0 | 4) } else { code is some(2 | 3) }
+
+    // If the disk won't say whether the files are there, neither can the program.
+    could_not_look = Fs.stat_path.calls.any(call => call.result is :failed(:other))
+    if has_results() {
+      expect code is some(0 | 4)
+    } else {
+      expect code is some(2 | 3) or (code == 4 and could_not_look)
+    }
   }))
 }
 

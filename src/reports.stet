@@ -7,6 +7,8 @@ import ./stock { Warehouse }
 
 pub data Report { name: Text, text: Text }
 
+pub const waiting_name = "waiting.csv"
+
 // Every warehouse gets its two files, even with no parcels, so that a missing file means a fault.
 pub fn render(export: Export, warehouses: [Warehouse], outcomes: [Outcome]) -> List<Report> {
   var headers = warehouses.map(_ => new_file(header_columns(export)))
@@ -30,7 +32,7 @@ pub fn render(export: Export, warehouses: [Warehouse], outcomes: [Outcome]) -> L
     reports.push(Report { name: "{warehouse.name}-detail.csv", text: details[at].take_text() })
   }
 
-  reports.push(Report { name: "waiting.csv", text: waiting.take_text() })
+  reports.push(Report { name: waiting_name, text: waiting.take_text() })
   reports
 }
 

@@ -37,6 +37,11 @@ mkdir empty
 expect_exit 0 "$PROGRAM" orders.csv --stock stock.csv --out empty/
 diff -r today empty
 
+# The files count, even if the summary can't be printed.
+"$PROGRAM" orders.csv --stock stock.csv --out unheard >&- 2> err
+expect_text err 'the results were saved'
+diff -r today unheard
+
 expect_exit 2 "$PROGRAM" missing --stock stock.csv --out never
 expect_text err 'no such file or folder'
 test ! -e never
