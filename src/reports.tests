@@ -45,3 +45,9 @@ test "the waiting file keeps every cell as it was, and can be run again" {
   expect waiting == "{columns},note,wait_reason\n{first},{reason}\n{second},{reason}\n"
   expect files_for(waiting)["waiting.csv"] == waiting
 }
+
+test "a long order that's short of everything doesn't swell the waiting file" {
+  var export = "{columns}\n7,POT,1,9,Ann,1 Elm St,Ely,east,,,\n"
+  for product in 0..300 { export.add("7,P{product},1,9,,,,,,,\n") }
+  expect files_for(export)["waiting.csv"].size < 20_000
+}
