@@ -51,3 +51,20 @@ test "a long order that's short of everything doesn't swell the waiting file" {
   for product in 0..300 { export.add("7,P{product},1,9,,,,,,,\n") }
   expect files_for(export)["waiting.csv"].size < 20_000
 }
+
+// The cells of an order that may be at fault, and that its reason may quote.
+type Fault = sku | quantity | unit_price | discount | tax | shipping
+
+test "the waiting file grows in step with the export" (fault: Fault, rows: u8, width: u8) {
+  odd = "x".repeat(1 + Int(width))
+  var export = "{columns}\n"
+  for row in 0..=Int(rows) {
+    cells = Fault.all.map(column => if column == fault { "{odd}{row}" } else { "1" })
+    heading = if row == 0 { "Ann,1 Elm St,Ely,east,{cells[3..].join(",")}" } else { ",,,,,," }
+    export.add("7,{cells[..3].join(",")},{heading}\n")
+  }
+
+  // It has the export's own rows, and may quote each cell once, with a few words about it.
+  most = 2 * export.size + 100 * (1 + Int(rows))
+  expect export.size < files_for(export)["waiting.csv"].size <= most
+}
