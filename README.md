@@ -32,7 +32,7 @@ table, a warehouse whose `region` is the order's `ship_region` is near, and the 
 |-|-|-|
 | WAREHOUSE-header.csv | one for each parcel | `order_id`, `parcel` of `parcels`, the address, `subtotal`, `discount`, `tax`, `shipping`, `total` |
 | WAREHOUSE-detail.csv | one for each item in a parcel | `order_id`, `line` in the order, the `bundle` that it came from, `sku`, `quantity`, `amount` |
-| waiting.csv | every row of each order that waits | the export's own, and `wait_reason` |
+| waiting.csv | every row of each order that waits | the export's own, and `wait_reason`, on the order's first row |
 
 An order waits if there's too little stock, or a mistake in its rows such as a missing address.
 waiting.csv can be mended and run again as an export. The stock table is never changed, so give each

@@ -20,8 +20,11 @@ pub fn render(export: Export, warehouses: [Warehouse], outcomes: [Outcome]) -> L
         write_header(edit headers[parcel.warehouse], shipment, index)
         write_details(edit details[parcel.warehouse], shipment, index)
       }
-      :waits(rows, reason) => for row in rows {
-        waiting.write_row(waiting_row(export.names, row.cells, reason))
+      :waits(rows, reason) => for index, row in rows {
+        // A reason can be as long as the whole order, so it's only written once.
+        waiting.write_row(
+          waiting_row(export.names, row.cells, if index == 0 { reason } else { "" })
+        )
       }
     }
   }

@@ -42,7 +42,7 @@ test "the waiting file keeps every cell as it was, and can be run again" {
   second = "7,TEA,1,3,,,,,,,,"
   reason = "short of POT (needs 1 with 0 left)"
   waiting = files_for("{columns},note\n{first}\n{second}\n")["waiting.csv"]
-  expect waiting == "{columns},note,wait_reason\n{first},{reason}\n{second},{reason}\n"
+  expect waiting == "{columns},note,wait_reason\n{first},{reason}\n{second},\n"
   expect files_for(waiting)["waiting.csv"] == waiting
 }
 
