@@ -286,9 +286,13 @@ fn rows_for(id: Int, file: Str) -> List<Record> {
 
 fn sum_of(rows: [Record], column: Str) -> Int { rows.sum(row => number(row[column])) }
 
+fn Shop.needs_of(self, sale: Sale) -> List<Int> {
+  indexes(stocked).map(product => sale.lines.sum(line => @lots_of(line)[product].units))
+}
+
 // Tries every set of warehouses, and returns the fewest parcels and then the least distance.
 fn Shop.best_cost(self, sale: Sale, left: [List<Int>]) -> (Int, Int)? {
-  needs = indexes(stocked).map(product => sale.lines.sum(line => @lots_of(line)[product].units))
+  needs = @needs_of(sale)
   var costs = List<(Int, Int)>()
   for bits in 0..(1 << left.size) {
     used = indexes(left.size).filter(at => (bits >> at) & 1 == 1)
@@ -325,10 +329,13 @@ fn check_order(shop: Shop, id: Int, files: Map<Text, Text>, edit left: List<List
     details.append(own_details)
   }
 
-  waiting = rows_for(id, files["waiting.csv"]).map(row => shop.columns.map(column => row[column]))
+  waiting = rows_for(id, files["waiting.csv"])
   if best is none {
     expect headers.is_empty()
-    expect waiting == List.filled_by(sale.lines.size, index => shop.row(id, index))
+    expect waiting.map(row => shop.columns.map(column => row[column]))
+      == List.filled_by(sale.lines.size, index => shop.row(id, index))
+    expect waiting[1..].all(row => row["wait_reason"] == "")
+    check_reason(shop, sale, waiting[0]["wait_reason"], left)
   } else {
     expect waiting.is_empty() and best == (headers.size, distance)
     check_headers(shop, id, headers)
@@ -337,6 +344,33 @@ fn check_order(shop: Shop, id: Int, files: Map<Text, Text>, edit left: List<List
     check_shares(sale, parcels)
     check_picking(shop, sale, parcels, before)
   }
+}
+
+// A reason names the order's mistake, or else just the products that it's short of.
+fn check_reason(shop: Shop, sale: Sale, reason: Str, left: [List<Int>]) {
+  if sale.flaw is some(flaw) {
+    words = match flaw {
+      :no_address => "ship_name is blank"
+      :blank(column) => "{column} is blank"
+      :repeated(column) => "{column} belongs only on the order's first row"
+      :wrong_total => "but the order adds up to {dollars(sale.total())}"
+      :overpaid => "the discount is more than the order costs"
+    }
+
+    expect reason.starts_with("line ") and reason.ends_with(words)
+    return
+  }
+
+  var shortfalls = List<Text>()
+  for product, need in shop.needs_of(sale) {
+    on_hand = left.sum(shelves => shelves[product])
+    if on_hand < need {
+      shortfalls.push("P{product} (needs {need} with {on_hand} left)")
+    }
+  }
+
+  expect reason.strip_prefix("short of ") is some(listed)
+    and listed.split(';').map(each => copy each.trim()).sorted() == shortfalls
 }
 
 fn check_headers(shop: Shop, id: Int, headers: [Record]) {
