@@ -67,8 +67,8 @@ memory. They hold for every run that makes a plan.
 - With the stock that the orders ahead of it have left, no set of warehouses could send an order in
   fewer parcels, or in as few over less distance. Each warehouse sends at most one of its parcels,
   and the nearest goes first.
-- An order with no mistake waits only if that stock can't fill it, or with the reason that it has
-  too many units to count.
+- An order with no mistake waits only if that stock can't fill it, or if it comes to more units than
+  fit in 63 bits.
 
 It isn't proved that a run always finishes, or never crashes. The claims are in the modules, and the
 longer proofs are in src/routing_proofs.stet and src/plan_proofs.stet.
@@ -88,6 +88,6 @@ model in src/whole_run.tests.
 - Which parcel gets a spare cent, and how charges are shared when all the goods are free.
 - How a bundle's price is shared among its parts, and a row's price among parcels. Only the order's
   sum is proved.
-- That only an order with too many units is given that reason, and the wording of the other reasons.
+- The reason that's given for an order that waits.
 - That a run leaves all of its files or none, even after a crash or beside another run, and that
   its exit code says which.

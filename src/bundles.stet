@@ -41,6 +41,28 @@ pub spec fn Bundles.units_in(self, items: [Item], product: Text) -> Int {
   items.sum(item => item.quantity * @units_in_one(item.sku, product))
 }
 
+// How many units one `sku` comes to, of all products together.
+pub spec fn Bundles.size_of(self, sku: Str) -> Int {
+  claim result >= 1
+  decreases (rank_in(@by_sku, sku) + 1, 0)
+
+  bundle = @by_sku.get(sku) else return 1
+  @size_of_parts(bundle.parts, bundle.rank)
+}
+
+spec fn Bundles.size_of_parts(self, parts: [Part], rank: Int) -> Int {
+  require rank >= 0, every part in parts { rank_in(@by_sku, part.sku) < rank }
+  claim result >= parts.size
+  decreases (rank, parts.size)
+
+  last = parts.last() else return 0
+  @size_of_parts(parts[..parts.size - 1], rank) + last.quantity * @size_of(last.sku)
+}
+
+pub spec fn Bundles.size_of_all(self, items: [Item]) -> Int {
+  items.sum(item => item.quantity * @size_of(item.sku))
+}
+
 pub fn Bundles.empty() -> Bundles { Bundles {} }
 
 spec fn are_parts_of(parts: [Part], rows: [Row], sku: Column, quantity: Column) -> Bool {
@@ -152,6 +174,9 @@ pub fn Bundles.break_up(self, items: [Item]) -> List<Item> {
     any item in items { @is_bundle(item.sku) }
   }
 
+  claim if succeeds { result.sum(item => item.quantity) == @size_of_all(items) }
+  claim if fails { @size_of_all(items) > Int.max_value() }
+
   var loose = List<Item>()
   for item in items { loose.append(@parts_of(item)) }
   loose
@@ -171,10 +196,14 @@ fn Bundles.parts_of(self, item: Item) -> List<Item> {
 
   claim if not @is_bundle(item.sku) { succeeds and result == [item] }
 
+  spec size = item.quantity * @size_of(item.sku)
+  claim if succeeds { result.sum(part => part.quantity) == size } else { size > Int.max_value() }
+
   var parts: List<Item> = [item]
   while parts.find_max_by(part => rank_in(@by_sku, part.sku)) is some(outermost) {
     invariant cents_in(parts) == item.amount.units and not parts.is_empty()
     invariant @is_bundle(item.sku) or parts == [item]
+    invariant @size_of_all(parts) == size
     invariant every product: Text {
       @units_in(parts, product) == item.quantity * @units_in_one(item.sku, product)
     }
@@ -190,9 +219,13 @@ fn Bundles.parts_of(self, item: Item) -> List<Item> {
             + whole.quantity * @units_in_parts(bundle.parts[..index], bundle.rank, product)
       }
 
+      invariant @size_of_all(parts)
+        == @size_of_all(others)
+          + whole.quantity * @size_of_parts(bundle.parts[..index], bundle.rank)
       invariant index == 0 or not parts.is_empty()
       invariant cents_in(parts) + amounts[index..].sum(each => each.units) == item.amount.units
 
+      proof first_parts_are_fewer(self, bundle.parts, bundle.rank, index, whole.quantity)
       quantity = whole.quantity.checked_mul(part.quantity) else fail TooMany { sku: part.sku }
       add(edit parts, Item { ..whole, sku: part.sku, quantity, amount: amounts[index] })
     }
@@ -200,6 +233,20 @@ fn Bundles.parts_of(self, item: Item) -> List<Item> {
 
   prove every part in parts { not @is_bundle(part.sku) }
   parts
+}
+
+// The parts up to any one come to no more than all of them, so a count that overflows on the way
+// means that the whole has too many units.
+proof fn first_parts_are_fewer(bundles: Bundles, parts: [Part], rank: Int, at: Int, copies: Int) {
+  require rank >= 0, every part in parts { rank_in(bundles.by_sku, part.sku) < rank }
+  require 0 <= at < parts.size, copies >= 1
+  claim copies * bundles.size_of_parts(parts[..at], rank)
+      + copies * parts[at].quantity * bundles.size_of(parts[at].sku)
+    <= copies * bundles.size_of_parts(parts, rank)
+
+  if at < parts.size - 1 {
+    first_parts_are_fewer(bundles, parts[..parts.size - 1], rank, at, copies)
+  }
 }
 
 fn add(edit items: List<Item>, take item: Item) {
@@ -212,6 +259,11 @@ fn add(edit items: List<Item>, take item: Item) {
             + (old item).quantity * bundles.units_in_one((old item).sku, product)
       }
     }
+  }
+
+  claim every bundles: Bundles {
+    size = bundles.size_of_all(old items) + (old item).quantity * bundles.size_of((old item).sku)
+    if succeeds { bundles.size_of_all(items) == size } else { size > Int.max_value() }
   }
 
   claim if succeeds {

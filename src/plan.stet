@@ -22,6 +22,11 @@ spec fn units_ordered(rows: [Row], columns: Columns, bundles: Bundles, sku: Text
   rows.sum(row => columns.quantity_in(row) * bundles.units_in_one(columns.sku_in(row), sku))
 }
 
+// The same, of all products together.
+spec fn size_ordered(rows: [Row], columns: Columns, bundles: Bundles) -> Int {
+  rows.sum(row => columns.quantity_in(row) * bundles.size_of(columns.sku_in(row)))
+}
+
 // An order that ships has no mistake in its rows, and goes to the address on the first of them.
 // Its parcels add back to the quantities and charges that the rows give.
 spec fn is_shipment_of(
@@ -91,8 +96,8 @@ spec fn Turn.has_best_outcome(self, outcome: Outcome) -> Bool {
   match outcome {
     :ships(shipment) =>
       @has_best_route(shipment.order.region, shipment.parcels.map(parcel => parcel.warehouse))
-    :waits(_, reason) => not @columns.are_sound(@rows)
-      or reason == too_many
+    :waits(_, _) => not @columns.are_sound(@rows)
+      or size_ordered(@rows, @columns, @tables.bundles) > Int.max_value()
       or every route: List<Size> { not @can_be_filled_by(route) }
   }
 }
@@ -179,10 +184,11 @@ const too_many = "the order has too many units to count"
 // Returns the units of each product, or none if there are too many in all to count.
 fn needs_of(items: [Item]) -> Map<Text, Int>? {
   claim if result is some(needs) { are_needs_of(needs, items) }
+  claim (result is none) == (items.sum(item => item.quantity) > Int.max_value())
 
   var needs = Map<Text, Int>(), total = 0
   for at, item in items {
-    invariant are_needs_of(needs, items[..at])
+    invariant are_needs_of(needs, items[..at]) and total == items[..at].sum(each => each.quantity)
 
     total = try total.checked_add(item.quantity)
     needs.get_or_insert(item.sku, 0) += item.quantity

@@ -7,6 +7,8 @@ proof fn items_count_as_rows(items: [Item], rows: [Row], columns: Columns, bundl
     bundles.units_in(items, sku) == units_ordered(rows, columns, bundles, sku)
   }
 
+  claim bundles.size_of_all(items) == size_ordered(rows, columns, bundles)
+
   if rows.size > 0 {
     items_count_as_rows(items[..items.size - 1], rows[..rows.size - 1], columns, bundles)
   }
