@@ -9,6 +9,10 @@ test "empty rows are skipped, and the rest keep their line numbers" {
   expect Sheet.parse("a,b\n\n , \n\"x\ny\",1\nz,2\n").rows.map(row => row.line) == [4, 6]
 }
 
+test "a row that was cut off before its first filled cell isn't skipped as empty" {
+  expect Sheet.parse("a,b,c\n1,2,3\n{each(",", " ")}") fails Mistake { line: 3, .. }
+}
+
 test "broken CSV is a mistake on its line" {
   expect Sheet.parse(each("a,b\n1\n", "a,b\n1,2,3\n", "a,b\n\"1,2\n")) fails Mistake { line: 2, .. }
   expect Sheet.parse("a,A\n") fails Mistake { line: 1, .. }
