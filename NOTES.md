@@ -1,6 +1,10 @@
 # Notes
 
 ## Open questions about the spec
+- **May one order hold up the whole run?** Today it can, since the search for the fewest parcels is exact and has no limit. With 40 or more warehouses, one bulk order can take minutes or longer. A limit would have to make that order wait, or ship it by a route that may not be the best.
+- **Should a run write out the stock that's left?** It doesn't. So running waiting.csv, or the next export, against the same stock table assigns the same units again.
+- **Should `total` be required?** It's optional, but it's the only check that finds an order with a row missing, as when an export is cut short or a row's id is mistyped. Without it, the rest of that order ships.
+- **Will people open the files in a spreadsheet?** They're written for programs, so a customer's name that starts with `=` is unaltered, even in waiting.csv, and a spreadsheet may run it. Escaping it would change what's printed on labels.
 - **What makes a region nearer?** The spec gives only stock and bundle tables, and neither has distances. With just those, the order's own region is near and all others are equally far. An optional table of distances says more.
 - **May part of an order ship while the rest waits?** The spec speaks of "orders that must wait", so no: an order ships whole or waits whole.
 - **Who gets scarce stock?** The order that starts first in the export. An order that waits reserves nothing, so later, smaller orders can pass it, run after run.
@@ -33,5 +37,6 @@
 - Spaces around a cell are ignored. Case matters in order ids and product codes, but not in regions or column names.
 - Columns that the program doesn't know are kept in waiting.csv, and left out of the warehouses' files.
 - Every warehouse in the stock table gets both files, even with no parcels.
-- The files are for programs, so a cell that a spreadsheet would take for a formula is written unaltered.
+- A run that's killed may leave a private folder, `.partial-tree-of-NAME`, beside `--out`. The next run with that `--out` removes it.
+- If the summary can't be printed, the run says so on standard error, and still exits with 0.
 - A line number in `wait_reason` refers to the export that was read.

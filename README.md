@@ -9,7 +9,9 @@ shares discount, tax and shipping to the cent.
       --distances example/distances.csv --out tmp/today
 
 That prints `2 orders assigned in 3 parcels, 2 waiting`. `--bundles` and `--distances` are optional.
-`--out` has to be a new or empty folder, inside one that exists.
+`--out` has to be a new or empty folder, inside one that exists. An empty one is replaced whole, so
+it has to be yours, can't be a link or `.`, and loses its group and ACL. Set those on the folder
+above it.
 
 ## Input
 Each file is CSV in UTF-8, with a row of column names in any order. example/ has one of each.
@@ -46,7 +48,9 @@ orders could ship twice.
 
 The whole export is held in memory. A million rows take about 3 seconds and 1 GB. The search for the
 fewest parcels is exact, so it slows down sharply for an order that needs ten or more parcels out of
-dozens of warehouses. A 200-line order among 50 takes about 3 seconds.
+dozens of warehouses, and nothing is written until that order is done. One that takes half of all
+the stock of ten products needs 0.1 seconds among 30 warehouses, 20 seconds among 40, and over two
+minutes among 50.
 
 ## What's proved
 The proofs start from the cells of the input files, and end at the plan that's made from them in
@@ -82,6 +86,8 @@ Most of these are also checked in the text of the output files, for random shops
 model in src/whole_run.tests.
 - Cutting the CSV files into cells, which files are refused, and writing the plan into the output
   files.
+- That the command passes each of its files to the plan as the right table.
+- Which spellings count as the same region.
 - That orders take their turns in the order of their first rows.
 - Just how much farther a pair of regions is when the distance table leaves it out, and which of two
   equally good routes wins.
