@@ -54,6 +54,71 @@ test "the bundle and distance tables are optional" with scenarios {
   })
 }
 
+// Writes an export that has these rows.
+fn write_export(name: Str, rows: [Str]) {
+  columns = "order_id,sku,quantity,unit_price,ship_name,ship_street,ship_city,ship_region,"
+    + "discount,tax,shipping"
+  write_file(name, "{columns}\n{rows.join("\n")}\n")
+}
+
+test "each run gives out only the stock that the one before it left" with scenarios {
+  with_tool(() => {
+    listed = "warehouse,region,sku,quantity,bin\nnewark,east,MUG,3,A1\nreno,west,MUG,2,B7\n"
+      + "reno,west,TEAPOT,1,B8\nreno,west,TEA-SET,4,B9\n"
+    write_file("stock", listed)
+    write_file("bundles", "bundle,sku,quantity\nTEA-SET,TEAPOT,1\nTEA-SET,MUG,2\n")
+    write_export("monday", [
+      "1,TEAPOT,1,34.00,Cy Park,3 Pine Rd,,east,,2.13,7.99",
+      "2,TEA-SET,1,45.00,Ann Lee,1 Elm St,Boston,east,5.00,3.25,7.99",
+      "3,MUG,1,8.00,Bo Diaz,22 Oak Ave,Albany,east,,0.64,4.99",
+    ])
+    expect run_command("monday --stock stock --bundles bundles --out mon")
+      == CommandResult { stdout: "2 orders assigned in 2 parcels, 1 waiting\n" }
+    left = "warehouse,region,sku,quantity,bin\nnewark,east,MUG,2,A1\nreno,west,MUG,0,B7\n"
+      + "reno,west,TEAPOT,0,B8\nreno,west,TEA-SET,4,B9\n"
+    expect read_file("mon/stock-left.csv") == left
+    expect read_file("stock") == listed
+
+    // The only teapot has gone to order 2.
+    write_export("mended", ["1,TEAPOT,1,34.00,Cy Park,3 Pine Rd,Salem,east,,2.13,7.99"])
+    expect run_command("mended --stock mon/stock-left.csv --bundles bundles --out again")
+      == CommandResult { stdout: "0 orders assigned in 0 parcels, 1 waiting\n" }
+    expect read_file("again/stock-left.csv") == left
+
+    write_export("tuesday", [
+      "4,MUG,2,8.00,Di Roy,4 Ash St,Reno,west,,1.28,4.99",
+      "5,MUG,1,8.00,Ed Kim,5 Fir St,Troy,east,,0.64,4.99",
+    ])
+    expect run_command("tuesday --stock again/stock-left.csv --bundles bundles --out tue")
+      == CommandResult { stdout: "1 order assigned in 1 parcel, 1 waiting\n" }
+  })
+}
+
+test "an order takes from each warehouse that sends it, and one that waits takes nothing"
+    with scenarios {
+  with_tool(() => {
+    columns = "quantity,sku,warehouse,region\n"
+    tea = "7,\"TEA, GREEN\",reno,west\n"
+    write_file("stock", "{columns}2,MUG,reno,west\n3,MUG,stock,east\n{tea}")
+    write_export("first", [
+      "1,MUG,4,8.00,Ann Lee,1 Elm St,Boston,east,,2.56,7.99",
+      `2,"TEA, GREEN",5,6.00,Bo Diaz,22 Oak Ave,Fresno,west,,,4.99`,
+      "2,MUG,2,8.00,,,,,,,",
+    ])
+    expect run_command("first --stock stock --out one")
+      == CommandResult { stdout: "1 order assigned in 2 parcels, 1 waiting\n" }
+    expect read_file("one/stock-left.csv") == "{columns}1,MUG,reno,west\n0,MUG,stock,east\n{tea}"
+
+    write_export("second", [
+      "3,MUG,2,8.00,Cy Park,3 Pine Rd,Salem,east,,,",
+      "4,MUG,1,8.00,Di Roy,4 Ash St,Troy,east,,,",
+      `4,"TEA, GREEN",7,6.00,,,,,,,`,
+    ])
+    expect run_command("second --stock one/stock-left.csv --out two")
+      == CommandResult { stdout: "1 order assigned in 1 parcel, 1 waiting\n" }
+  })
+}
+
 test "a mistake in any input names the file, and nothing is written" with scenarios {
   name = each("orders", "stock", "bundles", "distances")
   with_tool(() => {
