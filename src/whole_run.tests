@@ -1,5 +1,6 @@
 // Checks the rules in NOTES.md against the text of the files, for shops that are made up at random.
 // The expected answers are worked out from the made-up values, with none of the program's code.
+import csv
 import random { Rng }
 import ./bundles { Bundles }
 import ./orders { Export }
@@ -38,6 +39,8 @@ data Shop {
   columns: List<Text>,
   sales: List<Sale>,
   depots: List<Depot>,
+  stock_columns: List<Text>,
+  stock_rows: List<(Size, Size)>,  // Each is a depot and a product.
   recipes: List<Recipe>,
   distances: Map<(Int, Int), Int>,
 }
@@ -50,6 +53,8 @@ const item_columns: List<Text> = ["order_id", "sku", "quantity", "unit_price"]
 const required_address: List<Text> = ["ship_name", "ship_street", "ship_city", "ship_region"]
 const charge_columns: List<Text> = ["discount", "tax", "shipping"]
 const optional_columns: List<Text> = ["total", "ship_flat", "ship_postcode", "note"]
+const stock_columns: List<Text> = ["warehouse", " Region", "SKU", "Quantity"]
+const other_stock_columns: List<Text> = ["Bin No", "", ""]
 
 fn indexes(count: Int) -> List<Int> { List.filled_by(count, at => at) }
 
@@ -153,19 +158,38 @@ fn random_distances(edit rng: Rng) -> Map<(Int, Int), Int> {
   distances
 }
 
+// A depot's rows may be apart, and some list a bundle. The depots are first named in their order.
+fn random_stock_rows(edit rng: Rng, depot_count: Int, product_count: Int) -> List<(Size, Size)> {
+  var rows = List<(Size, Size)>()
+  for at in 0..depot_count {
+    for product in 0..product_count {
+      if product < stocked or rng.below(3) == 0 { rows.push((at, product)) }
+    }
+  }
+
+  if rng.below(2) == 0 { rows.sort_by(((_, product)) => product) }
+  rows
+}
+
 fn random_shop(edit rng: Rng) -> Shop {
   recipes = List.filled_by(rng.below(5), index => random_recipe(edit rng, stocked + index))
   var columns = item_columns + required_address + charge_columns
   columns.append(optional_columns.filter(_ => rng.below(2) == 0))
   rng.shuffle(edit columns)
   sales = List.filled_by(rng.below(9), _ => random_sale(edit rng, stocked + recipes.size, columns))
+  depots = List.filled_by(rng.below(7), _ => Depot {
+    region: rng.below(region_count),
+    shelves: List.filled_by(stocked, _ => rng.below(4) * rng.below(6)),
+  })
+
+  var headings = stock_columns + other_stock_columns.filter(_ => rng.below(2) == 0)
+  rng.shuffle(edit headings)
   Shop {
     columns,
     sales,
-    depots: List.filled_by(rng.below(7), _ => Depot {
-      region: rng.below(region_count),
-      shelves: List.filled_by(stocked, _ => rng.below(4) * rng.below(6)),
-    }),
+    depots,
+    stock_columns: headings,
+    stock_rows: random_stock_rows(edit rng, depots.size, stocked + recipes.size),
     recipes,
     distances: random_distances(edit rng),
   }
@@ -222,24 +246,48 @@ fn Shop.row(self, id: Int, index: Int) -> List<Text> {
   @columns.map(column => @sales[id].cell(id, index, column))
 }
 
-// Returns the export, stock, distances and bundles. The orders' rows are mixed in with each other.
-fn Shop.inputs(self) -> List<Text> {
-  var export = "{@columns.join(",")}\n"
+// Returns the rows of the orders that `is_wanted` picks by id, mixed in with each other.
+fn Shop.export_rows(self, is_wanted: fn(Int) -> Bool) -> Text {
+  var text = ""
   for index in 0..3 {
     for id, sale in @sales {
-      if index < sale.lines.size { export.add("{@row(id, index).join(",")}\n") }
+      if is_wanted(id) and index < sale.lines.size { text.add("{@row(id, index).join(",")}\n") }
     }
   }
 
-  // Regions are spelled in another case here.
-  var counts = "warehouse,region,sku,quantity\n"
-  for at, depot in @depots {
-    for product, count in depot.shelves { counts.add("W{at},r{depot.region},P{product},{count}\n") }
-  }
+  text
+}
+
+// Returns the export, stock, distances and bundles.
+fn Shop.inputs(self) -> List<Text> {
+  export = "{@columns.join(",")}\n" + @export_rows(_ => true)
+  counts = @stock_table(@depots.map(depot => depot.shelves), count => if count % 2 == 0 {
+    "{count}"
+  } else {
+    " +0{count}"
+  })
 
   var distances = "ship_region,warehouse_region,distance\n"
   for (to, source), distance in @distances { distances.add("r{to},R{source},{distance}\n") }
   [export, counts, if @distances.is_empty() { "" } else { distances }, @bundle_table()]
+}
+
+// Regions are spelled in another case here. A row under a bundle's own code always lists 9.
+fn Shop.stock_table(self, shelves: [List<Int>], spell: fn(Int) -> Text) -> Text {
+  var text = "{@stock_columns.join(",")}\n"
+  for (at, product) in @stock_rows {
+    cells = @stock_columns.map(column => match column {
+      "warehouse" => if product == 1 { "W{at} " } else { "W{at}" }
+      " Region" => "r{@depots[at].region}"
+      "SKU" => if at == 1 { " P{product}" } else { "P{product}" }
+      "Quantity" => spell(if product < stocked { shelves[at][product] } else { 9 })
+      else => "\"=0{at}, {product} \""
+    })
+
+    text.add("{cells.join(",")}\n")
+  }
+
+  text
 }
 
 // The bundles' rows are mixed in with each other, and an outer one may come before or after an
@@ -462,7 +510,49 @@ test "the files keep every rule" (seed: u64) {
     files = run(shop.inputs())
     var left = shop.depots.map(depot => depot.shelves)
     for id in 0..shop.sales.size { check_order(shop, id, files, edit left) }
+    expect files.get("stock-left.csv") == shop.stock_table(left, count => "{count}")
   }
+}
+
+test "two runs, the second with the stock that's left, give the same parcels as one" (seed: u64) {
+  var rng = random.new(seed)
+  for _ in 0..3 {
+    shop = random_shop(edit rng)
+    is_first = shop.sales.map(_ => rng.below(2) == 0)
+    names = "{shop.columns.join(",")}\n"
+    first_rows = shop.export_rows(id => is_first[id])
+    second_rows = shop.export_rows(id => not is_first[id])
+
+    var inputs = shop.inputs()
+    inputs[0] = names + first_rows + second_rows
+    together = run(inputs)
+    inputs[0] = names + first_rows
+    first = run(inputs)
+    inputs[0] = names + second_rows
+    inputs[1] = first.get("stock-left.csv") else panic("the first run left no stock table")
+    second = run(inputs)
+
+    expect second.keys() == together.keys()
+    expect second["stock-left.csv"] == together["stock-left.csv"]
+    for name, text in together {
+      if name.starts_with("W") {
+        expect text.lines() == first[name].lines() + second[name].lines()[1..]
+      }
+    }
+  }
+}
+
+test "any text in a stock table's other columns is kept" (heading: Text, cell: Text) {
+  rows: List<List<Text>> = [
+    [each("", "\u{feff}") + heading + "?", "warehouse", "region", "sku", "quantity"],
+    [cell, "W", "R", "P", "1"],
+  ]
+
+  var writer = csv.Writer.for_programs(',')
+  for row in rows { writer.write_row(row) }
+  no_orders = (item_columns + required_address + charge_columns).join(",")
+  files = run([no_orders, "\u{feff}{writer.take_text()}", "", ""])
+  expect files.get("stock-left.csv") is some(left) and csv.rows(left, ',') == rows
 }
 
 test "the random shops reach the cases that the checks are for" {

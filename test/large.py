@@ -69,3 +69,5 @@ assert shipped and waiting and not shipped & waiting, "an order ships or waits, 
 assert found == wanted, "the quantities add back"
 assert all(charges[order] == [0, 0, 0] for order in shipped), "the charges add back"
 assert min(stock.values()) >= 0, "no warehouse is assigned more than it has"
+left = [((row["warehouse"], row["sku"]), int(row["quantity"])) for row in read("stock-left.csv")]
+assert left == list(stock.items()), "what's left and what's assigned add up to what was listed"
