@@ -45,8 +45,10 @@ fn load<T: Owned>(file: cli.File, convert: fn(take Sheet) -> T fails Mistake) ->
 }
 
 fn load_tables(options: Options) -> Tables {
+  (warehouses, stock_sheet) = load(options.stock, sheet => (stock.read_warehouses(sheet), sheet))
   Tables {
-    warehouses: load(options.stock, sheet => stock.read_warehouses(sheet)),
+    stock_sheet,
+    warehouses,
     bundles: match options.bundles {
       some(file) => load(file, sheet => Bundles.of(sheet))
       none => Bundles.empty()
@@ -101,9 +103,9 @@ fn run(options: Options) {
 
   tables = load_tables(options)
   export = load(options.orders, sheet => Export.of(sheet))
-  outcomes = plan.split(export, tables)
-  save(options.out, reports.render(export, tables.warehouses, outcomes))
-  io.write_stdout("{reports.summary(outcomes)}\n") catch e {
+  planned = plan.split(export, tables)
+  save(options.out, reports.render(export, tables, planned))
+  io.write_stdout("{reports.summary(planned.outcomes)}\n") catch e {
     io.print_error("split-orders: the results were saved, but the summary was lost: {e.unquoted()}")
   }
 }

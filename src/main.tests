@@ -180,8 +180,8 @@ fn has_results() -> Bool { read_file("out/waiting.csv") is not none }
 test "a disk that fails once the files are in place isn't reported as saving nothing"
     with scenarios {
   with_tool(() => {
-    // There's a sync for each of the five files and three for folders, before the one that fails.
-    set_disk_fault(:error_after(8))
+    // There's a sync for each of the six files and three for folders, before the one that fails.
+    set_disk_fault(:error_after(9))
     result = run_command(command)
     expect has_results() and result.exit_code == 4
     expect result.stderr.starts_with("split-orders: the results may have been saved, so look in ")

@@ -5,13 +5,21 @@ import ./bundles { Bundles }
 import ./orders { Columns, Export, Item, Order, units_of }
 import ./regions { Distances, Region }
 import ./routing { Offer, are_offers, distance_of, fills, is_route, supply }
-import ./sheet { Row }
+import ./sheet { Row, Sheet }
 import ./shipments { Shipment, can_send, is_just_enough, on_hand_along, units_from }
 import ./stock { Warehouse }
 
-pub data Tables { warehouses: List<Warehouse>, bundles: Bundles, distances: Distances }
+pub data Tables {
+  stock_sheet: Sheet,  // The warehouses were read from this.
+  warehouses: List<Warehouse>,
+  bundles: Bundles,
+  distances: Distances,
+}
 
 pub type Outcome = ships(Shipment) | waits(rows: List<Row>, reason: Text)
+
+// What becomes of each order, and the warehouses once those that ship have been picked.
+pub data Plan { outcomes: List<Outcome>, left: List<Warehouse> }
 
 spec fn assigned(outcome: Outcome, warehouse: Int, sku: Text) -> Int {
   if outcome is :ships(shipment) { units_from(shipment.parcels, warehouse, sku) } else { 0 }
@@ -103,23 +111,26 @@ spec fn Turn.has_best_outcome(self, outcome: Outcome) -> Bool {
 }
 
 // Orders get stock in the order of their first rows. One that waits reserves nothing.
-pub fn split(export: Export, tables: Tables) -> List<Outcome> {
+pub fn split(export: Export, tables: Tables) -> Plan {
   // No warehouse is assigned more than it has.
   claim every at in 0..tables.warehouses.size {
     every sku: Text {
-      result.sum(outcome => assigned(outcome, at, sku)) <= tables.warehouses[at].on_hand(sku)
+      result.outcomes.sum(outcome => assigned(outcome, at, sku))
+        <= tables.warehouses[at].on_hand(sku)
     }
   }
 
   // Every order has exactly one outcome.
-  claim result.size == export.rows_by_order.size
+  claim result.outcomes.size == export.rows_by_order.size
   claim every i, rows in export.rows_by_order.values() {
-    is_outcome_of(result[i], rows, export.columns, tables.bundles)
+    is_outcome_of(result.outcomes[i], rows, export.columns, tables.bundles)
   }
 
   // Each order does as well as the stock that's left allows.
   claim every i, rows in export.rows_by_order.values() {
-    Turn { rows, columns: export.columns, tables, earlier: result[..i] }.has_best_outcome(result[i])
+    Turn { rows, columns: export.columns, tables, earlier: result.outcomes[..i] }.has_best_outcome(
+      result.outcomes[i]
+    )
   }
 
   spec groups = export.rows_by_order.values()
@@ -146,7 +157,7 @@ pub fn split(export: Export, tables: Tables) -> List<Outcome> {
     outcomes.push(decide(rows, export.columns, tables, proof_only(outcomes), edit warehouses))
   }
 
-  outcomes
+  Plan { outcomes, left: warehouses }
 }
 
 fn decide(

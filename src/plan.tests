@@ -1,5 +1,3 @@
-import ./sheet { Sheet }
-
 // Each order is an id, a region and its items, such as "MUG,2". Returns a line for each order.
 fn outcomes_of(stock_rows: [Str], wanted: [(Str, Str, List<Text>)]) -> List<Text> {
   var text = "order_id,sku,quantity,unit_price,ship_name,ship_street,ship_city,ship_region,"
@@ -11,15 +9,15 @@ fn outcomes_of(stock_rows: [Str], wanted: [(Str, Str, List<Text>)]) -> List<Text
     }
   }
 
+  stock_sheet = Sheet.parse("warehouse,region,sku,quantity\n" + stock_rows.join("\n"))
   tables = Tables {
-    warehouses: stock.read_warehouses(
-      Sheet.parse("warehouse,region,sku,quantity\n" + stock_rows.join("\n"))
-    ),
+    stock_sheet,
+    warehouses: stock.read_warehouses(stock_sheet),
     bundles: Bundles.of(Sheet.parse("bundle,sku,quantity\nSET,MUG,2\nSET,TEA,1\n")),
     distances: Distances.unknown(),
   }
 
-  split(Export.of(Sheet.parse(text)), tables).map(outcome => match outcome {
+  split(Export.of(Sheet.parse(text)), tables).outcomes.map(outcome => match outcome {
     :waits(_, reason) => reason
     :ships(shipment) => shipment.parcels
       .map(parcel => {

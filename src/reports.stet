@@ -1,7 +1,8 @@
 // Turns the outcomes into the files that a run writes.
 import csv
 import ./orders { Export }
-import ./plan { Outcome }
+import ./plan { Outcome, Plan, Tables }
+import ./sheet { Sheet }
 import ./shipments { Shipment }
 import ./stock { Warehouse }
 
@@ -10,11 +11,11 @@ pub data Report { name: Text, text: Text }
 pub const waiting_name = "waiting.csv"
 
 // Every warehouse gets its two files, even with no parcels, so that a missing file means a fault.
-pub fn render(export: Export, warehouses: [Warehouse], outcomes: [Outcome]) -> List<Report> {
-  var headers = warehouses.map(_ => new_file(header_columns(export)))
-  var details = warehouses.map(_ => new_file(detail_columns))
+pub fn render(export: Export, tables: Tables, plan: Plan) -> List<Report> {
+  var headers = tables.warehouses.map(_ => new_file(header_columns(export)))
+  var details = tables.warehouses.map(_ => new_file(detail_columns))
   var waiting = new_file(waiting_row(export.names, export.names, reason_column))
-  for outcome in outcomes {
+  for outcome in plan.outcomes {
     match outcome {
       :ships(shipment) => for index, parcel in shipment.parcels {
         write_header(edit headers[parcel.warehouse], shipment, index)
@@ -30,12 +31,13 @@ pub fn render(export: Export, warehouses: [Warehouse], outcomes: [Outcome]) -> L
   }
 
   var reports = List<Report>()
-  for at, warehouse in warehouses {
+  for at, warehouse in tables.warehouses {
     reports.push(Report { name: "{warehouse.name}-header.csv", text: headers[at].take_text() })
     reports.push(Report { name: "{warehouse.name}-detail.csv", text: details[at].take_text() })
   }
 
   reports.push(Report { name: waiting_name, text: waiting.take_text() })
+  reports.push(Report { name: "stock-left.csv", text: stock_left(tables.stock_sheet, plan.left) })
   reports
 }
 
@@ -90,6 +92,21 @@ fn waiting_row(names: [Text], cells: [Text], reason: Str) -> List<Text> {
   if names.find_where(name => name == reason_column) is some(earlier) { _ = row.remove(earlier) }
   row.push(reason)
   row
+}
+
+// The next run's stock table is this one as it was written, but for its quantities.
+fn stock_left(sheet: Sheet, left: [Warehouse]) -> Text {
+  quantity = sheet.known_column("quantity")
+  var file = new_file(sheet.headings)
+  for at, count in stock.counts_by_row(sheet, left) {
+    for index, cell in sheet.rows[at].cells {
+      if index == quantity.index { file.write_cell("{count}") } else { file.write_cell(cell) }
+    }
+
+    file.end_row()
+  }
+
+  file.take_text()
 }
 
 pub fn summary(outcomes: [Outcome]) -> Text {

@@ -1,22 +1,22 @@
 import ./bundles { Bundles }
-import ./plan { Tables }
 import ./regions { Distances }
-import ./sheet { Sheet }
 
 const columns = "order_id,sku,quantity,unit_price,ship_name,ship_street,ship_city,ship_region,"
   + "discount,tax,shipping"
 
-fn files_for(text: Str) -> Map<Text, Text> {
+const usual_stock = "warehouse,region,sku,quantity\nE,east,MUG,2\nW,west,TEA,9\nN,north,POT,0\n"
+
+fn files_for(text: Str, stock_table: Str = usual_stock) -> Map<Text, Text> {
+  stock_sheet = Sheet.parse(stock_table)
   tables = Tables {
-    warehouses: stock.read_warehouses(
-      Sheet.parse("warehouse,region,sku,quantity\nE,east,MUG,2\nW,west,TEA,9\nN,north,POT,0\n")
-    ),
+    stock_sheet,
+    warehouses: stock.read_warehouses(stock_sheet),
     bundles: Bundles.of(Sheet.parse("bundle,sku,quantity\nSET,MUG,2\nSET,TEA,1\n")),
     distances: Distances.unknown(),
   }
 
   export = Export.of(Sheet.parse(text))
-  reports = render(export, tables.warehouses, plan.split(export, tables))
+  reports = render(export, tables, plan.split(export, tables))
   Map.of(reports, report => (report.name, report.text))
 }
 
@@ -25,7 +25,7 @@ test "each warehouse gets a header and a detail file, even if they have no rows"
   header = "order_id,parcel,parcels,ship_name,ship_street,ship_city,ship_region,"
     + "subtotal,discount,tax,shipping,total\n"
   detail = "order_id,line,bundle,sku,quantity,amount\n"
-  expect files.size == 7
+  expect files.size == 8
   expect files["E-header.csv"]
     == header + "7,1,2,\"Lee, Ann\",1 Elm St,Ely,east,6.00,0.50,1.00,1.50,8.00\n"
   expect files["W-header.csv"]
@@ -44,6 +44,12 @@ test "the waiting file keeps every cell as it was, and can be run again" {
   waiting = files_for("{columns},note\n{first}\n{second}\n")["waiting.csv"]
   expect waiting == "{columns},note,wait_reason\n{first},{reason}\n{second},\n"
   expect files_for(waiting)["waiting.csv"] == waiting
+}
+
+test "the stock that's left has no byte-order mark, blank rows or needless quotes" {
+  listed = "\u{feff}Warehouse,Region,SKU,Quantity\r\n\r\n,,,\r\n\"E\",east,MUG,9223372036854775807"
+  expect files_for("{columns}\n7,MUG,1,9,Ann,1 Elm St,Ely,east,,,\n", listed)["stock-left.csv"]
+    == "Warehouse,Region,SKU,Quantity\nE,east,MUG,9223372036854775806\n"
 }
 
 test "a long order that's short of everything doesn't swell the waiting file" {

@@ -17,8 +17,8 @@ pub spec fn Column.is_among(self, names: [Text]) -> Bool {
   @index < names.size and names[@index] == @name
 }
 
-// Column names are in lower case, and cells are as they were written.
-pub data Sheet { names: List<Text>, rows: List<Row> }
+// `names` are the headings, trimmed and in lower case. Headings and cells are as they were written.
+pub data Sheet { headings: List<Text>, names: List<Text>, rows: List<Row> }
 
 // Rows with nothing in them, which spreadsheets leave behind, are skipped.
 pub fn Sheet.parse(text: Str) -> Sheet {
@@ -27,13 +27,14 @@ pub fn Sheet.parse(text: Str) -> Sheet {
 
 fn read_rows(text: Str) -> Sheet {
   var reader = csv.named_reader(text, ','), rows = List<Row>()
+  headings = reader.names
   reader.rename_columns(name => unicode.trim(name).lower_ascii())
   while reader.next() {
     if reader.row.all(cell => unicode.trim(cell).is_empty()) { continue }
     rows.push(Row { line: reader.line, cells: reader.row })
   }
 
-  Sheet { names: reader.names, rows }
+  Sheet { headings, names: reader.names, rows }
 }
 
 pub fn Sheet.optional_column(self, name: Str) -> Column? {
@@ -53,6 +54,11 @@ pub fn Sheet.column(self, name: Str) -> Column {
   claim if succeeds { result.name == name and result.is_among(@names) }
 
   @optional_column(name) else fail Mistake { line: 1, message: "there's no column named {name}" }
+}
+
+// Returns a column that has been read before, so it can't be missing.
+pub fn Sheet.known_column(self, name: Str) -> Column {
+  @column(name) catch _ { panic("the {name} column was found before") }
 }
 
 // Groups rows by a column that each has to fill in. The groups are in the order of their first

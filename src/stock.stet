@@ -99,6 +99,17 @@ fn can_name_a_file(name: Str) -> Bool {
     and not name.char_list().any(c => c is '/' | '\\' or c.is_unsafe_to_print())
 }
 
+// Returns what the warehouses now have for each row of the table that they were read from.
+pub fn counts_by_row(sheet: Sheet, warehouses: [Warehouse]) -> List<Count> {
+  name_column = sheet.known_column("warehouse")
+  sku_column = sheet.known_column("sku")
+  positions = Map.of_pairs(List.filled_by(warehouses.size, at => (warehouses[at].name, at)))
+  sheet.rows.map(row => {
+    at = positions.get(row.cell(name_column)) else panic("every row's warehouse was read")
+    warehouses[at].on_hand(row.cell(sku_column))
+  })
+}
+
 // Moves as much of what's wanted as this warehouse has into the result.
 pub fn Warehouse.pick(edit self, edit wanted: List<Item>) -> List<Item> {
   claim every sku: Text {

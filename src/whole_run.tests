@@ -308,8 +308,10 @@ fn Shop.bundle_table(self) -> Text {
 
 fn run(inputs: [Text]) -> Map<Text, Text> {
   export = Export.of(Sheet.parse(inputs[0]))
+  stock_sheet = Sheet.parse(inputs[1])
   tables = Tables {
-    warehouses: stock.read_warehouses(Sheet.parse(inputs[1])),
+    stock_sheet,
+    warehouses: stock.read_warehouses(stock_sheet),
     distances: if inputs[2] == "" {
       Distances.unknown()
     } else {
@@ -318,7 +320,7 @@ fn run(inputs: [Text]) -> Map<Text, Text> {
     bundles: if inputs[3] == "" { Bundles.empty() } else { Bundles.of(Sheet.parse(inputs[3])) },
   }
 
-  files = reports.render(export, tables.warehouses, plan.split(export, tables))
+  files = reports.render(export, tables, plan.split(export, tables))
   Map.of(files, file => (file.name, file.text))
 }
 
