@@ -1,4 +1,6 @@
 // These tests run the real main on a simulated machine, which starts with the example's files.
+import file_details
+import io
 import server/scenarios {
   CommandResult, check_all_or_nothing, check_concurrent, read_file, run_command, set_disk_fault,
   start_command, write_file,
@@ -153,6 +155,21 @@ test "neither an earlier run's files nor an input is overwritten" with scenarios
     expect rows_of("waiting.csv") == before
     expect run_command("orders --stock stock -o stock").exit_code == 3
     expect read_file("stock")?.bytes == example_stock
+  })
+}
+
+test "the current folder and a link are refused with what to do instead" with scenarios {
+  (name, what) = each((".", "the current folder"), ("today", "a link"))
+  slash = each("", "/")
+  with_tool(() => {
+    io.make_folders("empty")
+    file_details.make_symlink("empty", "today")
+    expect run_command("orders --stock stock --out {name}{slash}") == CommandResult {
+      exit_code: 3,
+      stderr: "split-orders: {name}: --out can't be {what}, so name a new folder inside it\n",
+    }
+
+    expect read_file("{name}/waiting.csv") is none
   })
 }
 
