@@ -2,8 +2,8 @@
 import file_details
 import io
 import server/scenarios {
-  CommandResult, check_all_or_nothing, check_concurrent, read_file, run_command, set_disk_fault,
-  start_command, write_file,
+  CommandResult, check_all_or_nothing, check_concurrent, main_host, read_file, run_command,
+  set_disk_fault, start_command, write_file,
 }
 
 const example_orders: [u8] = embed "../example/orders.csv"
@@ -170,6 +170,53 @@ test "the current folder and a link are refused with what to do instead" with sc
     }
 
     expect read_file("{name}/waiting.csv") is none
+  })
+}
+
+// What --out may name, besides a new or empty folder of the user's own. If there's no `obstacle`,
+// it's just that the name is taken.
+table Place     | path: Str | obstacle: Str {
+  current       | "."       | "the current folder"
+  current_twice | "./."     | "the current folder"
+  link_to_empty | "today"   | "a link"
+  link_to_full  | "latest"  | "a link"
+  dot_in_empty  | "empty/." | "a path that ends in . or .."
+  dot_in_link   | "today/." | "a path that ends in . or .."
+  parent        | "full/.." | "a path that ends in . or .."
+  theirs_empty  | "theirs"  | "another user's folder"
+  theirs_full   | "used"    | ""
+  full          | "full"    | ""
+  file          | "stock"   | ""
+  link_to_file  | "counts"  | ""
+  broken_link   | "broken"  | ""
+}
+
+test "whatever --out names, its refusal says why, and gives advice that works" with scenarios {
+  place = each(Place.all)
+  out = place.path + each("", "/", "//")
+  with_tool(() => {
+    for name in ["empty", "theirs"] { io.make_folders("./{name}") }
+
+    // An earlier run's file mustn't be taken for this one's.
+    for name in [".", "full", "used"] { write_file("{name}/waiting.csv", "earlier") }
+    for name in ["theirs", "used"] { file_details.chown("./{name}", user: 1234, group: none) }
+    file_details.make_symlink("empty", "today")
+    file_details.make_symlink("full", "latest")
+    file_details.make_symlink("stock", "counts")
+    file_details.make_symlink("gone", "broken")
+
+    before = main_host().edit_disk(disk => copy disk.files)
+    result = run_command("orders --stock stock --out {out}")
+    expect result.exit_code == 3 and main_host().edit_disk(disk => copy disk.files) == before
+    if place.obstacle == "" {
+      expect result.stderr
+        == "split-orders: {out}: it already exists, and --out has to be a new or empty folder\n"
+    } else {
+      expect result.stderr
+        == "split-orders: {place.path}: --out can't be {place.obstacle}, "
+          + "so name a new folder inside it\n"
+      expect run_command("orders --stock stock --out {place.path}/new").exit_code == 0
+    }
   })
 }
 

@@ -37,6 +37,17 @@ mkdir empty
 expect_exit 0 "$PROGRAM" orders.csv --stock stock.csv --out empty/
 diff -r today empty
 
+# The current folder and a link are refused, even if they're empty.
+mkdir here
+ln -s here link
+for slash in '' /; do
+  expect_exit 3 "$PROGRAM" orders.csv --stock stock.csv --out "link$slash"
+  expect_text err "split-orders: link: --out can't be a link, so name a new folder inside it"
+  expect_exit 3 sh -c 'cd here && "$@"' - "$PROGRAM" ../orders.csv --stock ../stock.csv -o ".$slash"
+  expect_text err "split-orders: .: --out can't be the current folder, so name a new folder inside"
+done
+rmdir here
+
 # The files count, even if the summary can't be printed.
 "$PROGRAM" orders.csv --stock stock.csv --out unheard >&- 2> err
 expect_text err 'the results were saved'
