@@ -3,9 +3,11 @@
 // This is the only module that uses files. It reads every input before it writes anything.
 import cli
 import error
+import file_details
 import file_trees
 import io
 import system
+import unix { Process }
 import ./bundles { Bundles }
 import ./orders { Export }
 import ./plan { Tables }
@@ -90,11 +92,31 @@ fn may_have_results(folder: cli.File) -> Bool {
 }
 
 fn explain(folder: cli.File, e: error.Error) -> Text {
-  if e.code == "exists" {
+  // If the disk can't be asked, the save's own error will have to do.
+  if (obstacle(folder) catch _ { none }) is some(what) {
+    name = folder.text().trim_end_chars("/")
+    "{name}: --out can't be {what}, so name a new folder inside it"
+  } else if e.code == "exists" {
     "{folder.text()}: it already exists, and --out has to be a new or empty folder"
   } else {
     "couldn't save the results: {e.operator_message()}"
   }
+}
+
+// Saving replaces the folder whole. If this is one that can't be replaced even when it's empty,
+// returns what kind it is.
+fn obstacle(folder: cli.File) -> Text? {
+  target = try file_details.metadata(folder.path(), follow: true)
+  entry = try file_details.metadata(folder.path(), follow: false)
+  names = folder.text().trim_end_chars("/").split('/').list()
+  if target.kind is not :folder { return none }
+  if names[0] == "." and names.all(name => name is "." | "") { return "the current folder" }
+  if names.last() is some("." | "..") { return "a path that ends in . or .." }
+  if entry.kind is :link { return "a link" }
+
+  // One with files in it may hold an earlier run's, which matters more than whose it is.
+  is_theirs = entry.user != Process.user()
+  if is_theirs and io.list_names(folder.path()).is_empty() { "another user's folder" } else { none }
 }
 
 fn run(options: Options) {

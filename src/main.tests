@@ -207,6 +207,13 @@ test "whatever --out names, its refusal says why, and gives advice that works" w
 
     before = main_host().edit_disk(disk => copy disk.files)
     result = run_command("orders --stock stock --out {out}")
+
+    // A path reads /./ as a plain slash, so this names the empty folder itself.
+    if out.starts_with("empty/./") {
+      expect result.exit_code == 0 and read_file("empty/waiting.csv") is not none
+      return
+    }
+
     expect result.exit_code == 3 and main_host().edit_disk(disk => copy disk.files) == before
     if place.obstacle == "" {
       expect result.stderr
