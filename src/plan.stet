@@ -120,6 +120,14 @@ pub fn split(export: Export, tables: Tables) -> Plan {
     }
   }
 
+  // What's left and what's assigned add up to just what each warehouse had.
+  claim result.left.size == tables.warehouses.size and every at, left in result.left {
+    left.is_same_as(tables.warehouses[at]) and every sku: Text {
+      left.on_hand(sku) + result.outcomes.sum(outcome => assigned(outcome, at, sku))
+        == tables.warehouses[at].on_hand(sku)
+    }
+  }
+
   // Every order has exactly one outcome.
   claim result.outcomes.size == export.rows_by_order.size
   claim every i, rows in export.rows_by_order.values() {
@@ -144,7 +152,7 @@ pub fn split(export: Export, tables: Tables) -> Plan {
       }
     }
 
-    invariant every at, warehouse in warehouses { warehouse.region == tables.warehouses[at].region }
+    invariant every at, warehouse in warehouses { warehouse.is_same_as(tables.warehouses[at]) }
     invariant every i, outcome in outcomes {
       Turn {
         rows: groups[i],
@@ -171,7 +179,7 @@ fn decide(
   proved require turn.has_left(warehouses)
   claim is_outcome_of(result, rows, columns, tables.bundles)
   claim turn.has_best_outcome(result)
-  claim every at, warehouse in warehouses { warehouse.region == (old warehouses)[at].region }
+  claim every at, warehouse in warehouses { warehouse.is_same_as((old warehouses)[at]) }
   claim every at in 0..warehouses.size {
     every sku: Text {
       assigned(result, at, sku) + warehouses[at].on_hand(sku) == (old warehouses)[at].on_hand(sku)

@@ -51,7 +51,7 @@ pub fn Shipment.pack(take order: Order, route: [Size], edit warehouses: [Warehou
   proved require cents_in(order.items) == order.charges.subtotal.units
   proved require is_just_enough(route, warehouses, order.items)
   claim result.order == old order
-  claim every at, warehouse in warehouses { warehouse.region == (old warehouses)[at].region }
+  claim every at, warehouse in warehouses { warehouse.is_same_as((old warehouses)[at]) }
   claim result.parcels.map(parcel => parcel.warehouse) == route
 
   // Whatever goes into a parcel comes out of its warehouse's stock.
@@ -74,7 +74,7 @@ fn pick_along(route: [Size], items: [Item], edit warehouses: [Warehouse]) -> Lis
   claim items.is_empty() or not result.is_empty()
   claim every parcel in result { not parcel.items.is_empty() }
   claim result.map(parcel => parcel.warehouse) == route
-  claim every at, warehouse in warehouses { warehouse.region == (old warehouses)[at].region }
+  claim every at, warehouse in warehouses { warehouse.is_same_as((old warehouses)[at]) }
   claim result.sum(parcel => cents_in(parcel.items)) == cents_in(items)
   claim every sku: Text {
     result.sum(parcel => units_of(parcel.items, sku)) == units_of(items, sku)

@@ -15,6 +15,11 @@ pub type Warehouse {
 
 pub fn Warehouse.on_hand(self, sku: Str) -> Count { @shelves.get(sku) else 0 }
 
+// It's the same warehouse, whatever it has on its shelves.
+pub spec fn Warehouse.is_same_as(self, other: Warehouse) -> Bool {
+  @name == other.name and @region == other.region
+}
+
 // How many units of a product these rows of the stock table give one warehouse.
 spec fn units_listed(sheet: Sheet, rows: [Row], name: Text, sku: Text) -> Int {
   rows.sum(row => {
@@ -101,6 +106,14 @@ fn can_name_a_file(name: Str) -> Bool {
 
 // Returns what the warehouses now have for each row of the table that they were read from.
 pub fn counts_by_row(sheet: Sheet, warehouses: [Warehouse]) -> List<Count> {
+  // Each row gets the count of its own product, at the warehouse that it names.
+  claim result.size == sheet.rows.size and every i, row in sheet.rows {
+    any warehouse in warehouses {
+      warehouse.name == row.text_in(sheet.named("warehouse"))
+        and result[i] == warehouse.on_hand(row.text_in(sheet.named("sku")))
+    }
+  }
+
   name_column = sheet.known_column("warehouse")
   sku_column = sheet.known_column("sku")
   positions = Map.of_pairs(List.filled_by(warehouses.size, at => (warehouses[at].name, at)))
