@@ -1,15 +1,5 @@
 # Notes
 
-## Open questions about the spec
-- **May one order hold up the whole run?** Today it can, since the search for the fewest parcels is exact and has no limit. With 40 or more warehouses, one bulk order can take minutes or longer. A limit would have to make that order wait, or ship it by a route that may not be the best.
-- **Should a run write out the stock that's left?** It doesn't. So running waiting.csv, or the next export, against the same stock table assigns the same units again.
-- **Should `total` be required?** It's optional, but it's the only check that finds an order with a row missing, as when an export is cut short or a row's id is mistyped. Without it, the rest of that order ships.
-- **Will people open the files in a spreadsheet?** They're written for programs, so a customer's name that starts with `=` is unaltered, even in waiting.csv, and a spreadsheet may run it. Escaping it would change what's printed on labels.
-- **What makes a region nearer?** The spec gives only stock and bundle tables, and neither has distances. With just those, the order's own region is near and all others are equally far. An optional table of distances says more.
-- **May part of an order ship while the rest waits?** The spec speaks of "orders that must wait", so no: an order ships whole or waits whole.
-- **Who gets scarce stock?** The order that starts first in the export. An order that waits reserves nothing, so later, smaller orders can pass it, run after run.
-- **What are discount, tax and shipping shared by?** By the value of each parcel's goods. The export has no tax rates or weights to go by.
-
 ## Rules that must always hold
 1. An order's parcels add back to exactly what was ordered, with each bundle counted as its parts.
 2. An order's parcels add back to its price, discount, tax and shipping, to the cent, and no parcel costs less than nothing.
@@ -19,8 +9,14 @@
 6. An order goes in as few parcels as the stock allows, and then from the nearest warehouses.
 7. A run writes all of its files or none, and never overwrites an earlier run's.
 8. A run that has written its files never reports that it hasn't.
+9. For every warehouse and product, what's left and what's assigned add up to exactly what the stock table listed.
+10. Two exports with no order id in common, run one after the other with the stock that's left, give the same parcels as one export that has the first's rows and then the second's.
 
 ## Other rules
+- The search for the fewest parcels is exact and has no limit, so one bulk order may hold up the whole run.
+- Scarce stock goes to the order that starts first in the export. An order that waits reserves nothing, so later, smaller orders can pass it, run after run.
+- Discount, tax and shipping are shared by the value of each parcel's goods.
+- With no distance table, the order's own region is near, and all others are equally far.
 - Nearest means the least sum of the parcels' distances. Of two warehouses that are equally near and could each send the whole order, the first in the stock table does. Other ties are settled the same way in every run.
 - A pair of regions that the distance table leaves out is 1 farther than its largest distance, unless they're the same region, which is 0.
 - The nearest chosen warehouse sends all that it can, and is parcel 1. One row's quantity, or one bundle's parts, may be divided among parcels.
@@ -29,14 +25,19 @@
 - A discount comes off the goods first, and the rest off tax and shipping. If it's more than all three, the order waits.
 - An order's rows needn't be next to each other.
 - An order waits if its name, street, city or region is blank, or if a later row has any address or totals, as when it was exported twice.
-- An order waits if its `total` is filled in and doesn't match, or if its cents or units don't fit in 63 bits.
+- `total` is optional. An order waits if it's filled in and doesn't match, or if the order's cents or units don't fit in 63 bits.
 - A row with no `order_id` refuses the whole export, since any order might be missing that item. So does broken CSV. Empty lines and full rows of blank cells are skipped. A blank row with the wrong number of cells, even a line of spaces, is broken CSV, since the file may have been cut short.
 - Any mistake in a table refuses the run: a repeated row, a negative count, a warehouse with two regions or two spellings, a bundle that contains itself, or one with list prices for only some parts.
 - A warehouse's name can't start with a dot, or have a slash, a backslash or a control character, since it names files.
 - A product that's in no table is out of stock. Stock that's listed under a bundle's own code isn't used.
 - Spaces around a cell are ignored. Case matters in order ids and product codes, but not in regions or column names.
-- Columns that the program doesn't know are kept in waiting.csv, and left out of the warehouses' files.
+- Columns that the program doesn't know are kept in waiting.csv and stock-left.csv, and left out of the warehouses' files.
+- No cell is escaped for a spreadsheet, even one that looks like a formula, since that would change what's printed on labels.
+- Every run writes stock-left.csv, even if no order ships. It keeps every row of the stock table, even one that's at 0 or under a bundle's own code, but not the blank rows that are skipped.
+- stock-left.csv keeps the table's column names and cells as they were written, with their case and spaces. Every quantity is a plain whole number, so `+07` becomes `7`. Like the other files, it has LF line ends, no byte-order mark, and quotes only where they're needed.
 - Every warehouse in the stock table gets both files, even with no parcels.
+- If `--out` is `.`, a link to any folder, a path that ends in `.` or `..`, or another user's empty folder, the refusal says which, and to name a new folder inside it. It gives the name without any slashes at its end. A link to a file or to nothing is refused as already existing.
+- The current folder is only refused when it's spelled with dots. By another name, such as its full path, it's like any other folder.
 - A run that's killed may leave a private folder, `.partial-tree-of-NAME`, beside `--out`. The next run with that `--out` removes it.
 - If the summary can't be printed, the run says so on standard error, and still exits with 0.
 - A line number in `wait_reason` refers to the export that was read.

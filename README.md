@@ -13,6 +13,22 @@ That prints `2 orders assigned in 3 parcels, 2 waiting`. `--bundles` and `--dist
 it has to be yours, can't be a link or `.`, and loses its group and ACL. Set those on the folder
 above it.
 
+## One run after another
+The stock table is never changed. Each run writes what's left of it to stock-left.csv, so give that
+to the next run, whether its export is a new one or a mended waiting.csv.
+
+    tmp/main monday.csv --stock stock.csv --bundles bundles.csv --out mon
+    cp mon/waiting.csv mended.csv  # and mend it
+    tmp/main mended.csv --stock mon/stock-left.csv --bundles bundles.csv --out again
+    tmp/main tuesday.csv --stock again/stock-left.csv --bundles bundles.csv --out tue
+
+Always use the latest one, with any deliveries added. Two runs that are given the same stock table
+give out the same units.
+
+**Take care if you mend waiting.csv in a spreadsheet.** Its cells are just as the customers wrote
+them, and a spreadsheet may run one that starts with `=`, `+`, `-` or `@` as a formula. It may also
+drop a postcode's leading zeros. Import every column as text, or use a text editor.
+
 ## Input
 Each file is CSV in UTF-8, with a row of column names in any order. example/ has one of each.
 
@@ -29,16 +45,20 @@ order's total is its items, less the discount, plus tax and shipping. A bundle m
 price is shared by its parts' list prices, or by their units if it has none. Without a distance
 table, a warehouse whose `region` is the order's `ship_region` is near, and the rest are equally far.
 
+Include `total` if the shop can export it. It's the only check that finds an order with a row
+missing, as when an export is cut short or a row's id is mistyped. Without it, the rest of that
+order ships.
+
 ## Output
 | File | Rows | Columns |
 |-|-|-|
 | WAREHOUSE-header.csv | one for each parcel | `order_id`, `parcel` of `parcels`, the address, `subtotal`, `discount`, `tax`, `shipping`, `total` |
 | WAREHOUSE-detail.csv | one for each item in a parcel | `order_id`, `line` in the order, the `bundle` that it came from, `sku`, `quantity`, `amount` |
 | waiting.csv | every row of each order that waits | the export's own, and `wait_reason`, on the order's first row |
+| stock-left.csv | the stock table's own, in the same order | the stock table's own, with `quantity` less all that this run assigned |
 
 An order waits if there's too little stock, or a mistake in its rows such as a missing address.
-waiting.csv can be mended and run again as an export. The stock table is never changed, so give each
-run one that's up to date.
+waiting.csv can be mended and run again as an export.
 
 The exit code is 0 if the files were written, even if orders wait. It's 1 for a mistake that spoils
 a whole input file, 2 for a wrong command line or a file that can't be read, and 3 if the results
@@ -46,11 +66,13 @@ couldn't be saved. After those, nothing was written. It's 4 if the disk failed a
 there, though a power cut could still lose them. Look in the folder before you run it again, or the
 orders could ship twice.
 
-The whole export is held in memory. A million rows take about 3 seconds and 1 GB. The search for the
-fewest parcels is exact, so it slows down sharply for an order that needs ten or more parcels out of
-dozens of warehouses, and nothing is written until that order is done. One that takes half of all
-the stock of ten products needs 0.1 seconds among 30 warehouses, 20 seconds among 40, and over two
-minutes among 50.
+The export and the stock table are held in memory. A million rows of orders take about 3 seconds and
+1 GB, and a million rows of stock add about 1.5 seconds and 400 MB.
+
+The search for the fewest parcels is exact, so it slows down sharply for an order that needs ten or
+more parcels out of dozens of warehouses, and nothing is written until that order is done. One that
+takes half of all the stock of ten products needs 0.1 seconds among 30 warehouses, 20 seconds among
+40, and over two minutes among 50.
 
 ## What's proved
 The proofs start from the cells of the input files, and end at the plan that's made from them in
@@ -68,6 +90,9 @@ memory. They hold for every run that makes a plan.
   rest is within a cent of the parcel's share of the tax and shipping.
 - No warehouse is assigned more of a product than the stock table lists, over all the orders
   together.
+- For every warehouse and product, what's left and what's assigned add up to exactly what the stock
+  table lists. Each row of that table is matched with what's left of its own product at its own
+  warehouse. Writing those counts into stock-left.csv is only tested.
 - With the stock that the orders ahead of it have left, no set of warehouses could send an order in
   fewer parcels, or in as few over less distance. Each warehouse sends at most one of its parcels,
   and the nearest goes first.
@@ -87,6 +112,8 @@ model in src/whole_run.tests.
 - Cutting the CSV files into cells, which files are refused, and writing the plan into the output
   files.
 - That the command passes each of its files to the plan as the right table.
+- That two exports, run one after the other with the stock that's left, give the same parcels as one
+  export that has the rows of both.
 - Which spellings count as the same region.
 - That orders take their turns in the order of their first rows.
 - Just how much farther a pair of regions is when the distance table leaves it out, and which of two
@@ -94,6 +121,6 @@ model in src/whole_run.tests.
 - Which parcel gets a spare cent, and how charges are shared when all the goods are free.
 - How a bundle's price is shared among its parts, and a row's price among parcels. Only the order's
   sum is proved.
-- The reason that's given for an order that waits.
+- The reason that's given for an order that waits, or for a folder that's refused.
 - That a run leaves all of its files or none, even after a crash or beside another run, and that
   its exit code says which.
