@@ -1,27 +1,35 @@
 # Notes
 
 ## Rules that must always hold
-1. An order's parcels add back to exactly what was ordered, with each bundle counted as its parts.
-2. An order's parcels add back to its price, discount, tax and shipping, to the cent, and no parcel costs less than nothing.
+1. However many runs an order takes, its parcels and what still waits add back to exactly what was ordered, with each bundle counted as its parts.
+2. They add back to its price, discount, tax and shipping, to the cent, and no parcel or back order costs less than nothing.
 3. No warehouse is assigned more than it has.
 4. An address is never carried down from one order into the next.
-5. Every order either ships whole or is in the waiting file whole. None is lost, and none is in both.
-6. An order goes in as few parcels as the stock allows, and then from the nearest warehouses.
+5. Every order ships whole, is in the waiting file whole, or, only with `--partial`, ships a part and has the rest there as a back order. No unit is lost, and none is in both.
+6. An order, or the part of it that ships, goes in as few parcels as the stock allows, and then from the nearest warehouses.
 7. A run writes all of its files or none, and never overwrites an earlier run's.
 8. A run that has written its files never reports that it hasn't.
 9. For every warehouse and product, what's left and what's assigned add up to exactly what the stock table listed.
-10. Two exports with no order id in common, run one after the other with the stock that's left, give the same parcels as one export that has the first's rows and then the second's.
+10. Two exports with no order id in common, run one after the other with the stock that's left and the same `--partial`, give the same parcels as one export that has the first's rows and then the second's.
+11. No run ships an incomplete bundle.
+12. A back order can be run again unedited, with or without `--partial`, as an order in its own right.
+13. Without `--partial` or an `original_line` column, no file or summary shows any trace of back orders.
 
 ## Other rules
 - The search for the fewest parcels is exact and has no limit, so one bulk order may hold up the whole run.
-- Scarce stock goes to the order that starts first in the export. An order that waits reserves nothing, so later, smaller orders can pass it, run after run.
-- Discount, tax and shipping are shared by the value of each parcel's goods.
+- Scarce stock goes to the order that starts first in the export. An earlier order's part comes before a later whole order. What waits reserves nothing, so later, smaller orders can pass it, run after run.
+- With `--partial`, each row of an order that's short takes all the units that it can, after the rows above it, even if another choice would be worth more. That part ships if it isn't empty and is worth at least PERCENT of the order's goods, before discount. So if all the goods are free, any part ships.
+- A back order that's run again is measured against its own goods, and not the first order's. If it waits whole, its reason no longer starts with `back order, `.
+- Only the address and the totals move to a back order's first row. Any other cell of a row that shipped in full, such as a note on the order's first row, isn't in waiting.csv.
+- A back order's quantities and totals are written plainly, so `+07` becomes `7`. Its address is as it was written.
+- A row with a blank `original_line` has its place in the order as its `line`, even if another row gives the same number. Lines needn't be different or in order.
+- Discount, tax and shipping are shared by the value of each parcel's goods. A back order counts as one more parcel, the last.
 - With no distance table, the order's own region is near, and all others are equally far.
 - Nearest means the least sum of the parcels' distances. Of two warehouses that are equally near and could each send the whole order, the first in the stock table does. Other ties are settled the same way in every run.
 - A pair of regions that the distance table leaves out is 1 farther than its largest distance, unless they're the same region, which is 0.
 - The nearest chosen warehouse sends all that it can, and is parcel 1. One row's quantity, or one bundle's parts, may be divided among parcels.
 - A spare cent goes to the share that rounding cost the most, and then to the earlier parcel or part.
-- If all of an order's goods are free, tax and shipping are shared by units.
+- If all of an order's goods are free, tax and shipping are shared by units, with each bundle counted as its parts.
 - A discount comes off the goods first, and the rest off tax and shipping. If it's more than all three, the order waits.
 - An order's rows needn't be next to each other.
 - An order waits if its name, street, city or region is blank, or if a later row has any address or totals, as when it was exported twice.
