@@ -56,10 +56,10 @@ test "the bundle and distance tables are optional" with scenarios {
   })
 }
 
-// Writes an export that has these rows.
-fn write_export(name: Str, rows: [Str]) {
+// Writes an export that has these rows, and any more columns after the usual ones.
+fn write_export(name: Str, rows: [Str], more_columns: Str = "") {
   columns = "order_id,sku,quantity,unit_price,ship_name,ship_street,ship_city,ship_region,"
-    + "discount,tax,shipping"
+    + "discount,tax,shipping{more_columns}"
   write_file(name, "{columns}\n{rows.join("\n")}\n")
 }
 
@@ -118,6 +118,24 @@ test "an order takes from each warehouse that sends it, and one that waits takes
     ])
     expect run_command("second --stock one/stock-left.csv --out two")
       == CommandResult { stdout: "1 order assigned in 1 parcel, 1 waiting\n" }
+  })
+}
+
+test "a filled original_line is the row's line in the detail files" with scenarios {
+  with_tool(() => {
+    write_file("stock", "warehouse,region,sku,quantity\nnewark,east,MUG,3\n")
+    rows: List<Str> = [
+      "1,MUG,1,8.00,Ann Lee,1 Elm St,Boston,east,,,,,4",
+      "2,MUG,1,8.00,Bo Diaz,22 Oak Ave,Albany,east,,,,,0",
+      "3,MUG,1,8.00,Cy Park,3 Pine Rd,Salem,east,,,,,",
+    ]
+
+    write_export("orders", rows, ",total,original_line")
+    expect run_command("orders --stock stock --out out")
+      == CommandResult { stdout: "2 orders assigned in 2 parcels, 1 waiting\n" }
+    expect rows_of("newark-detail.csv") == ["1,4,,MUG,1,8.00", "3,1,,MUG,1,8.00"]
+    expect rows_of("waiting.csv")
+      == ["{rows[1]},line 3: original_line is 0 but has to be a whole number of 1 or more"]
   })
 }
 

@@ -6,7 +6,7 @@ import ./sheet { Column, Row, Sheet, group_rows }
 pub type Quantity = Int where it >= 1
 
 pub data Item {
-  line: Int,  // Its place in the order, counting from 1. A bundle's parts all have the bundle's.
+  line: Int,  // Its place in the shop's order, from 1. A bundle's parts all have the bundle's.
   ordered_sku: Text,
   sku: Text,  // This differs from ordered_sku for a part of a bundle.
   quantity: Quantity,
@@ -28,6 +28,7 @@ pub data Order {
 } where not items.is_empty(), charges.is_payable()
 
 const address_prefix = "ship_"
+pub const line_column = "original_line"
 
 // Where each fact is in the export's rows.
 pub type Columns {
@@ -42,6 +43,7 @@ pub type Columns {
   tax: Column,
   shipping: Column,
   total: Column?,
+  pub readonly original_line: Column?,
 }
 
 // Each fact is looked for under its own name, and the address has every ship_… column.
@@ -54,17 +56,18 @@ pub spec fn Columns.match_names(self, names: [Text]) -> Bool {
     and is_named(@discount, "discount", names)
     and is_named(@tax, "tax", names)
     and is_named(@shipping, "shipping", names)
-    and (if @total is some(total) {
-      is_named(total, "total", names)
-    } else {
-      not names.has("total")
-    })
+    and is_named_if_there(@total, "total", names)
+    and is_named_if_there(@original_line, "original_line", names)
     and are_named(@required_address, ["ship_name", "ship_street", "ship_city"], names)
     and are_named(@address, names.filter(name => name.starts_with("ship_")), names)
 }
 
 spec fn is_named(column: Column, name: Str, names: [Text]) -> Bool {
   column.name == name and column.is_among(names)
+}
+
+spec fn is_named_if_there(column: Column?, name: Text, names: [Text]) -> Bool {
+  if column is some(found) { is_named(found, name, names) } else { not names.has(name) }
 }
 
 spec fn are_named(columns: [Column], wanted: [Text], names: [Text]) -> Bool {
@@ -87,6 +90,7 @@ fn Columns.of(sheet: Sheet) -> Columns {
     tax: sheet.column("tax"),
     shipping: sheet.column("shipping"),
     total: sheet.optional_column("total"),
+    original_line: sheet.optional_column(line_column),
   }
 }
 
@@ -169,6 +173,9 @@ spec fn Columns.has_item(self, row: Row) -> Bool {
     and row.cents_in(@unit_price) is some(price)
     and price >= 0
     and @amount_in(row) <= Int.max_value()
+    and if @original_line is some(column) and row.text_in(column) != "" {
+      row.number_in(column) is some(line) and line >= 1
+    }
 }
 
 spec fn Columns.has_charges(self, row: Row, subtotal: Int) -> Bool {
@@ -214,7 +221,7 @@ pub fn Columns.read_order(self, rows: [Row]) -> Order {
     invariant items.size == index and every i in 0..index { @is_item_of(rows[i], items[i]) }
     invariant subtotal.units == rows[..index].sum(each => @amount_in(each))
 
-    item = @read_item(row, line: index + 1)
+    item = @read_item(row, place: index + 1)
     subtotal = subtotal.checked_add(item.amount) else fail row.mistake(too_large)
     items.push(item)
   }
@@ -248,14 +255,23 @@ fn refuse_if_filled(row: Row, column: Column) {
   }
 }
 
-fn Columns.read_item(self, row: Row, line: Int) -> Item {
+fn Columns.read_item(self, row: Row, place: Int) -> Item {
   claim succeeds == @has_item(row)
   claim if succeeds { @is_item_of(row, result) }
 
   sku = row.required(@sku)
   quantity = row.whole_number(@quantity, least: 1)
   amount = money.times(row.amount(@unit_price), quantity) else fail row.mistake(too_large)
-  Item { line, ordered_sku: sku, sku, quantity, amount }
+  Item { line: @read_line(row, place), ordered_sku: sku, sku, quantity, amount }
+}
+
+// A back order lacks the rows that have shipped, so each of its rows says which line it was.
+fn Columns.read_line(self, row: Row, place: Int) -> Int {
+  if @original_line is some(column) and not row.is_blank(column) {
+    row.whole_number(column, least: 1)
+  } else {
+    place
+  }
 }
 
 fn Columns.read_charges(self, row: Row, subtotal: Money) -> Charges {

@@ -125,3 +125,22 @@ test "amounts that are too large are a mistake, and not a crash" {
   expect mistake_in([ann, "1,TEA,{each(1, 2)},{most},,,,,,,,,"]) == "line 3: {too_large}"
   expect mistake_in(["1,MUG,1,4,Ann,1 Elm St,,Boston,east,,{most},,"]) == "line 2: {too_large}"
 }
+
+// Reads an order that has a row for each of these cells of original_line.
+fn lines_given(cells: [Str]) -> List<Int> {
+  var text = "Original_Line,{header}{cells[0]},{ann}\n"
+  for cell in cells[1..] { text.add("{cell},1,TEA,1,1,,,,,,,,,\n") }
+  order_in(Export.of(Sheet.parse(text)), "1").items.map(item => item.line)
+}
+
+test "a row's line is its original_line, or else its place in the order" {
+  expect lines_given(["4", " ", " +07 ", "", "1"]) == [4, 2, 7, 4, 1]
+}
+
+test "an original_line that isn't a whole number from 1 is a mistake" {
+  cell = each("0", "-1", "1.0", "two", "9223372036854775808")
+  expect lines_given(["1", cell]) fails Mistake {
+    line: 3,
+    message: "original_line is {cell} but has to be a whole number of 1 or more",
+  }
+}
