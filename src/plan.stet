@@ -6,7 +6,7 @@ import ./orders { Columns, Export, Item, Order, units_of }
 import ./regions { Distances, Region }
 import ./routing { Offer, are_offers, distance_of, fills, is_route, supply }
 import ./sheet { Row, Sheet }
-import ./shipments { Shipment, can_send, is_just_enough, on_hand_along, units_from }
+import ./shipments { Shipment, can_send, is_just_enough, no_charges, on_hand_along, units_from }
 import ./stock { Warehouse }
 
 pub data Tables {
@@ -46,6 +46,7 @@ spec fn is_shipment_of(
   columns.are_sound(rows)
     and columns.is_heading_of(rows[0], shipment.order)
     and columns.are_charges_of(rows, shipment.order.charges)
+    and shipment.rest == no_charges
     and every sku: Text {
       shipment.parcels.sum(parcel => units_of(parcel.items, sku))
         == units_ordered(rows, columns, bundles, sku)

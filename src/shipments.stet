@@ -7,19 +7,29 @@ import ./stock { Warehouse }
 // `warehouse` is a position in the list of warehouses.
 pub data Parcel { warehouse: Size, items: List<Item>, charges: Charges }
 
-// An order, with its bundles already broken up, and the parcels that add back to it.
-pub type Shipment { pub readonly order: Order, pub readonly parcels: List<Parcel> }
+// The order's items are those that ship now, with their bundles broken up, but its charges are the
+// whole order's. `rest` is the share of those that belongs to any goods that stay behind.
+pub type Shipment {
+  pub readonly order: Order,
+  pub readonly parcels: List<Parcel>,
+  pub readonly rest: Charges,
+}
   claim every sku: Text {
     @parcels.sum(parcel => units_of(parcel.items, sku)) == units_of(@order.items, sku)
   }
-  claim @parcels.sum(parcel => parcel.charges.subtotal.units) == @order.charges.subtotal.units
-  claim @parcels.sum(parcel => parcel.charges.discount.units) == @order.charges.discount.units
-  claim @parcels.sum(parcel => parcel.charges.tax.units) == @order.charges.tax.units
-  claim @parcels.sum(parcel => parcel.charges.shipping.units) == @order.charges.shipping.units
+  claim @parcels.sum(parcel => parcel.charges.subtotal.units) + @rest.subtotal.units
+    == @order.charges.subtotal.units
+  claim @parcels.sum(parcel => parcel.charges.discount.units) + @rest.discount.units
+    == @order.charges.discount.units
+  claim @parcels.sum(parcel => parcel.charges.tax.units) + @rest.tax.units
+    == @order.charges.tax.units
+  claim @parcels.sum(parcel => parcel.charges.shipping.units) + @rest.shipping.units
+    == @order.charges.shipping.units
   claim every parcel in @parcels { not parcel.items.is_empty() }
   claim every parcel in @parcels { cents_in(parcel.items) == parcel.charges.subtotal.units }
   claim every parcel in @parcels { costs_zero_or_more(parcel.charges) }
   claim every parcel in @parcels { parcel.charges.is_fair_part_of(@order.charges) }
+  claim costs_zero_or_more(@rest) and @rest.is_fair_part_of(@order.charges)
 
 spec fn costs_zero_or_more(charges: Charges) -> Bool {
   charges.discount.units <= charges.subtotal.units + charges.tax.units + charges.shipping.units
@@ -46,11 +56,19 @@ pub spec fn is_just_enough(route: [Size], warehouses: [Warehouse], items: [Item]
     and every i in 0..route.size { not can_send(route.without(i), warehouses, items) }
 }
 
-// Takes all that it can from each warehouse on the route in turn.
-pub fn Shipment.pack(take order: Order, route: [Size], edit warehouses: [Warehouse]) -> Shipment {
-  proved require cents_in(order.items) == order.charges.subtotal.units
+// Takes all that it can from each warehouse on the route in turn. The items that are `held_back`
+// share the charges as if they were one more parcel, the last.
+pub fn Shipment.pack(
+  take order: Order,
+  route: [Size],
+  edit warehouses: [Warehouse],
+  held_back: [Item] = [],
+) -> Shipment {
+  proved require cents_in(order.items) + cents_in(held_back) == order.charges.subtotal.units
   proved require is_just_enough(route, warehouses, order.items)
   claim result.order == old order
+  claim result.rest.subtotal.units == cents_in(held_back)
+  claim if held_back.is_empty() { result.rest == no_charges }
   claim every at, warehouse in warehouses { warehouse.is_same_as((old warehouses)[at]) }
   claim result.parcels.map(parcel => parcel.warehouse) == route
 
@@ -63,9 +81,15 @@ pub fn Shipment.pack(take order: Order, route: [Size], edit warehouses: [Warehou
   }
 
   picked = pick_along(route, order.items, edit warehouses)
-  charges = order.charges.share_among(picked.map(parcel => goods_in(parcel.items)))
+  var goods = picked.map(parcel => goods_in(parcel.items))
+  if not held_back.is_empty() { goods.push(goods_in(held_back)) }
+  charges = order.charges.share_among(goods)
   parcels = List.filled_by(picked.size, at => Parcel { ..picked[at], charges: charges[at] })
-  Shipment { order, parcels }
+  Shipment {
+    order,
+    parcels,
+    rest: if held_back.is_empty() { no_charges } else { charges[picked.size] },
+  }
 }
 
 // Returns parcels that have their items, but no charges yet.
@@ -127,7 +151,7 @@ fn pick_along(route: [Size], items: [Item], edit warehouses: [Warehouse]) -> Lis
   parcels
 }
 
-const no_charges = Charges { subtotal: 0, discount: 0, tax: 0, shipping: 0 }
+pub const no_charges = Charges { subtotal: 0, discount: 0, tax: 0, shipping: 0 }
 
 fn goods_in(items: [Item]) -> Goods {
   proved require not items.is_empty()

@@ -33,3 +33,31 @@ test "the first warehouse on the route sends all it can, and the next sends the 
   ]
   expect warehouses.map(warehouse => warehouse.on_hand("MUG")) == [8, 0]
 }
+
+// Ships one mug, and returns the charges of its parcel and of the tea that's held back.
+fn share_with_rest(mug: Money, tea: Item, charges: Charges) -> (Charges, Charges) {
+  var warehouses = stock.read_warehouses(Sheet.parse("warehouse,region,sku,quantity\nA,east,MUG,1"))
+  items: List<Item> = [item(1, "MUG", 1, mug)]
+  order = Order { id: "1", address: ["Ann"], region: Region.named("east"), items, charges }
+  shipment = Shipment.pack(order, [0], edit warehouses, held_back: [tea])
+  expect shipment.parcels.map(parcel => parcel.items) == [items]
+  (shipment.parcels[0].charges, shipment.rest)
+}
+
+test "goods that are held back share the charges as the last parcel, which loses a tie" {
+  charges = Charges { subtotal: 16.00, discount: 1.00, tax: 0.01, shipping: 4.99 }
+  expect share_with_rest(8.00, item(2, "TEA", 4, 8.00), charges)
+    == (
+      Charges { subtotal: 8.00, discount: 0.50, tax: 0.01, shipping: 2.50 },
+      Charges { subtotal: 8.00, discount: 0.50, tax: 0.00, shipping: 2.49 },
+    )
+}
+
+test "free goods that are held back share the charges by their units" {
+  charges = Charges { subtotal: 0, discount: 1.00, tax: 0, shipping: 5.00 }
+  expect share_with_rest(0, item(2, "TEA", 4, 0), charges)
+    == (
+      Charges { subtotal: 0, discount: 0.20, tax: 0, shipping: 1.00 },
+      Charges { subtotal: 0, discount: 0.80, tax: 0, shipping: 4.00 },
+    )
+}
