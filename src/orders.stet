@@ -19,6 +19,30 @@ pub spec fn units_of(items: [Item], sku: Text) -> Int {
   items.sum(item => if item.sku == sku { item.quantity } else { 0 })
 }
 
+pub spec fn are_needs_of(needs: Map<Text, Int>, items: [Item]) -> Bool {
+  (every sku: Text { (needs.get(sku) else 0) == units_of(items, sku) })
+    and (every _, need in needs { need > 0 })
+    and (needs.size == 0) == (items.size == 0)
+}
+
+// Returns the units of each product, or none if there are too many in all to count.
+pub fn needs_of(items: [Item]) -> Map<Text, Int>? {
+  claim if result is some(needs) { are_needs_of(needs, items) }
+  claim (result is none) == (items.sum(item => item.quantity) > Int.max_value())
+
+  var needs = Map<Text, Int>(), total = 0
+  for at, item in items {
+    invariant are_needs_of(needs, items[..at]) and total == items[..at].sum(each => each.quantity)
+
+    total = try total.checked_add(item.quantity)
+    needs.get_or_insert(item.sku, 0) += item.quantity
+  }
+
+  needs
+}
+
+pub const was_counted = "a piece of an order has no more units than the whole, which was counted"
+
 pub data Order {
   id: Text,
   address: List<Text>,  // There's a cell for each of the export's address columns.

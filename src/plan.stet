@@ -2,7 +2,7 @@
 part plan_proofs
 
 import ./bundles { Bundles }
-import ./orders { Columns, Export, Item, Order, units_of }
+import ./orders { Columns, Export, Item, Order, are_needs_of, needs_of, units_of }
 import ./regions { Distances, Region }
 import ./routing { Offer, are_offers, distance_of, fills, is_route, supply }
 import ./sheet { Row, Sheet }
@@ -201,22 +201,6 @@ fn decide(
 
 const too_many = "the order has too many units to count"
 
-// Returns the units of each product, or none if there are too many in all to count.
-fn needs_of(items: [Item]) -> Map<Text, Int>? {
-  claim if result is some(needs) { are_needs_of(needs, items) }
-  claim (result is none) == (items.sum(item => item.quantity) > Int.max_value())
-
-  var needs = Map<Text, Int>(), total = 0
-  for at, item in items {
-    invariant are_needs_of(needs, items[..at]) and total == items[..at].sum(each => each.quantity)
-
-    total = try total.checked_add(item.quantity)
-    needs.get_or_insert(item.sku, 0) += item.quantity
-  }
-
-  needs
-}
-
 fn offers_for(
   needs: Map<Text, Int>,
   region: Region,
@@ -238,7 +222,7 @@ fn offers_for(
 fn shortage(needs: Map<Text, Int>, warehouses: [Warehouse]) -> Text {
   var shortfalls = List<Text>()
   for sku, need in needs {
-    left = warehouses.sum(warehouse => i128(warehouse.on_hand(sku)))
+    left = stock.on_hand_in_all(warehouses, sku)
     if left < need { shortfalls.push("{sku} (needs {need} with {left} left)") }
   }
 

@@ -14,12 +14,6 @@ proof fn items_count_as_rows(items: [Item], rows: [Row], columns: Columns, bundl
   }
 }
 
-spec fn are_needs_of(needs: Map<Text, Int>, items: [Item]) -> Bool {
-  (every sku: Text { (needs.get(sku) else 0) == units_of(items, sku) })
-    and (every _, need in needs { need > 0 })
-    and (needs.size == 0) == (items.size == 0)
-}
-
 spec fn offer_their_stock(offers: [Offer], needs: Map<Text, Int>, warehouses: [Warehouse]) -> Bool {
   offers.size == warehouses.size
     and are_offers(offers, needs.values())

@@ -15,6 +15,10 @@ pub type Warehouse {
 
 pub fn Warehouse.on_hand(self, sku: Str) -> Count { @shelves.get(sku) else 0 }
 
+pub fn on_hand_in_all(warehouses: [Warehouse], sku: Str) -> i128 {
+  warehouses.sum(warehouse => i128(warehouse.on_hand(sku)))
+}
+
 // It's the same warehouse, whatever it has on its shelves.
 pub spec fn Warehouse.is_same_as(self, other: Warehouse) -> Bool {
   @name == other.name and @region == other.region

@@ -1,0 +1,50 @@
+// Divides an order that's short into the part that can ship now, and the rest.
+import ./bundles { Bundles }
+import ./money { Cents }
+import ./orders { Item, Quantity, needs_of }
+import ./stock { Count, Warehouse }
+
+pub type Percent = Int where 0 <= it <= 100
+
+// One row of an order, and how many of its units can ship now. A bundle's unit is a complete set.
+pub data Portion { item: Item, sent: Count } where sent <= item.quantity
+
+// Each row in turn takes all that the warehouses together can supply, after the rows above it. The
+// order mustn't have too many units to count.
+pub fn portions_of(items: [Item], bundles: Bundles, warehouses: [Warehouse]) -> List<Portion> {
+  var portions = List<Portion>(), taken = Map<Text, Int>()
+  for item in items {
+    set = contents_of_one(item, bundles)
+    var sent: Int = item.quantity
+    for sku, units in set {
+      spare = stock.on_hand_in_all(warehouses, sku) - (taken.get(sku) else 0)
+      sent = Int(min(spare / units, sent))
+    }
+
+    for sku, units in set { taken.get_or_insert(sku, 0) += sent * units }
+    portions.push(Portion { item, sent })
+  }
+
+  portions
+}
+
+// Returns the units of each product in one unit of an item.
+fn contents_of_one(item: Item, bundles: Bundles) -> Map<Text, Int> {
+  parts = bundles.break_up([Item { ..item, quantity: 1 }]) catch _ { panic(orders.was_counted) }
+  needs_of(parts) else panic(orders.was_counted)
+}
+
+// Returns the items of an order for just the units that can ship.
+pub fn part_of(portions: [Portion]) -> List<Item> {
+  portions.filter_map(portion => with_quantity(portion.item, try Quantity.of(portion.sent)))
+}
+
+// An item that's straight from its row costs a whole number of cents for each unit.
+fn with_quantity(item: Item, quantity: Quantity) -> Item {
+  Item { ..item, quantity, amount: Cents.units(item.amount.units / item.quantity * quantity) }
+}
+
+pub fn is_worth_sending(part: [Item], subtotal: Cents, least: Percent) -> Bool {
+  value = part.sum(item => i128(item.amount.units))
+  not part.is_empty() and value * 100 >= i128(subtotal.units) * least
+}
