@@ -1,13 +1,16 @@
 // Divides an order that's short into the part that can ship now, and the rest.
 import ./bundles { Bundles }
-import ./money { Cents }
-import ./orders { Item, Quantity, needs_of }
+import ./money { Cents, Charges }
+import ./orders { Columns, Item, Quantity, needs_of }
+import ./sheet { Row }
 import ./stock { Count, Warehouse }
 
 pub type Percent = Int where 0 <= it <= 100
 
 // One row of an order, and how many of its units can ship now. A bundle's unit is a complete set.
 pub data Portion { item: Item, sent: Count } where sent <= item.quantity
+
+fn Portion.left(self) -> Count { @item.quantity - @sent }
 
 // Each row in turn takes all that the warehouses together can supply, after the rows above it. The
 // order mustn't have too many units to count.
@@ -39,6 +42,10 @@ pub fn part_of(portions: [Portion]) -> List<Item> {
   portions.filter_map(portion => with_quantity(portion.item, try Quantity.of(portion.sent)))
 }
 
+pub fn rest_of(portions: [Portion]) -> List<Item> {
+  portions.filter_map(portion => with_quantity(portion.item, try Quantity.of(portion.left())))
+}
+
 // An item that's straight from its row costs a whole number of cents for each unit.
 fn with_quantity(item: Item, quantity: Quantity) -> Item {
   Item { ..item, quantity, amount: Cents.units(item.amount.units / item.quantity * quantity) }
@@ -47,4 +54,25 @@ fn with_quantity(item: Item, quantity: Quantity) -> Item {
 pub fn is_worth_sending(part: [Item], subtotal: Cents, least: Percent) -> Bool {
   value = part.sum(item => i128(item.amount.units))
   not part.is_empty() and value * 100 >= i128(subtotal.units) * least
+}
+
+// The rows of an order for the units that are left, and the line that each has in the shop's order.
+pub data BackOrder { rows: List<Row>, lines: List<Int> }
+
+// There's a portion for each of the order's rows, and `charges` are the rest's own.
+pub fn BackOrder.of(
+  rows: [Row],
+  portions: [Portion],
+  charges: Charges,
+  columns: Columns,
+) -> BackOrder {
+  var kept = List<Row>(), lines = List<Int>()
+  for at, portion in portions {
+    left = Quantity.of(portion.left()) else continue
+    kept.push(columns.with_quantity(rows[at], left))
+    lines.push(portion.item.line)
+  }
+
+  kept[0] = columns.with_heading(kept[0], rows[0], charges)
+  BackOrder { rows: kept, lines }
 }

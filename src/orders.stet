@@ -328,3 +328,18 @@ fn amount_or_zero(row: Row, column: Column) -> Money {
 
   if row.is_blank(column) { 0 } else { row.amount(column) }
 }
+
+pub fn Columns.with_quantity(self, take row: Row, quantity: Quantity) -> Row {
+  row.set(@quantity, "{quantity}")
+  row
+}
+
+// Makes a row the first of an order that goes to the address on `first`, and has these charges.
+pub fn Columns.with_heading(self, take row: Row, first: Row, charges: Charges) -> Row {
+  for column in @address { row.set(column, first.cells[column.index]) }
+  row.set(@discount, "{charges.discount}")
+  row.set(@tax, "{charges.tax}")
+  row.set(@shipping, "{charges.shipping}")
+  if @total is some(column) and not first.is_blank(column) { row.set(column, "{charges.total()}") }
+  row
+}

@@ -107,6 +107,8 @@ pub fn Row.cell(self, column: Column) -> Str {
   unicode.trim(@cells[column.index])
 }
 
+pub fn Row.set(edit self, column: Column, text: Str) { @cells[column.index] = text }
+
 pub fn Row.is_blank(self, column: Column) -> Bool { @cell(column).is_empty() }
 
 pub fn Row.required(self, column: Column) -> Text {
