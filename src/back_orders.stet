@@ -17,7 +17,7 @@ fn Portion.left(self) -> Count { @item.quantity - @sent }
 pub fn portions_of(items: [Item], bundles: Bundles, warehouses: [Warehouse]) -> List<Portion> {
   var portions = List<Portion>(), taken = Map<Text, Int>()
   for item in items {
-    set = contents_of_one(item, bundles)
+    (_, set) = contents_of([Item { ..item, quantity: 1 }], bundles)
     var sent: Int = item.quantity
     for sku, units in set {
       spare = stock.on_hand_in_all(warehouses, sku) - (taken.get(sku) else 0)
@@ -31,11 +31,13 @@ pub fn portions_of(items: [Item], bundles: Bundles, warehouses: [Warehouse]) -> 
   portions
 }
 
-// Returns the units of each product in one unit of an item.
-fn contents_of_one(item: Item, bundles: Bundles) -> Map<Text, Int> {
-  parts = bundles.break_up([Item { ..item, quantity: 1 }]) catch _ { panic(orders.was_counted) }
-  needs_of(parts) else panic(orders.was_counted)
+// Breaks up the bundles in a piece of an order, and counts each product.
+pub fn contents_of(items: [Item], bundles: Bundles) -> (List<Item>, Map<Text, Int>) {
+  loose = bundles.break_up(items) catch _ { panic(was_counted) }
+  (loose, needs_of(loose) else panic(was_counted))
 }
+
+const was_counted = "a piece of an order has no more units than the whole, which was counted"
 
 // Returns the items of an order for just the units that can ship.
 pub fn part_of(portions: [Portion]) -> List<Item> {
@@ -73,6 +75,6 @@ pub fn BackOrder.of(
     lines.push(portion.item.line)
   }
 
-  kept[0] = columns.with_heading(kept[0], rows[0], charges)
+  columns.write_heading(edit kept[0], rows[0], charges)
   BackOrder { rows: kept, lines }
 }

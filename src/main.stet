@@ -1,4 +1,5 @@
-// split-orders ORDERS --stock FILE [--bundles FILE] [--distances FILE] --out FOLDER
+// split-orders ORDERS --stock FILE [--bundles FILE] [--distances FILE] [--partial PERCENT]
+//   --out FOLDER
 //
 // This is the only module that uses files. It reads every input before it writes anything.
 import cli
@@ -8,6 +9,7 @@ import file_trees
 import io
 import system
 import unix { Process }
+import ./back_orders { Percent }
 import ./bundles { Bundles }
 import ./orders { Export }
 import ./plan { Tables }
@@ -22,10 +24,13 @@ data Options {
   stock: cli.File,       // what each warehouse has
   bundles: cli.File?,    // what each bundle is made of
   distances: cli.File?,  // how far each warehouse's region is from each order's
+  partial: Percent?,     // ship what's in stock of an order, if it's this much of the goods' value
   out: cli.File,         // a new or empty folder for the results
 }
 
-Options is cli.Cli { orders as "ORDERS", out as "-o --out FOLDER" }
+Options is cli.Cli {
+  orders as "ORDERS", partial as "--partial PERCENT", out as "-o --out FOLDER"
+}
 
 table Trouble      | exit_code: u8 {
   mistake_in_input | 1
@@ -125,9 +130,9 @@ fn run(options: Options) {
 
   tables = load_tables(options)
   export = load(options.orders, sheet => Export.of(sheet))
-  planned = plan.split(export, tables)
+  planned = plan.split(export, tables, options.partial)
   save(options.out, reports.render(export, tables, planned))
-  io.write_stdout("{reports.summary(planned.outcomes)}\n") catch e {
+  io.write_stdout("{reports.summary(planned)}\n") catch e {
     io.print_error("split-orders: the results were saved, but the summary was lost: {e.unquoted()}")
   }
 }

@@ -23,8 +23,8 @@ fn with_tool(scene: fn()) {
 
 const command = "orders --stock stock --bundles bundles --distances distances --out out"
 
-fn rows_of(name: Str) -> List<Text> {
-  text = read_file("out/{name}") else panic("{name} wasn't written")
+fn rows_of(name: Str, folder: Str = "out") -> List<Text> {
+  text = read_file("{folder}/{name}") else panic("{name} wasn't written")
   text.lines()[1..].map(line => copy line)
 }
 
@@ -136,6 +136,136 @@ test "a filled original_line is the row's line in the detail files" with scenari
     expect rows_of("newark-detail.csv") == ["1,4,,MUG,1,8.00", "3,1,,MUG,1,8.00"]
     expect rows_of("waiting.csv")
       == ["{rows[1]},line 3: original_line is 0 but has to be a whole number of 1 or more"]
+  })
+}
+
+fn write_stock(rows: [Str]) {
+  write_file("stock", "warehouse,region,sku,quantity\n{rows.join("\n")}\n")
+}
+
+test "an order ships in three runs, and its parcels keep the shop's lines" with scenarios {
+  with_tool(() => {
+    write_stock(["newark,east,MUG,5", "newark,east,SENCHA,5", "reno,west,TEAPOT,2"])
+    write_export(
+      "monday",
+      [
+        "1,SENCHA,2,6.00,Ann Lee,1 Elm St,Boston,east,10.00,9.55,7.99,170.54",
+        "1,TEA-SET,3,45.00,,,,,,,,",
+        "1,MUG,2,8.00,,,,,,,,",
+      ],
+      ",total",
+    )
+    expect run_command("monday --stock stock --bundles bundles --partial 50 --out mon")
+      == CommandResult {
+        stdout: "0 orders assigned whole and 1 in part, in 2 parcels, 0 waiting\n",
+      }
+
+    ann = "Ann Lee,1 Elm St,Boston,east"
+    expect read_file("mon/newark-header.csv")
+      == "order_id,parcel,parcels,ship_name,ship_street,ship_city,ship_region,"
+        + "subtotal,discount,tax,shipping,total,to_follow\n"
+        + "1,1,2,{ann},48.80,2.99,2.86,2.39,51.06,yes\n"
+    expect rows_of("reno-header.csv", "mon") == ["1,2,2,{ann},61.20,3.76,3.59,3.00,64.03,yes"]
+    expect read_file("mon/waiting.csv")
+      == "order_id,sku,quantity,unit_price,ship_name,ship_street,ship_city,ship_region,"
+        + "discount,tax,shipping,total,original_line,wait_reason\n"
+        + "1,TEA-SET,1,45.00,{ann},3.25,3.10,2.60,55.45,2,"
+        + "\"back order, short of TEAPOT (needs 1 with 0 left); MUG (needs 3 with 0 left)\"\n"
+        + "1,MUG,1,8.00,,,,,,,,,3,\n"
+
+    write_stock(["newark,east,MUG,2", "newark,east,SENCHA,3", "reno,west,TEAPOT,0"])
+    expect run_command("mon/waiting.csv --stock stock --bundles bundles --partial 0 --out tue")
+      == CommandResult { stdout: "0 orders assigned whole and 1 in part, in 1 parcel, 0 waiting\n" }
+    expect rows_of("newark-header.csv", "tue") == ["1,1,1,{ann},8.00,0.49,0.47,0.39,8.37,yes"]
+    expect rows_of("newark-detail.csv", "tue") == ["1,3,,MUG,1,8.00"]
+
+    write_stock(["newark,east,MUG,2", "newark,east,SENCHA,3", "reno,west,TEAPOT,1"])
+    expect run_command("tue/waiting.csv --stock stock --bundles bundles --out out")
+      == CommandResult { stdout: "1 order assigned in 2 parcels, 0 waiting\n" }
+    expect rows_of("newark-detail.csv") == ["1,2,TEA-SET,MUG,2,14.40"]
+    expect rows_of("reno-detail.csv") == ["1,2,TEA-SET,TEAPOT,1,30.60"]
+
+    // These come to 47.08.
+    expect rows_of("newark-header.csv") == ["1,1,2,{ann},14.40,0.88,0.84,0.71,15.07"]
+    expect rows_of("reno-header.csv") == ["1,2,2,{ann},30.60,1.88,1.79,1.50,32.01"]
+  })
+}
+
+test "a part ships in its order's turn, unless it's too small or there's a mistake" with scenarios {
+  with_tool(() => {
+    write_stock(["newark,east,MUG,2"])
+    write_export(
+      "orders",
+      [
+        "1,MUG,1,8.00,Ann Lee,1 Elm St,Boston,east,,,,",
+        "1,TEAPOT,1,8.01,,,,,,,,",
+        "2,MUG,3,8.00,Bo Diaz,22 Oak Ave,,east,,,,",
+        "3,TEAPOT,1,8.00,Cy Park,3 Pine Rd,Salem,east,,0.01,4.99,",
+        "3,MUG,1,8.00,,,,,,,,",
+        "4,MUG,1,8.00,Di Roy,4 Ash St,Troy,east,,,,",
+        "5,MUG,1,8.00,Ed Kim,5 Fir St,Utica,east,,,,",
+      ],
+      ",total",
+    )
+    expect run_command("orders --stock stock --partial 50 --out out")
+      == CommandResult { stdout: "1 order assigned whole and 1 in part, in 2 parcels, 3 waiting\n" }
+    expect rows_of("newark-header.csv") == [
+      "3,1,1,Cy Park,3 Pine Rd,Salem,east,8.00,0.00,0.01,2.50,10.51,yes",
+      "4,1,1,Di Roy,4 Ash St,Troy,east,8.00,0.00,0.00,0.00,8.00,no",
+    ]
+    expect rows_of("waiting.csv") == [
+      "1,MUG,1,8.00,Ann Lee,1 Elm St,Boston,east,,,,,,short of TEAPOT (needs 1 with 0 left)",
+      "1,TEAPOT,1,8.01,,,,,,,,,,",
+      "2,MUG,3,8.00,Bo Diaz,22 Oak Ave,,east,,,,,,line 4: ship_city is blank",
+      "3,TEAPOT,1,8.00,Cy Park,3 Pine Rd,Salem,east,0.00,0.00,2.49,,1,"
+        + `"back order, short of TEAPOT (needs 1 with 0 left)"`,
+      "5,MUG,1,8.00,Ed Kim,5 Fir St,Utica,east,,,,,,short of MUG (needs 1 with 0 left)",
+    ]
+  })
+}
+
+test "with --partial 100, only free goods are left to follow" with scenarios {
+  with_tool(() => {
+    write_stock(["newark,east,MUG,2", "newark,east,SENCHA,2", "reno,west,TEAPOT,1"])
+    write_export(
+      "orders",
+      [
+        "1,SAMPLE,1,0.00,Ann Lee,1 Elm St,Boston,east,12.99,0.64,4.99,0.64",
+        "1,MUG,1,8.00,,,,,,,,",
+        "2,SENCHA,3,0.00,Bo Diaz,22 Oak Ave,Albany,east,1.00,,1.00,0.00",
+        "3,TEA-SET,1,0.00,Cy Park,3 Pine Rd,Salem,east,,,,",
+        "4,MUG,2,8.00,Di Roy,4 Ash St,Troy,east,,,,",
+      ],
+      ",total",
+    )
+    expect run_command("orders --stock stock --bundles bundles --partial 100 --out out")
+      == CommandResult {
+        stdout: "0 orders assigned whole and 2 in part, in 2 parcels, 2 waiting\n",
+      }
+
+    expect rows_of("waiting.csv")[..2] == [
+      "1,SAMPLE,1,0.00,Ann Lee,1 Elm St,Boston,east,0.00,0.00,0.00,0.00,1,"
+        + `"back order, short of SAMPLE (needs 1 with 0 left)"`,
+      "2,SENCHA,1,0.00,Bo Diaz,22 Oak Ave,Albany,east,0.33,0.00,0.33,0.00,1,"
+        + `"back order, short of SENCHA (needs 1 with 0 left)"`,
+    ]
+
+    write_stock([
+      "newark,east,MUG,4", "newark,east,SENCHA,1", "newark,east,SAMPLE,1", "reno,west,TEAPOT,1",
+    ])
+    expect run_command("out/waiting.csv --stock stock --bundles bundles --partial 100 --out rest")
+      == CommandResult {
+        stdout: "4 orders assigned whole and 0 in part, in 5 parcels, 0 waiting\n",
+      }
+  })
+}
+
+test "--partial takes only a whole number from 0 to 100" with scenarios {
+  percent = each("101", "-1", "50%", "50.0", "1e1", "0x10", "1_0", "half", "", "5 --partial 5")
+  with_tool(() => {
+    result = run_command("{command} --partial {percent}")
+    expect result.exit_code == 2 and result.stdout == "" and result.stderr.contains("--partial")
+    expect not has_results()
   })
 }
 

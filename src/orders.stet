@@ -41,8 +41,6 @@ pub fn needs_of(items: [Item]) -> Map<Text, Int>? {
   needs
 }
 
-pub const was_counted = "a piece of an order has no more units than the whole, which was counted"
-
 pub data Order {
   id: Text,
   address: List<Text>,  // There's a cell for each of the export's address columns.
@@ -335,11 +333,10 @@ pub fn Columns.with_quantity(self, take row: Row, quantity: Quantity) -> Row {
 }
 
 // Makes a row the first of an order that goes to the address on `first`, and has these charges.
-pub fn Columns.with_heading(self, take row: Row, first: Row, charges: Charges) -> Row {
+pub fn Columns.write_heading(self, edit row: Row, first: Row, charges: Charges) {
   for column in @address { row.set(column, first.cells[column.index]) }
   row.set(@discount, "{charges.discount}")
   row.set(@tax, "{charges.tax}")
   row.set(@shipping, "{charges.shipping}")
   if @total is some(column) and not first.is_blank(column) { row.set(column, "{charges.total()}") }
-  row
 }

@@ -1,6 +1,7 @@
 // Decides, for each order in turn, which parcels it goes in or why it has to wait.
 part plan_proofs
 
+import ./back_orders { BackOrder, Percent, Portion }
 import ./bundles { Bundles }
 import ./orders { Columns, Export, Item, Order, are_needs_of, needs_of, units_of }
 import ./regions { Distances, Region }
@@ -16,13 +17,19 @@ pub data Tables {
   distances: Distances,
 }
 
-pub type Outcome = ships(Shipment) | waits(rows: List<Row>, reason: Text)
+pub type Outcome =
+  | ships(Shipment)
+  | ships_part(shipment: Shipment, back_order: BackOrder, reason: Text)
+  | waits(rows: List<Row>, reason: Text)
 
 // What becomes of each order, and the warehouses once those that ship have been picked.
-pub data Plan { outcomes: List<Outcome>, left: List<Warehouse> }
+pub data Plan { outcomes: List<Outcome>, left: List<Warehouse>, allows_parts: Bool }
 
 spec fn assigned(outcome: Outcome, warehouse: Int, sku: Text) -> Int {
-  if outcome is :ships(shipment) { units_from(shipment.parcels, warehouse, sku) } else { 0 }
+  match outcome {
+    :ships(shipment) | :ships_part(shipment, _, _) => units_from(shipment.parcels, warehouse, sku)
+    :waits(_, _) => 0
+  }
 }
 
 // How many units of a product an order's rows ask for, with each bundle counted as its parts.
@@ -57,6 +64,7 @@ spec fn is_shipment_of(
 spec fn is_outcome_of(outcome: Outcome, rows: [Row], columns: Columns, bundles: Bundles) -> Bool {
   match outcome {
     :ships(shipment) => is_shipment_of(shipment, rows, columns, bundles)
+    :ships_part(_, _, _) => true
     :waits(kept, _) => kept == rows
   }
 }
@@ -105,14 +113,16 @@ spec fn Turn.has_best_outcome(self, outcome: Outcome) -> Bool {
   match outcome {
     :ships(shipment) =>
       @has_best_route(shipment.order.region, shipment.parcels.map(parcel => parcel.warehouse))
+    :ships_part(_, _, _) => true
     :waits(_, _) => not @columns.are_sound(@rows)
       or size_ordered(@rows, @columns, @tables.bundles) > Int.max_value()
       or every route: List<Size> { not @can_be_filled_by(route) }
   }
 }
 
-// Orders get stock in the order of their first rows. One that waits reserves nothing.
-pub fn split(export: Export, tables: Tables) -> Plan {
+// Orders get stock in the order of their first rows. What waits reserves nothing. With `partial`,
+// an order that's short ships what it can, if that's worth at least so much of its goods.
+pub fn split(export: Export, tables: Tables, partial: Percent? = none) -> Plan {
   // No warehouse is assigned more than it has.
   claim every at in 0..tables.warehouses.size {
     every sku: Text {
@@ -163,16 +173,19 @@ pub fn split(export: Export, tables: Tables) -> Plan {
       }.has_best_outcome(outcome)
     }
 
-    outcomes.push(decide(rows, export.columns, tables, proof_only(outcomes), edit warehouses))
+    outcomes.push(
+      decide(rows, export.columns, tables, partial, proof_only(outcomes), edit warehouses)
+    )
   }
 
-  Plan { outcomes, left: warehouses }
+  Plan { outcomes, left: warehouses, allows_parts: partial is not none }
 }
 
 fn decide(
   rows: [Row],
   columns: Columns,
   tables: Tables,
+  partial: Percent?,
   earlier: ProofOnly<[Outcome]>,
   edit warehouses: [Warehouse],
 ) -> Outcome {
@@ -193,10 +206,40 @@ fn decide(
   needs = needs_of(items) else return :waits(rows, too_many)
   offers = offers_for(needs, ordered.region, tables.distances, warehouses)
   proof offers_stand_for_turn(turn, ordered.region, offers, needs, items, warehouses)
-  route =
-    routing.choose(offers, needs.values()) else return :waits(rows, shortage(needs, warehouses))
-  proof fewest_are_just_enough(route, offers, needs, items, warehouses)
-  :ships(Shipment.pack(Order { ..ordered, items }, route, edit warehouses))
+  if routing.choose(offers, needs.values()) is some(route) {
+    proof fewest_are_just_enough(route, offers, needs, items, warehouses)
+    return :ships(Shipment.pack(Order { ..ordered, items }, route, edit warehouses))
+  }
+
+  if partial is some(least) {
+    portions = back_orders.portions_of(ordered.items, tables.bundles, warehouses)
+    if back_orders.is_worth_sending(
+      back_orders.part_of(portions),
+      ordered.charges.subtotal,
+      least,
+    ) {
+      return ship_part(ordered, portions, rows, columns, tables, edit warehouses)
+    }
+  }
+
+  :waits(rows, shortage(needs, warehouses))
+}
+
+fn ship_part(
+  ordered: Order,
+  portions: [Portion],
+  rows: [Row],
+  columns: Columns,
+  tables: Tables,
+  edit warehouses: [Warehouse],
+) -> Outcome {
+  (items, needs) = back_orders.contents_of(back_orders.part_of(portions), tables.bundles)
+  (held_back, still_needed) = back_orders.contents_of(back_orders.rest_of(portions), tables.bundles)
+  offers = offers_for(needs, ordered.region, tables.distances, warehouses)
+  route = routing.choose(offers, needs.values()) else panic("the part is all in stock")
+  shipment = Shipment.pack(Order { ..ordered, items }, route, edit warehouses, held_back)
+  back_order = BackOrder.of(rows, portions, shipment.rest, columns)
+  :ships_part(shipment, back_order, "back order, {shortage(still_needed, warehouses)}")
 }
 
 const too_many = "the order has too many units to count"

@@ -19,7 +19,7 @@ fn outcomes_of(stock_rows: [Str], wanted: [(Str, Str, List<Text>)]) -> List<Text
 
   split(Export.of(Sheet.parse(text)), tables).outcomes.map(outcome => match outcome {
     :waits(_, reason) => reason
-    :ships(shipment) => shipment.parcels
+    :ships(shipment) | :ships_part(shipment, _, _) => shipment.parcels
       .map(parcel => {
         items = parcel.items.map(item => "{item.quantity} {item.sku}").join(" ")
         "{tables.warehouses[parcel.warehouse].name}: {items}"

@@ -12,21 +12,14 @@ pub const waiting_name = "waiting.csv"
 
 // Every warehouse gets its two files, even with no parcels, so that a missing file means a fault.
 pub fn render(export: Export, tables: Tables, plan: Plan) -> List<Report> {
-  var headers = tables.warehouses.map(_ => new_file(header_columns(export)))
+  var headers = tables.warehouses.map(_ => new_file(header_columns(export, plan.allows_parts)))
   var details = tables.warehouses.map(_ => new_file(detail_columns))
-  var waiting = new_file(waiting_row(export.names, export.names, reason_column))
   for outcome in plan.outcomes {
-    match outcome {
-      :ships(shipment) => for index, parcel in shipment.parcels {
-        write_header(edit headers[parcel.warehouse], shipment, index)
-        write_details(edit details[parcel.warehouse], shipment, index)
-      }
-      :waits(rows, reason) => for index, row in rows {
-        // A reason can be as long as the whole order, so it's only written once.
-        waiting.write_row(
-          waiting_row(export.names, row.cells, if index == 0 { reason } else { "" })
-        )
-      }
+    (:ships(shipment) | :ships_part(shipment, _, _)) = outcome else continue
+    to_follow: Bool? = if plan.allows_parts { outcome is :ships_part(_, _, _) } else { none }
+    for index, parcel in shipment.parcels {
+      write_header(edit headers[parcel.warehouse], shipment, index, to_follow)
+      write_details(edit details[parcel.warehouse], shipment, index)
     }
   }
 
@@ -36,7 +29,7 @@ pub fn render(export: Export, tables: Tables, plan: Plan) -> List<Report> {
     reports.push(Report { name: "{warehouse.name}-detail.csv", text: details[at].take_text() })
   }
 
-  reports.push(Report { name: waiting_name, text: waiting.take_text() })
+  reports.push(Report { name: waiting_name, text: waiting_file(export, plan) })
   reports.push(Report { name: "stock-left.csv", text: stock_left(tables.stock_sheet, plan.left) })
   reports
 }
@@ -48,14 +41,16 @@ fn new_file(columns: [Text]) -> csv.Writer {
   file
 }
 
-fn header_columns(export: Export) -> List<Text> {
+fn header_columns(export: Export, allows_parts: Bool) -> List<Text> {
   var columns: List<Text> = ["order_id", "parcel", "parcels"]
   columns.append(export.columns.address.map(column => column.name))
   columns.append(["subtotal", "discount", "tax", "shipping", "total"])
+  if allows_parts { columns.push("to_follow") }
   columns
 }
 
-fn write_header(edit file: csv.Writer, shipment: Shipment, index: Size) {
+// `to_follow` is none if the file has no such column.
+fn write_header(edit file: csv.Writer, shipment: Shipment, index: Size, to_follow: Bool?) {
   charges = shipment.parcels[index].charges
   file.write_cell(shipment.order.id)
   file.write_cell("{index + 1}")
@@ -66,6 +61,10 @@ fn write_header(edit file: csv.Writer, shipment: Shipment, index: Size) {
   }
 
   file.write_cell("{charges.total()}")
+  if to_follow is some(has_more) {
+    file.write_cell(if has_more { "yes" } else { "no" })
+  }
+
   file.end_row()
 }
 
@@ -85,13 +84,39 @@ fn write_details(edit file: csv.Writer, shipment: Shipment, index: Size) {
 
 const reason_column = "wait_reason"
 
-// The waiting file is itself an export, to be run again later. Its last column has the reason,
-// which takes the place of any from an earlier run.
-fn waiting_row(names: [Text], cells: [Text], reason: Str) -> List<Text> {
-  var row = copy cells
-  if names.find_where(name => name == reason_column) is some(earlier) { _ = row.remove(earlier) }
-  row.push(reason)
-  row
+// The waiting file is itself an export, to be run again later.
+fn waiting_file(export: Export, plan: Plan) -> Text {
+  adds_lines = plan.allows_parts and export.columns.original_line is none
+  line_at = export.columns.original_line?.index else export.names.size
+  var names = copy export.names
+  if adds_lines { names.push(orders.line_column) }
+
+  var file = new_file(waiting_row(names, names, reason_column))
+  for outcome in plan.outcomes {
+    (rows, reason) = match outcome {
+      :ships(_) => continue
+      :ships_part(_, back_order, reason) => (back_order.rows[..], reason[..])
+      :waits(rows, reason) => (rows[..], reason[..])
+    }
+
+    for index, row in rows {
+      var cells = copy row.cells
+      if adds_lines { cells.push("") }
+      if outcome is :ships_part(_, back_order, _) { cells[line_at] = "{back_order.lines[index]}" }
+
+      // A reason can be as long as the whole order, so it's only written once.
+      file.write_row(waiting_row(names, cells, if index == 0 { reason } else { "" }))
+    }
+  }
+
+  file.take_text()
+}
+
+// The last column has the reason, which takes the place of any from an earlier run.
+fn waiting_row(names: [Text], take cells: List<Text>, reason: Str) -> List<Text> {
+  if names.find_where(name => name == reason_column) is some(earlier) { _ = cells.remove(earlier) }
+  cells.push(reason)
+  cells
 }
 
 // The next run's stock table is this one as it was written, but for its quantities.
@@ -109,9 +134,15 @@ fn stock_left(sheet: Sheet, left: [Warehouse]) -> Text {
   file.take_text()
 }
 
-pub fn summary(outcomes: [Outcome]) -> Text {
-  waiting = outcomes.count(outcome => outcome is :waits(_, _))
-  parcels = outcomes.sum(outcome => if outcome is :ships(each) { each.parcels.size } else { 0 })
-  assigned = (outcomes.size - waiting).with_noun("order", "orders")
-  "{assigned} assigned in {parcels.with_noun("parcel", "parcels")}, {waiting.with_commas()} waiting"
+pub fn summary(plan: Plan) -> Text {
+  whole = plan.outcomes.count(outcome => outcome is :ships(_)).with_noun("order", "orders")
+  in_part = plan.outcomes.count(outcome => outcome is :ships_part(_, _, _)).with_commas()
+  waiting = plan.outcomes.count(outcome => outcome is :waits(_, _)).with_commas()
+  parcels = plan.outcomes.sum(outcome => match outcome {
+    :ships(shipment) | :ships_part(shipment, _, _) => shipment.parcels.size
+    :waits(_, _) => 0
+  })
+
+  how = if plan.allows_parts { " whole and {in_part} in part," } else { "" }
+  "{whole} assigned{how} in {parcels.with_noun("parcel", "parcels")}, {waiting} waiting"
 }

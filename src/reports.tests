@@ -1,3 +1,4 @@
+import ./back_orders { Percent }
 import ./bundles { Bundles }
 import ./regions { Distances }
 
@@ -6,7 +7,11 @@ const columns = "order_id,sku,quantity,unit_price,ship_name,ship_street,ship_cit
 
 const usual_stock = "warehouse,region,sku,quantity\nE,east,MUG,2\nW,west,TEA,9\nN,north,POT,0\n"
 
-fn files_for(text: Str, stock_table: Str = usual_stock) -> Map<Text, Text> {
+fn files_for(
+  text: Str,
+  stock_table: Str = usual_stock,
+  partial: Percent? = none,
+) -> Map<Text, Text> {
   stock_sheet = Sheet.parse(stock_table)
   tables = Tables {
     stock_sheet,
@@ -16,7 +21,7 @@ fn files_for(text: Str, stock_table: Str = usual_stock) -> Map<Text, Text> {
   }
 
   export = Export.of(Sheet.parse(text))
-  reports = render(export, tables, plan.split(export, tables))
+  reports = render(export, tables, plan.split(export, tables, partial))
   Map.of(reports, report => (report.name, report.text))
 }
 
@@ -44,6 +49,33 @@ test "the waiting file keeps every cell as it was, and can be run again" {
   waiting = files_for("{columns},note\n{first}\n{second}\n")["waiting.csv"]
   expect waiting == "{columns},note,wait_reason\n{first},{reason}\n{second},\n"
   expect files_for(waiting)["waiting.csv"] == waiting
+}
+
+test "original_line is added just before the reason, wherever that was" {
+  files = files_for("wait_reason,{columns}\nold,7,MUG,3,1,Ann,1 Elm St,Ely,east,,,\n", partial: 0)
+  expect files["waiting.csv"].lines() == [
+    "{columns},original_line,wait_reason",
+    `7,MUG,1,1,Ann,1 Elm St,Ely,east,0.00,0.00,0.00,1,"back order, short of MUG (needs 1 with 0 left)"`,
+  ]
+}
+
+test "an export's own original_line stays where it is, and is kept by orders that wait whole" {
+  heading = "Ann,1 Elm St,Ely,east"
+  whole = " +4,8,POT,1,1,{heading},,,"
+  rows = "9,7,POT,1,1,{heading},,,\n,7,MUG,3,1,,,,,,,\n{whole}\n"
+  expect files_for("Original_Line,{columns}\n{rows}", partial: 0)["waiting.csv"].lines() == [
+    "original_line,{columns},wait_reason",
+    "9,7,POT,1,1,{heading},0.00,0.00,0.00,"
+      + `"back order, short of POT (needs 1 with 0 left); MUG (needs 1 with 0 left)"`,
+    "2,7,MUG,1,1,,,,,,,,",
+    "{whole},short of POT (needs 1 with 0 left)",
+  ]
+}
+
+test "an order with too many units waits whole, though a part of it is in stock" {
+  rows = "7,TEA,1,0,Ann,1 Elm St,Ely,east,,,\n7,MUG,{Int.max_value()},0,,,,,,,\n"
+  files = files_for("{columns}\n{rows}", partial: 0)
+  expect files["waiting.csv"].contains("too many units") and files["stock-left.csv"] == usual_stock
 }
 
 test "the stock that's left has no byte-order mark, blank rows or needless quotes" {
