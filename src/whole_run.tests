@@ -2,6 +2,7 @@
 // The expected answers are worked out from the made-up values, with none of the program's code.
 import csv
 import random { Rng }
+import ./back_orders { Percent }
 import ./bundles { Bundles }
 import ./orders { Export }
 import ./plan { Tables }
@@ -21,7 +22,7 @@ data Line { product: Size, quantity: Int, cents: Int }
 // A mistake in an order's rows, which makes it wait.
 type Flaw = no_address | blank(column: Text) | repeated(column: Text) | wrong_total | overpaid
 
-// Order n goes to a street of its own, Sn.
+// Order n goes to a street of its own, Sn. A line that has all shipped stays, with a quantity of 0.
 data Sale {
   flaw: Flaw?,
   left_blank: List<Text>,  // These are columns that an order needn't fill in.
@@ -30,6 +31,7 @@ data Sale {
   discount: Int,
   tax: Int,
   shipping: Int,
+  is_back_order: Bool = false,
 }
 
 data Depot { region: Int, shelves: List<Int> }
@@ -48,6 +50,9 @@ data Shop {
 fn Sale.subtotal(self) -> Int { @lines.sum(line => line.quantity * line.cents) }
 
 fn Sale.total(self) -> Int { @subtotal() - @discount + @tax + @shipping }
+
+// Returns the indexes of the lines that have a row.
+fn Sale.open_lines(self) -> List<Int> { indexes(@lines.size).filter(at => @lines[at].quantity > 0) }
 
 const item_columns: List<Text> = ["order_id", "sku", "quantity", "unit_price"]
 const required_address: List<Text> = ["ship_name", "ship_street", "ship_city", "ship_region"]
@@ -214,7 +219,7 @@ fn Sale.heading(self, id: Int, column: Str) -> Text {
     else => return "{column} {id}"
   }
 
-  if charge == 0 and id % 2 == 0 { "" } else { dollars(charge) }
+  if charge == 0 and id % 2 == 0 and not @is_back_order { "" } else { dollars(charge) }
 }
 
 fn Sale.cell(self, id: Int, index: Int, column: Str) -> Text {
@@ -228,7 +233,7 @@ fn Sale.cell(self, id: Int, index: Int, column: Str) -> Text {
     else => {}
   }
 
-  if index > 0 {
+  if index > @open_lines()[0] {
     return if index == @lines.size - 1 and @flaw == :repeated(column) { "1" } else { "" }
   }
 
@@ -306,7 +311,7 @@ fn Shop.bundle_table(self) -> Text {
   text
 }
 
-fn run(inputs: [Text]) -> Map<Text, Text> {
+fn run(inputs: [Text], partial: Percent? = none) -> Map<Text, Text> {
   export = Export.of(Sheet.parse(inputs[0]))
   stock_sheet = Sheet.parse(inputs[1])
   tables = Tables {
@@ -320,7 +325,7 @@ fn run(inputs: [Text]) -> Map<Text, Text> {
     bundles: if inputs[3] == "" { Bundles.empty() } else { Bundles.of(Sheet.parse(inputs[3])) },
   }
 
-  files = reports.render(export, tables, plan.split(export, tables))
+  files = reports.render(export, tables, plan.split(export, tables, partial))
   Map.of(files, file => (file.name, file.text))
 }
 
@@ -328,7 +333,7 @@ fn run(inputs: [Text]) -> Map<Text, Text> {
 type Record = Map<Text, Text>
 
 fn rows_for(id: Int, file: Str) -> List<Record> {
-  lines = file.lines().map(line => line.split(',').map(cell => copy cell))
+  lines = csv.rows(file, ',')
   expect lines.all(cells => cells.size == lines[0].size)
   rows = lines[1..].map(cells => Map.of(indexes(cells.size), at => (lines[0][at], cells[at])))
   rows.filter(row => row["order_id"] == "{id}")
@@ -354,12 +359,45 @@ fn Shop.best_cost(self, sale: Sale, left: [List<Int>]) -> (Int, Int)? {
   costs.min()
 }
 
+// Returns the order with just the units that are in stock, which it takes one at a time.
+fn Shop.part_in_stock(self, sale: Sale, left: [List<Int>]) -> Sale {
+  var part = Sale { ..sale, lines: sale.lines.map(line => Line { ..line, quantity: 0 }) }
+  for index, line in sale.lines {
+    for _ in 0..line.quantity {
+      part.lines[index].quantity += 1
+      if @best_cost(part, left) is none { part.lines[index].quantity -= 1 }
+    }
+  }
+
+  part
+}
+
+// Returns the order with just the units that should ship in this run, if there are any.
+fn Shop.part_to_send(self, sale: Sale, left: [List<Int>], partial: Percent?) -> Sale? {
+  if sale.flaw is not none or sale.open_lines().is_empty() { return none }
+  if @best_cost(sale, left) is not none { return sale }
+  percent = try partial
+  part = @part_in_stock(sale, left)
+  if part.open_lines().is_empty() or 100 * part.subtotal() < percent * sale.subtotal() {
+    return none
+  }
+
+  part
+}
+
 data Parcel { depot: Size, header: Record, details: List<Record> }
 
 // Checks one order's rows in every file, and takes what it was assigned out of `left`.
-fn check_order(shop: Shop, id: Int, files: Map<Text, Text>, edit left: List<List<Int>>) {
+// Returns what remains of the order.
+fn check_order(
+  shop: Shop,
+  id: Int,
+  files: Map<Text, Text>,
+  edit left: List<List<Int>>,
+  partial: Percent? = none,
+) -> Sale {
   sale = shop.sales[id]
-  best = if sale.flaw is none { shop.best_cost(sale, left) } else { none }
+  to_send = shop.part_to_send(sale, left, partial)
 
   before = copy left
   var headers = List<Record>(), details = List<Record>(), parcels = List<Parcel>(), distance = 0
@@ -380,20 +418,51 @@ fn check_order(shop: Shop, id: Int, files: Map<Text, Text>, edit left: List<List
   }
 
   waiting = rows_for(id, files["waiting.csv"])
-  if best is none {
+  part = to_send else {
     expect headers.is_empty()
-    expect waiting.map(row => shop.columns.map(column => row[column]))
-      == List.filled_by(sale.lines.size, index => shop.row(id, index))
-    expect waiting[1..].all(row => row["wait_reason"] == "")
-    check_reason(shop, sale, waiting[0]["wait_reason"], left)
-  } else {
-    expect waiting.is_empty() and best == (headers.size, distance)
-    check_headers(shop, id, headers)
-    check_details(shop, sale, details)
-    parcels.sort_by(parcel => number(parcel.header["parcel"]))
-    check_shares(sale, parcels)
-    check_picking(shop, sale, parcels, before)
+    check_waiting(shop, id, sale, waiting, "", left)
+    return sale
   }
+
+  var rest = Sale {
+    ..sale,
+    discount: sale.discount - sum_of(headers, "discount"),
+    tax: sale.tax - sum_of(headers, "tax"),
+    shipping: sale.shipping - sum_of(headers, "shipping"),
+    is_back_order: true,
+  }
+
+  for index, line in part.lines { rest.lines[index].quantity -= line.quantity }
+  is_whole = rest.open_lines().is_empty()
+  expect sum_of(headers, "subtotal") == part.subtotal()
+  expect not is_whole or [rest.discount, rest.tax, rest.shipping] == [0, 0, 0]
+  expect shop.best_cost(part, before) == (headers.size, distance)
+  check_headers(
+    shop,
+    id,
+    headers,
+    if partial is none { none } else if is_whole { "no" } else { "yes" },
+  )
+  check_details(shop, part, details)
+  parcels.sort_by(parcel => number(parcel.header["parcel"]))
+  check_shares(sale, parcels, Lot { units: shop.needs_of(rest).sum(), cents: rest.subtotal() })
+  check_picking(shop, part, parcels, before)
+  check_waiting(shop, id, rest, waiting, "back order, ", left)
+  rest
+}
+
+// The waiting file has a row for each of the order's lines that has units left, and no others.
+fn check_waiting(shop: Shop, id: Int, sale: Sale, rows: [Record], prefix: Str, left: [List<Int>]) {
+  lines = sale.open_lines()
+  expect rows.map(row => shop.columns.map(column => row[column]))
+    == lines.map(index => shop.columns.map(column => sale.cell(id, index, column)))
+  if rows.is_empty() { return }
+
+  expect rows.map(row => copy (row.get("original_line") else ""))
+    == lines.map(index => if sale.is_back_order { "{index + 1}" } else { "" })
+  expect rows[1..].all(row => row["wait_reason"] == "")
+  expect rows[0]["wait_reason"].starts_with(prefix)
+  check_reason(shop, sale, rows[0]["wait_reason"].trim_prefix(prefix), left)
 }
 
 // A reason names the order's mistake, or else just the products that it's short of.
@@ -423,16 +492,15 @@ fn check_reason(shop: Shop, sale: Sale, reason: Str, left: [List<Int>]) {
     and listed.split(';').map(each => copy each.trim()).sorted() == shortfalls
 }
 
-fn check_headers(shop: Shop, id: Int, headers: [Record]) {
+fn check_headers(shop: Shop, id: Int, headers: [Record], to_follow: Text?) {
   sale = shop.sales[id]
   expect headers.map(row => number(row["parcel"])).sorted()
     == indexes(headers.size).map(at => at + 1)
-  expect ["subtotal", "discount", "tax", "shipping"].map(column => sum_of(headers, column))
-    == [sale.subtotal(), sale.discount, sale.tax, sale.shipping]
 
   address = shop.columns.filter(column => column.starts_with("ship_"))
   for row in headers {
-    expect row.size == 8 + address.size and number(row["parcels"]) == headers.size
+    expect row.size == address.size + if to_follow is none { 8 } else { 9 }
+    expect number(row["parcels"]) == headers.size and row.get("to_follow") == to_follow
     for column in address { expect row[column] == sale.heading(id, column) }
     expect number(row["total"]) + number(row["discount"])
       == number(row["subtotal"]) + number(row["tax"]) + number(row["shipping"])
@@ -447,18 +515,19 @@ fn check_headers(shop: Shop, id: Int, headers: [Record]) {
   }
 }
 
-// Checks each parcel's charges to the cent. The parcels are in the order of their numbers.
-fn check_shares(sale: Sale, parcels: [Parcel]) {
-  values = parcels.map(parcel => sum_of(parcel.details, "amount"))
-  units = parcels.map(parcel => sum_of(parcel.details, "quantity"))
+// Checks each parcel's charges to the cent. The parcels are in the order of their numbers, and
+// the `rest` of the order comes last.
+fn check_shares(sale: Sale, parcels: [Parcel], rest: Lot) {
+  values = parcels.map(parcel => sum_of(parcel.details, "amount")) + [rest.cents]
+  units = parcels.map(parcel => sum_of(parcel.details, "quantity")) + [rest.units]
   taxes = fair_shares(sale.tax, if sale.subtotal() > 0 { values } else { units })
   shipping = fair_shares(sale.shipping, if sale.subtotal() > 0 { values } else { units })
   discounts = if sale.discount <= sale.subtotal() {
     fair_shares(sale.discount, values)
   } else {
-    fees = indexes(parcels.size).map(at => taxes[at] + shipping[at])
+    fees = indexes(values.size).map(at => taxes[at] + shipping[at])
     off_fees = fair_shares(sale.discount - sale.subtotal(), fees)
-    indexes(parcels.size).map(at => values[at] + off_fees[at])
+    indexes(values.size).map(at => values[at] + off_fees[at])
   }
 
   for at, parcel in parcels {
@@ -511,14 +580,91 @@ test "the files keep every rule" (seed: u64) {
     shop = random_shop(edit rng)
     files = run(shop.inputs())
     var left = shop.depots.map(depot => depot.shelves)
-    for id in 0..shop.sales.size { check_order(shop, id, files, edit left) }
+    for id in 0..shop.sales.size { _ = check_order(shop, id, files, edit left) }
     expect files.get("stock-left.csv") == shop.stock_table(left, count => "{count}")
   }
 }
 
+fn random_percent(edit rng: Rng) -> Percent? {
+  match rng.below(6) {
+    0 => none
+    1 | 2 => 0
+    3 => 100
+    else => Percent(rng.below(101))
+  }
+}
+
+// Runs the shop's export, and then each waiting file in turn, with a delivery before each. Gives
+// `check` the shop with that run's stock, and the run's --partial and files.
+fn run_for_days(edit rng: Rng, edit shop: Shop, check: fn(edit Shop, Percent?, Map<Text, Text>)) {
+  var inputs = shop.inputs()
+  for _ in 0..4 {
+    partial = random_percent(edit rng)
+    files = run(inputs, partial)
+    check(edit shop, partial, files)
+    for edit depot in shop.depots {
+      for edit count in depot.shelves { count = rng.below(3) * rng.below(3) }
+    }
+
+    inputs[0] = files["waiting.csv"]
+    inputs[1] = shop.stock_table(shop.depots.map(depot => depot.shelves), count => "{count}")
+  }
+}
+
+test "the files keep every rule when orders ship in parts, run after run" (seed: u64) {
+  var rng = random.new(seed)
+  var start = random_shop(edit rng)
+  run_for_days(edit rng, edit start, (edit shop, partial, files) => {
+    var left = shop.depots.map(depot => depot.shelves)
+    shop.sales =
+      indexes(shop.sales.size).map(id => check_order(shop, id, files, edit left, partial))
+    expect files.get("stock-left.csv") == shop.stock_table(left, count => "{count}")
+  })
+}
+
+// Returns one order's rows from every warehouse's header or detail file.
+fn Shop.rows_sent(self, id: Int, kind: Str, files: Map<Text, Text>) -> List<Record> {
+  indexes(@depots.size).flat_map(at => rows_for(id, files["W{at}-{kind}.csv"]))
+}
+
+// This knows nothing of which units should ship, or how the charges should be shared.
+test "however many runs an order takes, it adds back, and no bundle is incomplete" (seed: u64) {
+  var rng = random.new(seed)
+  var start = random_shop(edit rng)
+  _ = start.columns.push_unique("note")  // It says which line a waiting row is.
+  var headers = start.sales.map(_ => List<Record>())
+  var shipped = start.sales.map(sale => sale.lines.map(_ => 0))
+  run_for_days(edit rng, edit start, (edit shop, _, files) => {
+    for id, sale in shop.sales {
+      if sale.flaw is not none { continue }
+      details = shop.rows_sent(id, "detail", files)
+      waiting = rows_for(id, files["waiting.csv"])
+      for index, line in sale.lines {
+        own = details.filter(row => row["line"] == "{index + 1}")
+        set = shop.lots_of(Line { ..line, quantity: 1 }).map(lot => lot.units)
+        sets = sum_of(own, "quantity") / set.sum()
+        for product, units in set {
+          expect sum_of(own.filter(row => row["sku"] == "P{product}"), "quantity") == sets * units
+        }
+
+        shipped[id][index] += sets
+        left = waiting.filter(row => row["note"] == "note {id}.{index}")
+        expect shipped[id][index] + sum_of(left, "quantity") == line.quantity
+      }
+
+      headers[id].append(shop.rows_sent(id, "header", files))
+      unpaid = waiting.sum(row => number(row["quantity"]) * number(row["unit_price"]))
+      expect sum_of(headers[id], "subtotal") + unpaid == sale.subtotal()
+      expect charge_columns.map(column => {
+        sum_of(headers[id] + waiting.filter(row => row[column] != ""), column)
+      }) == [sale.discount, sale.tax, sale.shipping]
+    }
+  })
+}
+
 test "two runs, the second with the stock that's left, give the same parcels as one" (seed: u64) {
   var rng = random.new(seed)
-  for _ in 0..3 {
+  for partial in [none, none, none, some(Percent(0)), random_percent(edit rng)] {
     shop = random_shop(edit rng)
     is_first = shop.sales.map(_ => rng.below(2) == 0)
     names = "{shop.columns.join(",")}\n"
@@ -527,12 +673,12 @@ test "two runs, the second with the stock that's left, give the same parcels as 
 
     var inputs = shop.inputs()
     inputs[0] = names + first_rows + second_rows
-    together = run(inputs)
+    together = run(inputs, partial)
     inputs[0] = names + first_rows
-    first = run(inputs)
+    first = run(inputs, partial)
     inputs[0] = names + second_rows
     inputs[1] = first.get("stock-left.csv") else panic("the first run left no stock table")
-    second = run(inputs)
+    second = run(inputs, partial)
 
     expect second.keys() == together.keys()
     expect second["stock-left.csv"] == together["stock-left.csv"]
@@ -587,6 +733,47 @@ test "the random shops reach the cases that the checks are for" {
   ]
 }
 
+test "the random shops reach the kinds of back order that the checks are for" {
+  var rng = random.new(1), seen = Set<Text>()
+  for _ in 0..100 {
+    var start = random_shop(edit rng)
+    run_for_days(edit rng, edit start, (edit shop, partial, files) => {
+      var left = shop.depots.map(depot => depot.shelves)
+      for id in 0..shop.sales.size {
+        sale = copy shop.sales[id]
+        rest = check_order(shop, id, files, edit left, partial)
+        shop.sales[id] = rest
+        if rest == sale { continue }
+        if rest.open_lines().is_empty() {
+          if sale.is_back_order and partial is none { seen.add("finished without --partial") }
+          continue
+        }
+
+        if sale.is_back_order { seen.add("divided again") }
+        if rest.open_lines()[0] > sale.open_lines()[0] { seen.add("new first row") }
+        if shop.rows_sent(id, "header", files).size > 1 { seen.add("several parcels") }
+        if sale.subtotal() == 0 and sale.shipping > 0 { seen.add("free goods") }
+        if sale.subtotal() < sale.discount and sale.total() > 0 { seen.add("discount off fees") }
+        for index, line in rest.lines {
+          if line.product >= stocked and 0 < line.quantity < sale.lines[index].quantity {
+            seen.add("some of a row's sets")
+          }
+        }
+      }
+    })
+  }
+
+  expect seen.keys().sorted() == [
+    "discount off fees",
+    "divided again",
+    "finished without --partial",
+    "free goods",
+    "new first row",
+    "several parcels",
+    "some of a row's sets",
+  ]
+}
+
 table Damage | text: Str {
   removed    | ""
   comma      | ","
@@ -612,4 +799,5 @@ test "damaged input is refused or split, and never crashes" (seed: u64, damages:
   }
 
   _ = run(inputs) catch _mistake { return }
+  _ = run(inputs, partial: 0)
 }
