@@ -1,5 +1,5 @@
 #!/usr/bin/env python3
-"""Runs the built program on a large export, and adds up the files that it writes."""
+"""Runs the built program on a large export and twice on what waits, and adds up the files that it writes."""
 import csv
 import os
 import random
@@ -18,8 +18,16 @@ def write(name, header, rows):
 
 
 def read(name):
-    with open(f"out/{name}", newline="") as file:
+    with open(name, newline="") as file:
         yield from csv.DictReader(file)
+
+
+def write_stock(name):
+    write(name, "warehouse,region,sku,quantity", [(w, w, s, n) for (w, s), n in stock.items()])
+
+
+def charges_in(row):
+    return [Decimal(row[name]) for name in CHARGES]
 
 
 stock = {
@@ -41,33 +49,51 @@ for order in map(str, range(ORDERS)):
         wanted[order, sku] += quantity
         rows.append([order, sku, quantity, "9.99", *(heading if line == 0 else [""] * 7)])
 
-write("stock.csv", "warehouse,region,sku,quantity", [(w, w, s, n) for (w, s), n in stock.items()])
+write_stock("stock.csv")
 write(
     "orders.csv",
     "order_id,sku,quantity,unit_price,ship_name,ship_street,ship_city,ship_region,"
     "discount,tax,shipping",
     rows,
 )
-command = [os.environ["PROGRAM"], "orders.csv", "--stock", "stock.csv", "--out", "out"]
-subprocess.run(command, check=True, timeout=120)
+found = Counter()
 
-found, shipped, waiting = Counter(), set(), set()
-for warehouse in (f"W{number}" for number in range(WAREHOUSES)):
-    for row in read(f"{warehouse}-header.csv"):
-        order = row["order_id"]
-        shipped.add(order)
-        assert row["ship_street"] == f"{order} Elm St, Rear", row
-        charges[order] = [left - Decimal(row[name]) for left, name in zip(charges[order], CHARGES)]
-    for row in read(f"{warehouse}-detail.csv"):
-        found[row["order_id"], row["sku"]] += int(row["quantity"])
-        stock[warehouse, row["sku"]] -= int(row["quantity"])
-for row in read("waiting.csv"):
-    waiting.add(row["order_id"])
-    found[row["order_id"], row["sku"]] += int(row["quantity"])
 
-assert shipped and waiting and not shipped & waiting, "an order ships or waits, and some do each"
-assert found == wanted, "the quantities add back"
-assert all(charges[order] == [0, 0, 0] for order in shipped), "the charges add back"
-assert min(stock.values()) >= 0, "no warehouse is assigned more than it has"
-left = [((row["warehouse"], row["sku"]), int(row["quantity"])) for row in read("stock-left.csv")]
-assert left == list(stock.items()), "what's left and what's assigned add up to what was listed"
+def run(export, listed, out, *options):
+    """Checks that this run and those before it add back to the first export."""
+    command = [os.environ["PROGRAM"], export, "--stock", listed, "--out", out, *options]
+    subprocess.run(command, check=True, timeout=120)
+
+    shipped, waiting, to_follow, owed = set(), {}, set(), Counter()
+    for warehouse in (f"W{number}" for number in range(WAREHOUSES)):
+        for row in read(f"{out}/{warehouse}-header.csv"):
+            order = row["order_id"]
+            shipped.add(order)
+            if row.get("to_follow") == "yes":
+                to_follow.add(order)
+            assert row["ship_street"] == f"{order} Elm St, Rear", row
+            charges[order] = [left - paid for left, paid in zip(charges[order], charges_in(row))]
+        for row in read(f"{out}/{warehouse}-detail.csv"):
+            found[row["order_id"], row["sku"]] += int(row["quantity"])
+            stock[warehouse, row["sku"]] -= int(row["quantity"])
+    for row in read(f"{out}/waiting.csv"):
+        if row["order_id"] not in waiting:
+            waiting[row["order_id"]] = charges_in(row)
+        owed[row["order_id"], row["sku"]] += int(row["quantity"])
+
+    assert shipped and waiting, "some orders ship, and some wait"
+    assert shipped & waiting.keys() == to_follow, "an order does both only if more is to follow"
+    assert bool(to_follow) == ("--partial" in options), "parts ship only with --partial"
+    assert found + owed == wanted, "the quantities add back"
+    assert all(charges[o] == waiting.get(o, [0, 0, 0]) for o in charges), "the charges add back"
+    assert min(stock.values()) >= 0, "no warehouse is assigned more than it has"
+    left = [((r["warehouse"], r["sku"]), int(r["quantity"])) for r in read(f"{out}/stock-left.csv")]
+    assert left == list(stock.items()), "what's left and what's assigned add up to what was listed"
+
+
+run("orders.csv", "stock.csv", "whole")
+run("whole/waiting.csv", "whole/stock-left.csv", "parts", "--partial", "30")
+
+stock = {place: count + 5 for place, count in stock.items()}
+write_stock("delivered.csv")
+run("parts/waiting.csv", "delivered.csv", "later")
