@@ -1,7 +1,7 @@
 // Divides an order that's short into the part that can ship now, and the rest.
-import ./bundles { Bundles }
+import ./bundles { Bundles, units_ordered }
 import ./money { Cents, Charges }
-import ./orders { Columns, Item, Quantity, needs_of }
+import ./orders { Columns, Item, Quantity, are_needs_of, cents_in, needs_of, units_of }
 import ./sheet { Row }
 import ./stock { Count, Warehouse }
 
@@ -12,9 +12,72 @@ pub data Portion { item: Item, sent: Count } where sent <= item.quantity
 
 fn Portion.left(self) -> Count { @item.quantity - @sent }
 
+spec fn unit_cents(item: Item) -> Int { item.amount.units / item.quantity }
+
+// How many units of a product the portions send, with each set counted as its parts.
+pub spec fn units_sent(portions: [Portion], bundles: Bundles, sku: Text) -> Int {
+  portions.sum(portion => portion.sent * bundles.units_in_one(portion.item.sku, sku))
+}
+
+pub spec fn cents_sent(portions: [Portion]) -> Int {
+  portions.sum(portion => portion.sent * unit_cents(portion.item))
+}
+
+pub spec fn units_left(portions: [Portion], bundles: Bundles, sku: Text) -> Int {
+  portions.sum(portion => portion.left() * bundles.units_in_one(portion.item.sku, sku))
+}
+
+pub spec fn cents_left(portions: [Portion]) -> Int {
+  portions.sum(portion => portion.left() * unit_cents(portion.item))
+}
+
+pub spec fn are_portions_of(portions: [Portion], rows: [Row], columns: Columns) -> Bool {
+  portions.size == rows.size and every i, row in rows { columns.is_item_of(row, portions[i].item) }
+}
+
+pub proof fn portions_add_back(
+  portions: [Portion],
+  rows: [Row],
+  columns: Columns,
+  bundles: Bundles,
+) {
+  require are_portions_of(portions, rows, columns)
+  claim cents_sent(portions) + cents_left(portions) == rows.sum(row => columns.amount_in(row))
+  claim every sku: Text {
+    units_sent(portions, bundles, sku) + units_left(portions, bundles, sku)
+      == units_ordered(rows, columns, bundles, sku)
+  }
+
+  if rows.size > 0 {
+    last = rows.size - 1
+    portions_add_back(portions[..last], rows[..last], columns, bundles)
+    price_is_exact(portions[last].item, columns.price_in(rows[last]))
+  }
+}
+
+proof fn price_is_exact(item: Item, price: Int) {
+  require item.amount.units == item.quantity * price
+  claim unit_cents(item) == price
+}
+
+// The rows add up as the portions' units that are left do, and each is like one of the order's own.
+spec fn are_rows_left(kept: [Row], portions: [Portion], rows: [Row], columns: Columns) -> Bool {
+  kept.sum(row => columns.amount_in(row)) == cents_left(portions)
+    and (every bundles: Bundles {
+      every sku: Text {
+        units_ordered(kept, columns, bundles, sku) == units_left(portions, bundles, sku)
+      }
+    })
+    and every row in kept {
+      any original in rows { columns.has_same_item(row, original) }
+    }
+}
+
 // Each row in turn takes all that the warehouses together can supply, after the rows above it. The
 // order mustn't have too many units to count.
 pub fn portions_of(items: [Item], bundles: Bundles, warehouses: [Warehouse]) -> List<Portion> {
+  claim result.size == items.size and every i, portion in result { portion.item == items[i] }
+
   var portions = List<Portion>(), taken = Map<Text, Int>()
   for item in items {
     (_, set) = contents_of([Item { ..item, quantity: 1 }], bundles)
@@ -33,6 +96,10 @@ pub fn portions_of(items: [Item], bundles: Bundles, warehouses: [Warehouse]) -> 
 
 // Breaks up the bundles in a piece of an order, and counts each product.
 pub fn contents_of(items: [Item], bundles: Bundles) -> (List<Item>, Map<Text, Int>) {
+  claim are_needs_of(result.1, result.0) and result.0.is_empty() == items.is_empty()
+  claim cents_in(result.0) == cents_in(items)
+  claim every sku: Text { units_of(result.0, sku) == bundles.units_in(items, sku) }
+
   loose = bundles.break_up(items) catch _ { panic(was_counted) }
   (loose, needs_of(loose) else panic(was_counted))
 }
@@ -41,10 +108,20 @@ const was_counted = "a piece of an order has no more units than the whole, which
 
 // Returns the items of an order for just the units that can ship.
 pub fn part_of(portions: [Portion]) -> List<Item> {
+  claim result.is_empty() == every portion in portions { portion.sent == 0 }
+  claim cents_in(result) == cents_sent(portions)
+  claim every bundles: Bundles {
+    every sku: Text {
+      bundles.units_in(result, sku) == units_sent(portions, bundles, sku)
+    }
+  }
+
   portions.filter_map(portion => with_quantity(portion.item, try Quantity.of(portion.sent)))
 }
 
 pub fn rest_of(portions: [Portion]) -> List<Item> {
+  claim cents_in(result) == cents_left(portions)
+
   portions.filter_map(portion => with_quantity(portion.item, try Quantity.of(portion.left())))
 }
 
@@ -54,6 +131,8 @@ fn with_quantity(item: Item, quantity: Quantity) -> Item {
 }
 
 pub fn is_worth_sending(part: [Item], subtotal: Cents, least: Percent) -> Bool {
+  claim result == (not part.is_empty() and 100 * cents_in(part) >= least * subtotal.units)
+
   value = part.sum(item => i128(item.amount.units))
   not part.is_empty() and value * 100 >= i128(subtotal.units) * least
 }
@@ -68,9 +147,23 @@ pub fn BackOrder.of(
   charges: Charges,
   columns: Columns,
 ) -> BackOrder {
+  proved require columns.are_sound(rows) and are_portions_of(portions, rows, columns)
+  proved require charges.subtotal.units == cents_left(portions) and charges.is_payable()
+  claim columns.are_sound(result.rows) and columns.are_charges_of(result.rows, charges)
+  claim columns.has_same_address(result.rows[0], rows[0])
+  claim are_rows_left(result.rows, portions, rows, columns)
+
   var kept = List<Row>(), lines = List<Int>()
   for at, portion in portions {
+    invariant are_rows_left(kept, portions[..at], rows, columns) and kept.size <= at
+    invariant every row in kept {
+      columns.has_item(row) and (columns.has_total(rows[0]) or not columns.has_total(row))
+    }
+
+    invariant every i in 1..kept.size { columns.has_no_heading(kept[i]) }
+
     left = Quantity.of(portion.left()) else continue
+    proof price_is_exact(portion.item, columns.price_in(rows[at]))
     kept.push(columns.with_quantity(rows[at], left))
     lines.push(portion.item.line)
   }

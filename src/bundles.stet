@@ -1,7 +1,7 @@
 // The bundle table, and breaking a bundle up into the things that warehouses stock.
 import graph { Graph }
 import ./money
-import ./orders { Item, Quantity, cents_in, units_of }
+import ./orders { Columns, Item, Quantity, cents_in, units_of }
 import ./sheet { Column, Mistake, Row, Sheet, group_rows }
 
 // A part's weight sets its share of the bundle's price.
@@ -39,6 +39,11 @@ spec fn Bundles.units_in_parts(self, parts: [Part], rank: Int, product: Text) ->
 
 pub spec fn Bundles.units_in(self, items: [Item], product: Text) -> Int {
   items.sum(item => item.quantity * @units_in_one(item.sku, product))
+}
+
+// How many units of a product an order's rows ask for, with each bundle counted as its parts.
+pub spec fn units_ordered(rows: [Row], columns: Columns, bundles: Bundles, sku: Text) -> Int {
+  rows.sum(row => columns.quantity_in(row) * bundles.units_in_one(columns.sku_in(row), sku))
 }
 
 // How many units one `sku` comes to, of all products together.

@@ -67,6 +67,8 @@ pub type Columns {
   total: Column?,
   pub readonly original_line: Column?,
 }
+  claim any names: List<Text> { @match_names(names) }
+  claim @address.has(@region) and every column in @required_address { @address.has(column) }
 
 // Each fact is looked for under its own name, and the address has every ship_… column.
 pub spec fn Columns.match_names(self, names: [Text]) -> Bool {
@@ -100,12 +102,17 @@ fn Columns.of(sheet: Sheet) -> Columns {
   claim if succeeds { result.match_names(sheet.names) }
 
   address_names = sheet.names.filter(name => name.starts_with(address_prefix))
+  address = address_names.map(name => sheet.column(name))
+  prove every name in sheet.names {
+    if name.starts_with("ship_") { address.has(sheet.named(name)) }
+  }
+
   Columns {
     id: sheet.column("order_id"),
     sku: sheet.column("sku"),
     quantity: sheet.column("quantity"),
     unit_price: sheet.column("unit_price"),
-    address: address_names.map(name => sheet.column(name)),
+    address,
     required_address: ["ship_name", "ship_street", "ship_city"].map(name => sheet.column(name)),
     region: sheet.column("ship_region"),
     discount: sheet.column("discount"),
@@ -152,9 +159,8 @@ pub spec fn Columns.is_heading_of(self, row: Row, order: Order) -> Bool {
 pub spec fn Columns.sku_in(self, row: Row) -> Str { row.text_in(@sku) }
 pub spec fn Columns.quantity_in(self, row: Row) -> Int { row.number_in(@quantity) else 0 }
 
-spec fn Columns.amount_in(self, row: Row) -> Int {
-  @quantity_in(row) * (row.cents_in(@unit_price) else 0)
-}
+pub spec fn Columns.price_in(self, row: Row) -> Int { row.cents_in(@unit_price) else 0 }
+pub spec fn Columns.amount_in(self, row: Row) -> Int { @quantity_in(row) * @price_in(row) }
 
 pub spec fn Columns.is_item_of(self, row: Row, item: Item) -> Bool {
   item.sku == @sku_in(row)
@@ -181,7 +187,7 @@ pub spec fn Columns.are_sound(self, rows: [Row]) -> Bool {
     and @has_charges(rows[0], subtotal: rows.sum(row => @amount_in(row)))
 }
 
-spec fn Columns.has_no_heading(self, row: Row) -> Bool {
+pub spec fn Columns.has_no_heading(self, row: Row) -> Bool {
   (every column in @address { row.text_in(column) == "" })
     and row.text_in(@discount) == ""
     and row.text_in(@tax) == ""
@@ -189,7 +195,7 @@ spec fn Columns.has_no_heading(self, row: Row) -> Bool {
     and if @total is some(column) { row.text_in(column) == "" }
 }
 
-spec fn Columns.has_item(self, row: Row) -> Bool {
+pub spec fn Columns.has_item(self, row: Row) -> Bool {
   @sku_in(row) != ""
     and @quantity_in(row) >= 1
     and row.cents_in(@unit_price) is some(price)
@@ -327,16 +333,92 @@ fn amount_or_zero(row: Row, column: Column) -> Money {
   if row.is_blank(column) { 0 } else { row.amount(column) }
 }
 
+// The rows are for the same thing in the same order, though maybe not for as many of it.
+pub spec fn Columns.has_same_item(self, row: Row, other: Row) -> Bool {
+  row.text_in(@id) == other.text_in(@id)
+    and row.text_in(@sku) == other.text_in(@sku)
+    and row.text_in(@unit_price) == other.text_in(@unit_price)
+    and if @original_line is some(column) { row.text_in(column) == other.text_in(column) }
+}
+
+pub spec fn Columns.has_same_address(self, row: Row, other: Row) -> Bool {
+  every column in @address { row.text_in(column) == other.text_in(column) }
+}
+
+pub spec fn Columns.has_total(self, row: Row) -> Bool {
+  @total is some(column) and row.text_in(column) != ""
+}
+
+pub spec fn Columns.lists_charges(self, row: Row, charges: Charges) -> Bool {
+  row.cents_in(@discount) == charges.discount.units
+    and row.cents_in(@tax) == charges.tax.units
+    and row.cents_in(@shipping) == charges.shipping.units
+    and if @total is some(column) and row.text_in(column) != "" {
+      row.cents_in(column)
+        == charges.subtotal.units
+          + charges.tax.units
+          + charges.shipping.units
+          - charges.discount.units
+    }
+}
+
 pub fn Columns.with_quantity(self, take row: Row, quantity: Quantity) -> Row {
+  claim @quantity_in(result) == quantity and @has_same_item(result, old row)
+  claim @has_no_heading(result) == @has_no_heading(old row)
+  claim @has_total(result) == @has_total(old row)
+  claim if @has_item(old row) and quantity <= @quantity_in(old row) { @has_item(result) }
+
+  proof are_apart(self)
   row.set(@quantity, "{quantity}")
   row
 }
 
 // Makes a row the first of an order that goes to the address on `first`, and has these charges.
 pub fn Columns.write_heading(self, edit row: Row, first: Row, charges: Charges) {
-  for column in @address { row.set(column, first.cells[column.index]) }
-  row.set(@discount, "{charges.discount}")
-  row.set(@tax, "{charges.tax}")
-  row.set(@shipping, "{charges.shipping}")
-  if @total is some(column) and not first.is_blank(column) { row.set(column, "{charges.total()}") }
+  proved require @has_total(first) or not @has_total(row)
+  claim @has_same_item(row, old row) and @quantity_in(row) == @quantity_in(old row)
+  claim @has_same_address(row, first) and @lists_charges(row, charges)
+
+  proof are_apart(self)
+  prove @facts_at(@discount.index) == 1
+    and @facts_at(@tax.index) == 1
+    and @facts_at(@shipping.index) == 1
+  prove if @total is some(column) { @facts_at(column.index) == 1 }
+  for at, column in @address {
+    invariant @has_same_item(row, old row) and @quantity_in(row) == @quantity_in(old row)
+    invariant @has_total(row) == @has_total(old row)
+    invariant every done in @address[..at] { row.text_in(done) == first.text_in(done) }
+
+    row.set(column, first.cells[column.index])
+  }
+
+  row.set_amount(@discount, charges.discount)
+  row.set_amount(@tax, charges.tax)
+  row.set_amount(@shipping, charges.shipping)
+  if @total is some(column) and not first.is_blank(column) {
+    row.set_amount(column, charges.total())
+  }
+}
+
+// No two facts share a column, so writing one leaves the others alone.
+proof fn are_apart(columns: Columns) {
+  claim every column in columns.address { columns.facts_at(column.index) == 0 }
+  claim every index: Int { columns.facts_at(index) <= 1 }
+}
+
+// Counts the facts that are read from one place in a row, other than the address.
+spec fn Columns.facts_at(self, index: Int) -> Int {
+  one_if_at(@id, index)
+    + one_if_at(@sku, index)
+    + one_if_at(@quantity, index)
+    + one_if_at(@unit_price, index)
+    + one_if_at(@discount, index)
+    + one_if_at(@tax, index)
+    + one_if_at(@shipping, index)
+    + one_if_at(@total, index)
+    + one_if_at(@original_line, index)
+}
+
+spec fn one_if_at(column: Column?, index: Int) -> Int {
+  if column is some(found) and found.index == index { 1 } else { 0 }
 }

@@ -1,9 +1,11 @@
 // Decides, for each order in turn, which parcels it goes in or why it has to wait.
 part plan_proofs
 
-import ./back_orders { BackOrder, Percent, Portion }
-import ./bundles { Bundles }
-import ./orders { Columns, Export, Item, Order, are_needs_of, needs_of, units_of }
+import ./back_orders {
+  BackOrder, Percent, Portion, are_portions_of, cents_sent, portions_add_back, units_sent,
+}
+import ./bundles { Bundles, units_ordered }
+import ./orders { Columns, Export, Item, Order, are_needs_of, cents_in, needs_of, units_of }
 import ./regions { Distances, Region }
 import ./routing { Offer, are_offers, distance_of, fills, is_route, supply }
 import ./sheet { Row, Sheet }
@@ -32,20 +34,17 @@ spec fn assigned(outcome: Outcome, warehouse: Int, sku: Text) -> Int {
   }
 }
 
-// How many units of a product an order's rows ask for, with each bundle counted as its parts.
-spec fn units_ordered(rows: [Row], columns: Columns, bundles: Bundles, sku: Text) -> Int {
-  rows.sum(row => columns.quantity_in(row) * bundles.units_in_one(columns.sku_in(row), sku))
-}
-
-// The same, of all products together.
+// How many units an order's rows ask for, of all products together.
 spec fn size_ordered(rows: [Row], columns: Columns, bundles: Bundles) -> Int {
   rows.sum(row => columns.quantity_in(row) * bundles.size_of(columns.sku_in(row)))
 }
 
 // An order that ships has no mistake in its rows, and goes to the address on the first of them.
-// Its parcels add back to the quantities and charges that the rows give.
+// Its parcels, and any rows that are left, add back to the quantities and charges that the rows
+// give.
 spec fn is_shipment_of(
   shipment: Shipment,
+  left: [Row],
   rows: [Row],
   columns: Columns,
   bundles: Bundles,
@@ -53,18 +52,35 @@ spec fn is_shipment_of(
   columns.are_sound(rows)
     and columns.is_heading_of(rows[0], shipment.order)
     and columns.are_charges_of(rows, shipment.order.charges)
-    and shipment.rest == no_charges
+    and (if left.is_empty() {
+      shipment.rest == no_charges
+    } else {
+      columns.are_charges_of(left, shipment.rest)
+    })
     and every sku: Text {
       shipment.parcels.sum(parcel => units_of(parcel.items, sku))
+          + units_ordered(left, columns, bundles, sku)
         == units_ordered(rows, columns, bundles, sku)
+    }
+}
+
+// A back order has no mistake, so it can be run again. It has the order's id, prices and address.
+spec fn is_back_order_of(left: [Row], rows: [Row], columns: Columns) -> Bool {
+  rows.size > 0
+    and columns.are_sound(left)
+    and columns.has_same_address(left[0], rows[0])
+    and every row in left {
+      any original in rows { columns.has_same_item(row, original) }
     }
 }
 
 // An order that waits keeps every row.
 spec fn is_outcome_of(outcome: Outcome, rows: [Row], columns: Columns, bundles: Bundles) -> Bool {
   match outcome {
-    :ships(shipment) => is_shipment_of(shipment, rows, columns, bundles)
-    :ships_part(_, _, _) => true
+    :ships(shipment) => is_shipment_of(shipment, [], rows, columns, bundles)
+    :ships_part(shipment, back_order, _) => is_shipment_of(
+      shipment, back_order.rows, rows, columns, bundles,
+    ) and is_back_order_of(back_order.rows, rows, columns)
     :waits(kept, _) => kept == rows
   }
 }
@@ -83,6 +99,15 @@ spec fn Turn.can_be_filled_by(self, route: [Size]) -> Bool {
   }
 }
 
+spec fn Turn.is_short(self) -> Bool {
+  every route: List<Size> { not @can_be_filled_by(route) }
+}
+
+spec fn Turn.can_supply(self, route: [Size], items: [Item]) -> Bool {
+  is_route(route, @tables.warehouses.size)
+    and every sku: Text { units_of(items, sku) <= route.sum(at => @left(at, sku)) }
+}
+
 spec fn Turn.distance(self, region: Region, at: Size) -> Int {
   warehouse = @tables.warehouses.get(at) else return 0
   @tables.distances.between(region, warehouse.region)
@@ -92,15 +117,17 @@ spec fn Turn.distance_along(self, region: Region, route: [Size]) -> Int {
   route.sum(at => @distance(region, at))
 }
 
-// The route can fill the order, and no other does so in fewer parcels, or in as few and from
+// The route can supply what ships, and no other does so in fewer parcels, or in as few and from
 // nearer. Its nearest warehouse comes first.
-spec fn Turn.has_best_route(self, region: Region, route: [Size]) -> Bool {
-  @can_be_filled_by(route)
+spec fn Turn.has_best_route(self, shipment: Shipment) -> Bool {
+  (region, items) = (shipment.order.region, shipment.order.items)
+  route = shipment.parcels.map(parcel => parcel.warehouse)
+  @can_supply(route, items)
     and (every i in 1..route.size {
       @distance(region, route[i - 1]) <= @distance(region, route[i])
     })
     and every rival: List<Size> {
-      if @can_be_filled_by(rival) {
+      if @can_supply(rival, items) {
         route.size < rival.size
           or (route.size == rival.size
             and @distance_along(region, route) <= @distance_along(region, rival))
@@ -111,12 +138,11 @@ spec fn Turn.has_best_route(self, region: Region, route: [Size]) -> Bool {
 // An order waits only for a mistake in its rows, for too many units, or if no route can fill it.
 spec fn Turn.has_best_outcome(self, outcome: Outcome) -> Bool {
   match outcome {
-    :ships(shipment) =>
-      @has_best_route(shipment.order.region, shipment.parcels.map(parcel => parcel.warehouse))
-    :ships_part(_, _, _) => true
+    :ships(shipment) => @has_best_route(shipment)
+    :ships_part(shipment, _, _) => @is_short() and @has_best_route(shipment)
     :waits(_, _) => not @columns.are_sound(@rows)
       or size_ordered(@rows, @columns, @tables.bundles) > Int.max_value()
-      or every route: List<Size> { not @can_be_filled_by(route) }
+      or @is_short()
   }
 }
 
@@ -211,14 +237,17 @@ fn decide(
     return :ships(Shipment.pack(Order { ..ordered, items }, route, edit warehouses))
   }
 
+  prove turn.is_short() by {
+    prove every route: List<Size> {
+      turn.can_be_filled_by(route) == turn.can_supply(route, items)
+    }
+  }
+
   if partial is some(least) {
     portions = back_orders.portions_of(ordered.items, tables.bundles, warehouses)
-    if back_orders.is_worth_sending(
-      back_orders.part_of(portions),
-      ordered.charges.subtotal,
-      least,
-    ) {
-      return ship_part(ordered, portions, rows, columns, tables, edit warehouses)
+    part = back_orders.part_of(portions)
+    if back_orders.is_worth_sending(part, ordered.charges.subtotal, least) {
+      return ship_part(ordered, portions, rows, columns, tables, earlier, edit warehouses)
     }
   }
 
@@ -231,12 +260,31 @@ fn ship_part(
   rows: [Row],
   columns: Columns,
   tables: Tables,
+  earlier: ProofOnly<[Outcome]>,
   edit warehouses: [Warehouse],
 ) -> Outcome {
+  spec turn = Turn { rows, columns, tables, earlier }
+  proved require turn.has_left(warehouses) and columns.are_sound(rows)
+  proved require columns.is_heading_of(rows[0], ordered)
+    and columns.are_charges_of(rows, ordered.charges)
+  proved require are_portions_of(portions, rows, columns)
+    and any portion in portions { portion.sent > 0 }
+  claim is_outcome_of(result, rows, columns, tables.bundles)
+  claim result is :ships_part(shipment, _, _) and turn.has_best_route(shipment)
+  claim every at, warehouse in warehouses { warehouse.is_same_as((old warehouses)[at]) }
+  claim every at in 0..warehouses.size {
+    every sku: Text {
+      assigned(result, at, sku) + warehouses[at].on_hand(sku) == (old warehouses)[at].on_hand(sku)
+    }
+  }
+
+  proof portions_add_back(portions, rows, columns, tables.bundles)
   (items, needs) = back_orders.contents_of(back_orders.part_of(portions), tables.bundles)
   (held_back, still_needed) = back_orders.contents_of(back_orders.rest_of(portions), tables.bundles)
   offers = offers_for(needs, ordered.region, tables.distances, warehouses)
+  proof offers_stand_for_turn(turn, ordered.region, offers, needs, items, warehouses)
   route = routing.choose(offers, needs.values()) else panic("the part is all in stock")
+  proof fewest_are_just_enough(route, offers, needs, items, warehouses)
   shipment = Shipment.pack(Order { ..ordered, items }, route, edit warehouses, held_back)
   back_order = BackOrder.of(rows, portions, shipment.rest, columns)
   :ships_part(shipment, back_order, "back order, {shortage(still_needed, warehouses)}")

@@ -44,7 +44,8 @@ spec fn Turn.has_left(self, warehouses: [Warehouse]) -> Bool {
   }
 }
 
-// Any route fills the order, and is as far, by the offers just as it is by the rows and the tables.
+// Any route fills the order, and is as far, by the offers just as it is by the items and the
+// tables.
 proof fn offers_stand_for_turn(
   turn: Turn,
   region: Region,
@@ -56,13 +57,9 @@ proof fn offers_stand_for_turn(
   require turn.has_left(warehouses), are_needs_of(needs, items)
   require offer_their_stock(offers, needs, warehouses)
   require every at, offer in offers { offer.distance == turn.distance(region, at) }
-  require every sku: Text {
-    units_of(items, sku) == units_ordered(turn.rows, turn.columns, turn.tables.bundles, sku)
-  }
-
   claim every route: List<Size> {
     if is_route(route, warehouses.size) {
-      fills(offers, route, needs.values()) == turn.can_be_filled_by(route)
+      fills(offers, route, needs.values()) == turn.can_supply(route, items)
         and distance_of(offers, route) == turn.distance_along(region, route)
     }
   } by {

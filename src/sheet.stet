@@ -107,7 +107,23 @@ pub fn Row.cell(self, column: Column) -> Str {
   unicode.trim(@cells[column.index])
 }
 
-pub fn Row.set(edit self, column: Column, text: Str) { @cells[column.index] = text }
+pub fn Row.set(edit self, column: Column, text: Str) {
+  claim every each: Column {
+    @text_in(each)
+      == if each.index == column.index { unicode.trim(text) } else { (old self).text_in(each) }
+  }
+
+  @cells[column.index] = text
+}
+
+pub fn Row.set_amount(edit self, column: Column, amount: Cents) {
+  claim @cents_in(column) == amount.units
+  claim every other: Column {
+    other.index == column.index or @text_in(other) == (old self).text_in(other)
+  }
+
+  @set(column, "{amount}")
+}
 
 pub fn Row.is_blank(self, column: Column) -> Bool { @cell(column).is_empty() }
 

@@ -84,6 +84,8 @@ pub fn Shipment.pack(
   var goods = picked.map(parcel => goods_in(parcel.items))
   if not held_back.is_empty() { goods.push(goods_in(held_back)) }
   charges = order.charges.share_among(goods)
+  prove charges
+    == charges[..picked.size] + if held_back.is_empty() { [] } else { [charges[picked.size]] }
   parcels = List.filled_by(picked.size, at => Parcel { ..picked[at], charges: charges[at] })
   Shipment {
     order,
