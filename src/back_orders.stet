@@ -3,7 +3,7 @@ import ./bundles { Bundles, units_ordered }
 import ./money { Cents, Charges }
 import ./orders { Columns, Item, Quantity, are_needs_of, cents_in, needs_of, units_of }
 import ./sheet { Row }
-import ./stock { Count, Warehouse }
+import ./stock { Count, Warehouse, units_on_hand }
 
 pub type Percent = Int where 0 <= it <= 100
 
@@ -73,25 +73,110 @@ spec fn are_rows_left(kept: [Row], portions: [Portion], rows: [Row], columns: Co
     }
 }
 
+// The stock can supply the last of these rows after those above it, but no more of what it asks
+// for.
+spec fn last_takes_all_it_can(
+  portions: [Portion],
+  bundles: Bundles,
+  warehouses: [Warehouse],
+) -> Bool {
+  last = portions.last() else return true
+  (every sku: Text {
+    units_sent(portions, bundles, sku) <= units_on_hand(warehouses, sku)
+  })
+    and (last.sent == last.item.quantity or any sku: Text {
+      units_sent(portions, bundles, sku) + bundles.units_in_one(last.item.sku, sku)
+        > units_on_hand(warehouses, sku)
+    })
+}
+
+pub spec fn take_all_they_can(
+  portions: [Portion],
+  bundles: Bundles,
+  warehouses: [Warehouse],
+) -> Bool {
+  every i in 0..portions.size {
+    last_takes_all_it_can(portions[..i + 1], bundles, warehouses)
+  }
+}
+
 // Each row in turn takes all that the warehouses together can supply, after the rows above it. The
 // order mustn't have too many units to count.
 pub fn portions_of(items: [Item], bundles: Bundles, warehouses: [Warehouse]) -> List<Portion> {
   claim result.size == items.size and every i, portion in result { portion.item == items[i] }
+  claim take_all_they_can(result, bundles, warehouses)
 
   var portions = List<Portion>(), taken = Map<Text, Int>()
   for item in items {
-    (_, set) = contents_of([Item { ..item, quantity: 1 }], bundles)
-    var sent: Int = item.quantity
-    for sku, units in set {
-      spare = stock.on_hand_in_all(warehouses, sku) - (taken.get(sku) else 0)
-      sent = Int(min(spare / units, sent))
+    invariant take_all_they_can(portions, bundles, warehouses)
+    invariant every sku: Text {
+      (taken.get(sku) else 0)
+        == units_sent(portions, bundles, sku)
+        <= units_on_hand(warehouses, sku)
     }
 
-    for sku, units in set { taken.get_or_insert(sku, 0) += sent * units }
+    (_, set) = contents_of([Item { ..item, quantity: 1 }], bundles)
+    prove every sku: Text { (set.get(sku) else 0) == bundles.units_in_one(item.sku, sku) }
+    sent = take_sets(set, item.quantity, warehouses, edit taken)
+    spec above = portions
     portions.push(Portion { item, sent })
+    prove every sku: Text {
+      units_sent(portions, bundles, sku) == (taken.get(sku) else 0)
+    }
+
+    prove last_takes_all_it_can(portions, bundles, warehouses)
+    prove every i in 0..above.size { portions[..i + 1] == above[..i + 1] }
   }
 
   portions
+}
+
+// Adds as many complete sets as there are, up to those that are wanted, to the units that are
+// taken.
+fn take_sets(
+  set: Map<Text, Int>,
+  wanted: Quantity,
+  warehouses: [Warehouse],
+  edit taken: Map<Text, Int>,
+) -> Count {
+  proved require every _, units in set { units > 0 }
+  proved require every sku: Text { (taken.get(sku) else 0) <= units_on_hand(warehouses, sku) }
+  claim every sku: Text {
+    (taken.get(sku) else 0) == ((old taken).get(sku) else 0) + result * (set.get(sku) else 0)
+  }
+
+  claim every sku: Text { (taken.get(sku) else 0) <= units_on_hand(warehouses, sku) }
+  claim result == wanted
+    or (result < wanted and any sku, units in set {
+      (taken.get(sku) else 0) + units > units_on_hand(warehouses, sku)
+    })
+
+  var count: Int = wanted
+  for sku, units in set {
+    invariant 0 <= count <= wanted
+    invariant every done, each in set {
+      _rest.has(done) or (taken.get(done) else 0) + count * each <= units_on_hand(warehouses, done)
+    }
+
+    invariant count == wanted or any short, each in set {
+      (taken.get(short) else 0) + count * each + each > units_on_hand(warehouses, short)
+    }
+
+    spare = stock.on_hand_in_all(warehouses, sku) - (taken.get(sku) else 0)
+    count = Int(min(spare / units, count))
+  }
+
+  for sku, units in set {
+    invariant every other: Text {
+      (taken.get(other) else 0)
+        == ((old taken).get(other) else 0)
+          + if _rest.has(other) { 0 } else { count * (set.get(other) else 0) }
+    }
+
+    taken.get_or_insert(sku, 0) += count * units
+  }
+
+  count
 }
 
 // Breaks up the bundles in a piece of an order, and counts each product.

@@ -2,7 +2,8 @@
 part plan_proofs
 
 import ./back_orders {
-  BackOrder, Percent, Portion, are_portions_of, cents_sent, portions_add_back, units_sent,
+  BackOrder, Percent, Portion, are_portions_of, cents_sent, portions_add_back, take_all_they_can,
+  units_sent,
 }
 import ./bundles { Bundles, units_ordered }
 import ./orders { Columns, Export, Item, Order, are_needs_of, cents_in, needs_of, units_of }
@@ -78,15 +79,20 @@ spec fn is_back_order_of(left: [Row], rows: [Row], columns: Columns) -> Bool {
 spec fn is_outcome_of(outcome: Outcome, rows: [Row], columns: Columns, bundles: Bundles) -> Bool {
   match outcome {
     :ships(shipment) => is_shipment_of(shipment, [], rows, columns, bundles)
-    :ships_part(shipment, back_order, _) => is_shipment_of(
-      shipment, back_order.rows, rows, columns, bundles,
-    ) and is_back_order_of(back_order.rows, rows, columns)
+    :ships_part(shipment, back_order, _) => is_back_order_of(back_order.rows, rows, columns)
+      and is_shipment_of(shipment, back_order.rows, rows, columns, bundles)
     :waits(kept, _) => kept == rows
   }
 }
 
 // One order's rows, and the outcomes of those that were ahead of it.
-spec data Turn { rows: List<Row>, columns: Columns, tables: Tables, earlier: List<Outcome> }
+spec data Turn {
+  rows: List<Row>,
+  columns: Columns,
+  tables: Tables,
+  partial: Percent?,
+  earlier: List<Outcome>,
+}
 
 spec fn Turn.left(self, at: Size, sku: Text) -> Int {
   warehouse = @tables.warehouses.get(at) else return 0
@@ -135,14 +141,46 @@ spec fn Turn.has_best_route(self, shipment: Shipment) -> Bool {
     }
 }
 
-// An order waits only for a mistake in its rows, for too many units, or if no route can fill it.
+// Each of the order's rows in turn takes all that it can of the stock that's left.
+spec fn Turn.is_divided_into(self, portions: [Portion]) -> Bool {
+  are_portions_of(portions, @rows, @columns) and any warehouses: List<Warehouse> {
+    @has_left(warehouses) and take_all_they_can(portions, @tables.bundles, warehouses)
+  }
+}
+
+spec fn Turn.may_send(self, portions: [Portion]) -> Bool {
+  @partial is some(least)
+    and (any portion in portions { portion.sent > 0 })
+    and 100 * cents_sent(portions) >= least * @rows.sum(row => @columns.amount_in(row))
+}
+
+// The parcels hold a whole number of each row's units, at its price, so no bundle is incomplete.
+spec fn sends(shipment: Shipment, portions: [Portion], bundles: Bundles) -> Bool {
+  shipment.parcels.sum(parcel => parcel.charges.subtotal.units) == cents_sent(portions)
+    and every sku: Text {
+      shipment.parcels.sum(parcel => units_of(parcel.items, sku))
+        == units_sent(portions, bundles, sku)
+    }
+}
+
+// A part ships only if no route can fill the whole order. An order waits only for a mistake in its
+// rows, for too many units, or if no route can fill it and its part may not be sent.
 spec fn Turn.has_best_outcome(self, outcome: Outcome) -> Bool {
   match outcome {
     :ships(shipment) => @has_best_route(shipment)
-    :ships_part(shipment, _, _) => @is_short() and @has_best_route(shipment)
+    :ships_part(shipment, _, _) => @is_short()
+      and @has_best_route(shipment)
+      and any portions: List<Portion> {
+        @is_divided_into(portions)
+          and @may_send(portions)
+          and sends(shipment, portions, @tables.bundles)
+      }
     :waits(_, _) => not @columns.are_sound(@rows)
       or size_ordered(@rows, @columns, @tables.bundles) > Int.max_value()
-      or @is_short()
+      or (@is_short()
+        and (@partial is none or any portions: List<Portion> {
+          @is_divided_into(portions) and not @may_send(portions)
+        }))
   }
 }
 
@@ -173,9 +211,13 @@ pub fn split(export: Export, tables: Tables, partial: Percent? = none) -> Plan {
 
   // Each order does as well as the stock that's left allows.
   claim every i, rows in export.rows_by_order.values() {
-    Turn { rows, columns: export.columns, tables, earlier: result.outcomes[..i] }.has_best_outcome(
-      result.outcomes[i]
-    )
+    Turn {
+      rows,
+      columns: export.columns,
+      tables,
+      partial,
+      earlier: result.outcomes[..i],
+    }.has_best_outcome(result.outcomes[i])
   }
 
   spec groups = export.rows_by_order.values()
@@ -195,6 +237,7 @@ pub fn split(export: Export, tables: Tables, partial: Percent? = none) -> Plan {
         rows: groups[i],
         columns: export.columns,
         tables,
+        partial,
         earlier: outcomes[..i],
       }.has_best_outcome(outcome)
     }
@@ -215,7 +258,7 @@ fn decide(
   earlier: ProofOnly<[Outcome]>,
   edit warehouses: [Warehouse],
 ) -> Outcome {
-  spec turn = Turn { rows, columns, tables, earlier }
+  spec turn = Turn { rows, columns, tables, partial, earlier }
   proved require turn.has_left(warehouses)
   claim is_outcome_of(result, rows, columns, tables.bundles)
   claim turn.has_best_outcome(result)
@@ -246,6 +289,7 @@ fn decide(
   if partial is some(least) {
     portions = back_orders.portions_of(ordered.items, tables.bundles, warehouses)
     part = back_orders.part_of(portions)
+    prove turn.is_divided_into(portions)
     if back_orders.is_worth_sending(part, ordered.charges.subtotal, least) {
       return ship_part(ordered, portions, rows, columns, tables, earlier, edit warehouses)
     }
@@ -263,14 +307,17 @@ fn ship_part(
   earlier: ProofOnly<[Outcome]>,
   edit warehouses: [Warehouse],
 ) -> Outcome {
-  spec turn = Turn { rows, columns, tables, earlier }
+  // The percentage has no bearing on the route.
+  spec turn = Turn { rows, columns, tables, partial: none, earlier }
   proved require turn.has_left(warehouses) and columns.are_sound(rows)
   proved require columns.is_heading_of(rows[0], ordered)
     and columns.are_charges_of(rows, ordered.charges)
   proved require are_portions_of(portions, rows, columns)
     and any portion in portions { portion.sent > 0 }
   claim is_outcome_of(result, rows, columns, tables.bundles)
-  claim result is :ships_part(shipment, _, _) and turn.has_best_route(shipment)
+  claim result is :ships_part(shipment, _, _)
+    and turn.has_best_route(shipment)
+    and sends(shipment, portions, tables.bundles)
   claim every at, warehouse in warehouses { warehouse.is_same_as((old warehouses)[at]) }
   claim every at in 0..warehouses.size {
     every sku: Text {

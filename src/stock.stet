@@ -15,7 +15,13 @@ pub type Warehouse {
 
 pub fn Warehouse.on_hand(self, sku: Str) -> Count { @shelves.get(sku) else 0 }
 
+pub spec fn units_on_hand(warehouses: [Warehouse], sku: Text) -> Int {
+  warehouses.sum(warehouse => warehouse.on_hand(sku))
+}
+
 pub fn on_hand_in_all(warehouses: [Warehouse], sku: Str) -> i128 {
+  claim result == units_on_hand(warehouses, sku)
+
   warehouses.sum(warehouse => i128(warehouse.on_hand(sku)))
 }
 
