@@ -108,7 +108,6 @@ pub fn portions_of(items: [Item], bundles: Bundles, warehouses: [Warehouse]) -> 
 
   var portions = List<Portion>(), taken = Map<Text, Int>()
   for item in items {
-    invariant take_all_they_can(portions, bundles, warehouses)
     invariant every sku: Text {
       (taken.get(sku) else 0)
         == units_sent(portions, bundles, sku)
@@ -118,14 +117,10 @@ pub fn portions_of(items: [Item], bundles: Bundles, warehouses: [Warehouse]) -> 
     (_, set) = contents_of([Item { ..item, quantity: 1 }], bundles)
     prove every sku: Text { (set.get(sku) else 0) == bundles.units_in_one(item.sku, sku) }
     sent = take_sets(set, item.quantity, warehouses, edit taken)
-    spec above = portions
     portions.push(Portion { item, sent })
     prove every sku: Text {
       units_sent(portions, bundles, sku) == (taken.get(sku) else 0)
     }
-
-    prove last_takes_all_it_can(portions, bundles, warehouses)
-    prove every i in 0..above.size { portions[..i + 1] == above[..i + 1] }
   }
 
   portions

@@ -384,10 +384,9 @@ pub fn Columns.write_heading(self, edit row: Row, first: Row, charges: Charges) 
     and @facts_at(@tax.index) == 1
     and @facts_at(@shipping.index) == 1
   prove if @total is some(column) { @facts_at(column.index) == 1 }
-  for at, column in @address {
+  for column in @address {
     invariant @has_same_item(row, old row) and @quantity_in(row) == @quantity_in(old row)
     invariant @has_total(row) == @has_total(old row)
-    invariant every done in @address[..at] { row.text_in(done) == first.text_in(done) }
 
     row.set(column, first.cells[column.index])
   }

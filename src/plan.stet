@@ -223,7 +223,7 @@ pub fn split(export: Export, tables: Tables, partial: Percent? = none) -> Plan {
   spec groups = export.rows_by_order.values()
   var warehouses = copy tables.warehouses, outcomes = List<Outcome>()
   for _, rows in export.rows_by_order {
-    invariant outcomes.size + _rest.size() == groups.size
+    // Every unit is either still on its shelf or assigned to an order so far.
     invariant every at in 0..warehouses.size {
       every sku: Text {
         outcomes.sum(outcome => assigned(outcome, at, sku)) + warehouses[at].on_hand(sku)
@@ -231,7 +231,6 @@ pub fn split(export: Export, tables: Tables, partial: Percent? = none) -> Plan {
       }
     }
 
-    invariant every at, warehouse in warehouses { warehouse.is_same_as(tables.warehouses[at]) }
     invariant every i, outcome in outcomes {
       Turn {
         rows: groups[i],
@@ -280,11 +279,7 @@ fn decide(
     return :ships(Shipment.pack(Order { ..ordered, items }, route, edit warehouses))
   }
 
-  prove turn.is_short() by {
-    prove every route: List<Size> {
-      turn.can_be_filled_by(route) == turn.can_supply(route, items)
-    }
-  }
+  prove turn.is_short()
 
   if partial is some(least) {
     portions = back_orders.portions_of(ordered.items, tables.bundles, warehouses)

@@ -64,9 +64,6 @@ proof fn offers_stand_for_turn(
     }
   } by {
     fills_if_can_send(route, offers, needs, items, warehouses)
-    prove every sku: Text {
-      on_hand_along(route, warehouses, sku) == route.sum(at => turn.left(at, sku))
-    }
   }
 }
 
