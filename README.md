@@ -29,12 +29,57 @@ give out the same units.
 them, and a spreadsheet may run one that starts with `=`, `+`, `-` or `@` as a formula. It may also
 drop a postcode's leading zeros. Import every column as text, or use a text editor.
 
+## Shipping what's in stock
+Orders ship whole or wait whole, unless you add `--partial PERCENT`, a whole number from 0 to 100.
+Then each row of an order that's short takes as many units as the warehouses have, after the rows
+above it, and a bundle takes only complete sets. That part ships if it isn't empty, and is worth at
+least PERCENT of the order's goods, before discount. The rest goes into waiting.csv as a back order,
+and shares the discount, tax and shipping as if it were one more parcel.
+
+Say that Newark has 5 mugs and 5 of sencha, Reno has 2 teapots, and a TEA-SET is a teapot and 2
+mugs, as in example/bundles.csv. This is monday.csv:
+
+    order_id,sku,quantity,unit_price,ship_name,ship_street,ship_city,ship_region,discount,tax,shipping,total
+    1,SENCHA,2,6.00,Ann Lee,1 Elm St,Boston,east,10.00,9.55,7.99,170.54
+    1,TEA-SET,3,45.00,,,,,,,,
+    1,MUG,2,8.00,,,,,,,,
+
+    tmp/main monday.csv --stock stock.csv --bundles bundles.csv --partial 50 --out mon
+
+That prints `0 orders assigned whole and 1 in part, in 2 parcels, 0 waiting`, where "waiting" counts
+the orders that shipped nothing. The sencha, two sets and one mug ship, which is 110.00 of 163.00.
+The two header rows end in `yes`, since more is to follow:
+
+    1,1,2,Ann Lee,1 Elm St,Boston,east,48.80,2.99,2.86,2.39,51.06,yes
+    1,2,2,Ann Lee,1 Elm St,Boston,east,61.20,3.76,3.59,3.00,64.03,yes
+
+mon/waiting.csv has the rest, with its own charges. Its `original_line` says that these were lines 2
+and 3:
+
+    1,TEA-SET,1,45.00,Ann Lee,1 Elm St,Boston,east,3.25,3.10,2.60,55.45,2,"back order, short of TEAPOT (needs 1 with 0 left); MUG (needs 3 with 0 left)"
+    1,MUG,1,8.00,,,,,,,,,3,
+
+On Friday, 3 mugs reach Newark and a teapot reaches Reno. Add them to a copy of mon/stock-left.csv,
+and run the back order as it is, with or without `--partial`:
+
+    tmp/main mon/waiting.csv --stock friday-stock.csv --bundles bundles.csv --partial 50 --out fri
+
+That prints `1 order assigned whole and 0 in part, in 2 parcels, 0 waiting`. The detail files still
+call the set line 2 and the mug line 3, and the parcels are numbered afresh:
+
+    1,1,2,Ann Lee,1 Elm St,Boston,east,22.40,1.37,1.31,1.10,23.44,no
+    1,2,2,Ann Lee,1 Elm St,Boston,east,30.60,1.88,1.79,1.50,32.01,no
+
+The four parcels come to the order's 170.54. Had Friday's stock been short too, the back order could
+have been divided again. Always go on from waiting.csv, since the shop's export still has the units
+that have shipped.
+
 ## Input
 Each file is CSV in UTF-8, with a row of column names in any order. example/ has one of each.
 
 | File | Columns | Optional columns |
 |-|-|-|
-| Orders, on every row | `order_id`, `sku`, `quantity`, `unit_price` | |
+| Orders, on every row | `order_id`, `sku`, `quantity`, `unit_price` | `original_line`, a whole number from 1. If it's filled in, it's the row's `line` in the detail files |
 | Orders, on an order's first row only | `ship_name`, `ship_street`, `ship_city`, `ship_region`, `discount`, `tax`, `shipping` | `total`, which is checked. Any other `ship_…` column, which is part of the address |
 | Stock | `warehouse`, `region`, `sku`, `quantity` | |
 | Bundles, a row for each part | `bundle`, `sku`, `quantity` | `list_price`, of one unit of the part |
@@ -52,9 +97,9 @@ order ships.
 ## Output
 | File | Rows | Columns |
 |-|-|-|
-| WAREHOUSE-header.csv | one for each parcel | `order_id`, `parcel` of `parcels`, the address, `subtotal`, `discount`, `tax`, `shipping`, `total` |
+| WAREHOUSE-header.csv | one for each parcel | `order_id`, `parcel` of `parcels`, the address, `subtotal`, `discount`, `tax`, `shipping`, `total`. With `--partial`, `to_follow`, which is `yes` if the order leaves a back order |
 | WAREHOUSE-detail.csv | one for each item in a parcel | `order_id`, `line` in the order, the `bundle` that it came from, `sku`, `quantity`, `amount` |
-| waiting.csv | every row of each order that waits | the export's own, and `wait_reason`, on the order's first row |
+| waiting.csv | every row of each order that waits, and of each back order | the export's own, and `wait_reason`, on the order's first row. With `--partial`, `original_line` comes before that, unless the export has it |
 | stock-left.csv | the stock table's own, in the same order | the stock table's own, with `quantity` less all that this run assigned |
 
 An order waits if there's too little stock, or a mistake in its rows such as a missing address.
@@ -67,40 +112,49 @@ there, though a power cut could still lose them. Look in the folder before you r
 orders could ship twice.
 
 The export and the stock table are held in memory. A million rows of orders take about 3 seconds and
-1 GB, and a million rows of stock add about 1.5 seconds and 400 MB.
+1 GB, and a million rows of stock add about 1.5 seconds and 400 MB. Dividing a third of those orders
+with `--partial` takes a fifth longer.
 
 The search for the fewest parcels is exact, so it slows down sharply for an order that needs ten or
 more parcels out of dozens of warehouses, and nothing is written until that order is done. One that
 takes half of all the stock of ten products needs 0.1 seconds among 30 warehouses, 20 seconds among
-40, and over two minutes among 50.
+40, and over two minutes among 50. With `--partial`, the part of a bulk order that's short gets the
+same search.
 
 ## What's proved
 The proofs start from the cells of the input files, and end at the plan that's made from them in
 memory. They hold for every run that makes a plan.
 - An order is made from all the rows with its id and no others. Its address, and the region that
   it's routed by, come from the first of those.
-- Each order either ships or waits, and one that waits keeps all of its rows. An order with a
-  mistake in its rows never ships, such as one with a blank city, or with totals on a later row.
-- An order's parcels add back to the quantity of each product that its rows ask for, with each
-  bundle counted as the parts that the bundle table lists. No parcel is empty.
-- They add back to the subtotal, discount, tax and shipping on its rows, and no parcel costs less
-  than nothing.
+- Each order ships whole, ships a part, or waits and keeps all of its rows. An order with a mistake
+  in its rows ships nothing, such as one with a blank city, or with totals on a later row.
+- An order's parcels, and the rows of any back order, add back to the quantity of each product that
+  its rows ask for, with each bundle counted as the parts that the bundle table lists. No parcel is
+  empty.
+- They add back to the subtotal, discount, tax and shipping on its rows, and no parcel or back
+  order costs less than nothing.
+- A back order's rows have no mistake, and have the order's id, unit prices and address. So all of
+  this holds again when they're run, however many runs it takes. Writing them into waiting.csv and
+  reading them back is only tested.
 - Unless all of an order's goods are free, each parcel's tax, shipping and discount are within a
   cent of its share by value. A discount that's more than the goods cost covers them all, and the
-  rest is within a cent of the parcel's share of the tax and shipping.
+  rest is within a cent of the parcel's share of the tax and shipping. So are a back order's.
 - No warehouse is assigned more of a product than the stock table lists, over all the orders
   together.
 - For every warehouse and product, what's left and what's assigned add up to exactly what the stock
   table lists. Each row of that table is matched with what's left of its own product at its own
   warehouse. Writing those counts into stock-left.csv is only tested.
-- With the stock that the orders ahead of it have left, no set of warehouses could send an order in
-  fewer parcels, or in as few over less distance. Each warehouse sends at most one of its parcels,
-  and the nearest goes first.
-- An order with no mistake waits only if that stock can't fill it, or if it comes to more units than
-  fit in 63 bits.
+- With the stock that the orders ahead of it have left, no set of warehouses could send an order, or
+  the part that ships, in fewer parcels, or in as few over less distance. Each warehouse sends at
+  most one of its parcels, and the nearest goes first.
+- A part ships only with `--partial`, only if that stock can't fill the whole order, and only if
+  it's worth the percentage. Its parcels together hold just as many whole units of each row as the
+  stock can supply after the rows above it, at their own prices, so no bundle is incomplete.
+- An order with no mistake waits whole only if it comes to more units than fit in 63 bits, or if
+  that stock can't fill it and, with `--partial`, its part is empty or worth too little.
 
 It isn't proved that a run always finishes, or never crashes. The claims are in the modules, and the
-longer proofs are in src/routing_proofs.stet and src/plan_proofs.stet.
+longer proofs are in src/routing_proofs.stet, src/plan_proofs.stet and src/back_order_proofs.stet.
 
 ## What's checked as it runs
 - That the bundles have been ranked so that each is opened before those inside it. The proof of
@@ -111,7 +165,7 @@ Most of these are also checked in the text of the output files, for random shops
 model in src/whole_run.tests.
 - Cutting the CSV files into cells, which files are refused, and writing the plan into the output
   files.
-- That the command passes each of its files to the plan as the right table.
+- That the command passes each of its files to the plan as the right table, and `--partial` too.
 - That two exports, run one after the other with the stock that's left, give the same parcels as one
   export that has the rows of both.
 - Which spellings count as the same region.
@@ -121,6 +175,9 @@ model in src/whole_run.tests.
 - Which parcel gets a spare cent, and how charges are shared when all the goods are free.
 - How a bundle's price is shared among its parts, and a row's price among parcels. Only the order's
   sum is proved.
-- The reason that's given for an order that waits, or for a folder that's refused.
+- Which row of a back order has which of the units that are left, the order of those rows, their
+  other cells, and whether the first has a `total`.
+- Each row's `line` and `original_line`, `to_follow` and the summary.
+- The reason that's given for an order that waits, for a back order, or for a folder that's refused.
 - That a run leaves all of its files or none, even after a crash or beside another run, and that
   its exit code says which.
