@@ -121,3 +121,15 @@ pub fn Charges.share_among(self, parcels: [Goods]) -> List<Charges> {
     shipping: shipping[i],
   })
 }
+
+// Moves all of an order's shipping to the first of its shares. Another share may then have more
+// discount than goods and tax. That much was paying for its shipping, so it moves too.
+pub fn put_shipping_on_first(edit shares: [Charges]) {
+  for at in 1..shares.size {
+    later = copy shares[at]
+    kept = min(later.discount, later.subtotal + later.tax)
+    shares[0].shipping += later.shipping
+    shares[0].discount += later.discount - kept
+    shares[at] = Charges { ..later, discount: kept, shipping: 0 }
+  }
+}
