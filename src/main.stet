@@ -1,5 +1,5 @@
 // split-orders ORDERS --stock FILE [--bundles FILE] [--distances FILE] [--partial PERCENT]
-//   --out FOLDER
+//   [--shipping-once] --out FOLDER
 //
 // This is the only module that uses files. It reads every input before it writes anything.
 import cli
@@ -25,6 +25,7 @@ data Options {
   bundles: cli.File?,    // what each bundle is made of
   distances: cli.File?,  // how far each warehouse's region is from each order's
   partial: Percent?,     // ship what's in stock of an order, if it's this much of the goods' value
+  shipping_once: Bool,   // put all of an order's shipping charge on its first parcel
   out: cli.File,         // a new or empty folder for the results
 }
 
@@ -130,7 +131,7 @@ fn run(options: Options) {
 
   tables = load_tables(options)
   export = load(options.orders, sheet => Export.of(sheet))
-  planned = plan.split(export, tables, options.partial)
+  planned = plan.split(export, tables, options.partial, options.shipping_once)
   save(options.out, reports.render(export, tables, planned))
   io.write_stdout("{reports.summary(planned)}\n") catch e {
     io.print_error("split-orders: the results were saved, but the summary was lost: {e.unquoted()}")

@@ -269,6 +269,130 @@ test "--partial takes only a whole number from 0 to 100" with scenarios {
   })
 }
 
+test "with --shipping-once, no later parcel or run has any of the shipping" with scenarios {
+  with_tool(() => {
+    write_stock(["newark,east,MUG,5", "newark,east,SENCHA,5", "reno,west,TEAPOT,2"])
+    write_export(
+      "monday",
+      [
+        "1,SENCHA,2,6.00,Ann Lee,1 Elm St,Boston,east,10.00,9.55,7.99,170.54",
+        "1,TEA-SET,3,45.00,,,,,,,,",
+        "1,MUG,2,8.00,,,,,,,,",
+      ],
+      ",total",
+    )
+    tables = "--stock stock --bundles bundles"
+    expect run_command("monday {tables} --partial 50 --shipping-once --out mon") == CommandResult {
+      stdout: "0 orders assigned whole and 1 in part, in 2 parcels, 0 waiting\n",
+    }
+
+    ann = "Ann Lee,1 Elm St,Boston,east"
+    expect rows_of("newark-header.csv", "mon") == ["1,1,2,{ann},48.80,2.99,2.86,7.99,56.66,yes"]
+    expect rows_of("reno-header.csv", "mon") == ["1,2,2,{ann},61.20,3.76,3.59,0.00,61.03,yes"]
+    expect rows_of("waiting.csv", "mon") == [
+      "1,TEA-SET,1,45.00,{ann},3.25,3.10,0.00,52.85,2,"
+        + `"back order, short of TEAPOT (needs 1 with 0 left); MUG (needs 3 with 0 left)"`,
+      "1,MUG,1,8.00,,,,,,,,,3,",
+    ]
+
+    write_stock(["newark,east,MUG,3", "newark,east,SENCHA,3", "reno,west,TEAPOT,1"])
+    expect run_command("mon/waiting.csv {tables} --out out")
+      == CommandResult { stdout: "1 order assigned in 2 parcels, 0 waiting\n" }
+    expect rows_of("newark-header.csv") == ["1,1,2,{ann},22.40,1.37,1.31,0.00,22.34"]
+    expect rows_of("reno-header.csv") == ["1,2,2,{ann},30.60,1.88,1.79,0.00,30.51"]
+  })
+}
+
+test "the nearest parcel has the shipping, and an order that waits keeps its own" with scenarios {
+  (option, reno, dallas, newark) = each(
+    ("--shipping-once ", "9.00,14.88", "0.00,23.52", "0.00,29.40"),
+    ("", "0.90,6.78", "3.60,27.12", "4.50,33.90"),
+  )
+
+  with_tool(() => {
+    write_stock(["newark,east,TEAPOT,1", "dallas,south,MUG,3", "reno,west,SENCHA,4"])
+    write_file(
+      "distances",
+      "ship_region,warehouse_region,distance\nwest,west,0\nwest,south,2\nwest,east,5\n",
+    )
+    rows: List<Str> = [
+      "7,TEAPOT,1,30.00,Bo Diaz,2 Oak St,Fresno,west,6.00,4.80,9.00,67.80",
+      "7,MUG,3,8.00,,,,,,,,",
+      "7,SENCHA,1,6.00,,,,,,,,",
+      "8,TEAPOT,1,30.00,Cy Wu,3 Ash St,Salem,east,,,4.5,",
+    ]
+
+    write_export("orders", rows, ",total")
+    expect run_command("{option}orders --stock stock --distances distances --out out")
+      == CommandResult { stdout: "1 order assigned in 3 parcels, 1 waiting\n" }
+
+    bo = "Bo Diaz,2 Oak St,Fresno,west"
+    expect rows_of("reno-header.csv") == ["7,1,3,{bo},6.00,0.60,0.48,{reno}"]
+    expect rows_of("dallas-header.csv") == ["7,2,3,{bo},24.00,2.40,1.92,{dallas}"]
+    expect rows_of("newark-header.csv") == ["7,3,3,{bo},30.00,3.00,2.40,{newark}"]
+    expect rows_of("waiting.csv") == ["{rows[3]},short of TEAPOT (needs 1 with 0 left)"]
+  })
+}
+
+test "with --shipping-once, free goods still share their tax by units" with scenarios {
+  with_tool(() => {
+    write_stock(["newark,east,SENCHA,1", "reno,west,SENCHA,3"])
+    di = "Di Roy,4 Fir St,Boston,east"
+    write_export("samples", ["9,SENCHA,4,0.00,{di},,1.00,6.00,7.00"], ",total")
+    expect run_command("samples --stock stock --out out --shipping-once")
+      == CommandResult { stdout: "1 order assigned in 2 parcels, 0 waiting\n" }
+    expect rows_of("newark-header.csv") == ["9,1,2,{di},0.00,0.00,0.25,6.00,6.25"]
+    expect rows_of("reno-header.csv") == ["9,2,2,{di},0.00,0.00,0.75,0.00,0.75"]
+  })
+}
+
+test "a back order that still has shipping puts it on its own first parcel" with scenarios {
+  with_tool(() => {
+    write_stock(["newark,east,MUG,2", "reno,west,TEAPOT,0"])
+    ann = "Ann Lee,1 Elm St,Boston,east"
+    write_export(
+      "waiting",
+      [
+        "1,TEA-SET,1,45.00,{ann},3.25,3.10,2.60,55.45,2,"
+          + `"back order, short of TEAPOT (needs 1 with 0 left); MUG (needs 3 with 0 left)"`,
+        "1,MUG,1,8.00,,,,,,,,,3,",
+      ],
+      ",total,original_line,wait_reason",
+    )
+    expect run_command("waiting --stock stock --bundles bundles --partial 0 --shipping-once -o out")
+      == CommandResult { stdout: "0 orders assigned whole and 1 in part, in 1 parcel, 0 waiting\n" }
+    expect rows_of("newark-header.csv") == ["1,1,1,{ann},8.00,0.49,0.47,2.60,10.58,yes"]
+    expect rows_of("waiting.csv") == [
+      "1,TEA-SET,1,45.00,{ann},2.76,2.63,0.00,44.87,2,"
+        + `"back order, short of TEAPOT (needs 1 with 0 left); MUG (needs 2 with 1 left)"`,
+    ]
+  })
+}
+
+test "a discount that pays for the shipping goes with it, so the back order can be run"
+    with scenarios {
+  with_tool(() => {
+    write_stock(["newark,east,MUG,1", "reno,west,MUG,1"])
+    ann = "Ann Lee,1 Elm St,Boston,east"
+    write_export("orders", ["1,MUG,3,8.00,{ann},28.50,1.50,6.00,3.00"], ",total")
+    expect run_command("orders --stock stock --partial 0 --shipping-once --out out").exit_code == 0
+
+    // Without the option, each of the three has a discount of 9.50.
+    expect rows_of("newark-header.csv") == ["1,1,2,{ann},8.00,11.50,0.50,6.00,3.00,yes"]
+    expect rows_of("reno-header.csv") == ["1,2,2,{ann},8.00,8.50,0.50,0.00,0.00,yes"]
+    expect run_command("out/waiting.csv --stock stock --out rest")
+      == CommandResult { stdout: "1 order assigned in 1 parcel, 0 waiting\n" }
+    expect rows_of("newark-header.csv", "rest") == ["1,1,1,{ann},8.00,8.50,0.50,0.00,0.00"]
+  })
+}
+
+test "--shipping-once takes no value" with scenarios {
+  value = each("=true", "=false", "=", " yes")
+  with_tool(() => {
+    expect run_command("{command} --shipping-once{value}").exit_code == 2 and not has_results()
+  })
+}
+
 test "a mistake in any input names the file, and nothing is written" with scenarios {
   name = each("orders", "stock", "bundles", "distances")
   with_tool(() => {

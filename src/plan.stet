@@ -185,8 +185,14 @@ spec fn Turn.has_best_outcome(self, outcome: Outcome) -> Bool {
 }
 
 // Orders get stock in the order of their first rows. What waits reserves nothing. With `partial`,
-// an order that's short ships what it can, if that's worth at least so much of its goods.
-pub fn split(export: Export, tables: Tables, partial: Percent? = none) -> Plan {
+// an order that's short ships what it can, if that's worth at least so much of its goods. With
+// `shipping_once`, each order's first parcel has all of its shipping.
+pub fn split(
+  export: Export,
+  tables: Tables,
+  partial: Percent? = none,
+  shipping_once: Bool = false,
+) -> Plan {
   // No warehouse is assigned more than it has.
   claim every at in 0..tables.warehouses.size {
     every sku: Text {
@@ -242,7 +248,15 @@ pub fn split(export: Export, tables: Tables, partial: Percent? = none) -> Plan {
     }
 
     outcomes.push(
-      decide(rows, export.columns, tables, partial, proof_only(outcomes), edit warehouses)
+      decide(
+        rows,
+        export.columns,
+        tables,
+        partial,
+        shipping_once,
+        proof_only(outcomes),
+        edit warehouses,
+      )
     )
   }
 
@@ -254,6 +268,7 @@ fn decide(
   columns: Columns,
   tables: Tables,
   partial: Percent?,
+  shipping_once: Bool,
   earlier: ProofOnly<[Outcome]>,
   edit warehouses: [Warehouse],
 ) -> Outcome {
@@ -276,7 +291,7 @@ fn decide(
   proof offers_stand_for_turn(turn, ordered.region, offers, needs, items, warehouses)
   if routing.choose(offers, needs.values()) is some(route) {
     proof fewest_are_just_enough(route, offers, needs, items, warehouses)
-    return :ships(Shipment.pack(Order { ..ordered, items }, route, edit warehouses))
+    return :ships(Shipment.pack(Order { ..ordered, items }, route, edit warehouses, shipping_once))
   }
 
   prove turn.is_short()
@@ -286,7 +301,16 @@ fn decide(
     part = back_orders.part_of(portions)
     prove turn.is_divided_into(portions)
     if back_orders.is_worth_sending(part, ordered.charges.subtotal, least) {
-      return ship_part(ordered, portions, rows, columns, tables, earlier, edit warehouses)
+      return ship_part(
+        ordered,
+        portions,
+        rows,
+        columns,
+        tables,
+        shipping_once,
+        earlier,
+        edit warehouses,
+      )
     }
   }
 
@@ -299,6 +323,7 @@ fn ship_part(
   rows: [Row],
   columns: Columns,
   tables: Tables,
+  shipping_once: Bool,
   earlier: ProofOnly<[Outcome]>,
   edit warehouses: [Warehouse],
 ) -> Outcome {
@@ -327,7 +352,8 @@ fn ship_part(
   proof offers_stand_for_turn(turn, ordered.region, offers, needs, items, warehouses)
   route = routing.choose(offers, needs.values()) else panic("the part is all in stock")
   proof fewest_are_just_enough(route, offers, needs, items, warehouses)
-  shipment = Shipment.pack(Order { ..ordered, items }, route, edit warehouses, held_back)
+  shipment =
+    Shipment.pack(Order { ..ordered, items }, route, edit warehouses, shipping_once, held_back)
   back_order = BackOrder.of(rows, portions, shipment.rest, columns)
   :ships_part(shipment, back_order, "back order, {shortage(still_needed, warehouses)}")
 }

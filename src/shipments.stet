@@ -57,11 +57,13 @@ pub spec fn is_just_enough(route: [Size], warehouses: [Warehouse], items: [Item]
 }
 
 // Takes all that it can from each warehouse on the route in turn. The items that are `held_back`
-// share the charges as if they were one more parcel, the last.
+// share the charges as if they were one more parcel, the last. With `shipping_once`, the shipping
+// then moves to the first.
 pub fn Shipment.pack(
   take order: Order,
   route: [Size],
   edit warehouses: [Warehouse],
+  shipping_once: Bool = false,
   held_back: [Item] = [],
 ) -> Shipment {
   proved require cents_in(order.items) + cents_in(held_back) == order.charges.subtotal.units
@@ -83,7 +85,8 @@ pub fn Shipment.pack(
   picked = pick_along(route, order.items, edit warehouses)
   var goods = picked.map(parcel => goods_in(parcel.items))
   if not held_back.is_empty() { goods.push(goods_in(held_back)) }
-  charges = order.charges.share_among(goods)
+  var charges = order.charges.share_among(goods)
+  if shipping_once { money.put_shipping_on_first(edit charges) }
   prove charges
     == charges[..picked.size] + if held_back.is_empty() { [] } else { [charges[picked.size]] }
   parcels = List.filled_by(picked.size, at => Parcel { ..picked[at], charges: charges[at] })
