@@ -311,7 +311,10 @@ fn Shop.bundle_table(self) -> Text {
   text
 }
 
-fn run(inputs: [Text], partial: Percent? = none) -> Map<Text, Text> {
+data Options { partial: Percent? = none, shipping_once: Bool = false }
+
+// Returns the text of each file by its name, and the summary too.
+fn run(inputs: [Text], options: Options = Options {}) -> Map<Text, Text> {
   export = Export.of(Sheet.parse(inputs[0]))
   stock_sheet = Sheet.parse(inputs[1])
   tables = Tables {
@@ -325,8 +328,10 @@ fn run(inputs: [Text], partial: Percent? = none) -> Map<Text, Text> {
     bundles: if inputs[3] == "" { Bundles.empty() } else { Bundles.of(Sheet.parse(inputs[3])) },
   }
 
-  files = reports.render(export, tables, plan.split(export, tables, partial))
-  Map.of(files, file => (file.name, file.text))
+  planned = plan.split(export, tables, options.partial, options.shipping_once)
+  var files = Map.of(reports.render(export, tables, planned), file => (file.name, file.text))
+  files["summary"] = reports.summary(planned)
+  files
 }
 
 // A row of a file, by column name.
@@ -394,10 +399,10 @@ fn check_order(
   id: Int,
   files: Map<Text, Text>,
   edit left: List<List<Int>>,
-  partial: Percent? = none,
+  options: Options = Options {},
 ) -> Sale {
   sale = shop.sales[id]
-  to_send = shop.part_to_send(sale, left, partial)
+  to_send = shop.part_to_send(sale, left, options.partial)
 
   before = copy left
   var headers = List<Record>(), details = List<Record>(), parcels = List<Parcel>(), distance = 0
@@ -441,11 +446,13 @@ fn check_order(
     shop,
     id,
     headers,
-    if partial is none { none } else if is_whole { "no" } else { "yes" },
+    if options.partial is none { none } else if is_whole { "no" } else { "yes" },
+    options.shipping_once,
   )
   check_details(shop, part, details)
   parcels.sort_by(parcel => number(parcel.header["parcel"]))
-  check_shares(sale, parcels, Lot { units: shop.needs_of(rest).sum(), cents: rest.subtotal() })
+  held_back = Lot { units: shop.needs_of(rest).sum(), cents: rest.subtotal() }
+  check_shares(sale, parcels, held_back, options.shipping_once)
   check_picking(shop, part, parcels, before)
   check_waiting(shop, id, rest, waiting, "back order, ", left)
   rest
@@ -492,7 +499,7 @@ fn check_reason(shop: Shop, sale: Sale, reason: Str, left: [List<Int>]) {
     and listed.split(';').map(each => copy each.trim()).sorted() == shortfalls
 }
 
-fn check_headers(shop: Shop, id: Int, headers: [Record], to_follow: Text?) {
+fn check_headers(shop: Shop, id: Int, headers: [Record], to_follow: Text?, shipping_once: Bool) {
   sale = shop.sales[id]
   expect headers.map(row => number(row["parcel"])).sorted()
     == indexes(headers.size).map(at => at + 1)
@@ -506,7 +513,8 @@ fn check_headers(shop: Shop, id: Int, headers: [Record], to_follow: Text?) {
       == number(row["subtotal"]) + number(row["tax"]) + number(row["shipping"])
 
     // A share is within a cent of the parcel's exact proportion.
-    var shared: List<(Str, Int)> = [("tax", sale.tax), ("shipping", sale.shipping)]
+    var shared: List<(Str, Int)> = [("tax", sale.tax)]
+    if not shipping_once { shared.push(("shipping", sale.shipping)) }
     if sale.discount <= sale.subtotal() { shared.push(("discount", sale.discount)) }
     for (column, whole) in shared {
       error = number(row[column]) * sale.subtotal() - whole * number(row["subtotal"])
@@ -517,17 +525,24 @@ fn check_headers(shop: Shop, id: Int, headers: [Record], to_follow: Text?) {
 
 // Checks each parcel's charges to the cent. The parcels are in the order of their numbers, and
 // the `rest` of the order comes last.
-fn check_shares(sale: Sale, parcels: [Parcel], rest: Lot) {
+fn check_shares(sale: Sale, parcels: [Parcel], rest: Lot, shipping_once: Bool) {
   values = parcels.map(parcel => sum_of(parcel.details, "amount")) + [rest.cents]
   units = parcels.map(parcel => sum_of(parcel.details, "quantity")) + [rest.units]
   taxes = fair_shares(sale.tax, if sale.subtotal() > 0 { values } else { units })
-  shipping = fair_shares(sale.shipping, if sale.subtotal() > 0 { values } else { units })
-  discounts = if sale.discount <= sale.subtotal() {
+  var shipping = fair_shares(sale.shipping, if sale.subtotal() > 0 { values } else { units })
+  var discounts = if sale.discount <= sale.subtotal() {
     fair_shares(sale.discount, values)
   } else {
     fees = indexes(values.size).map(at => taxes[at] + shipping[at])
     off_fees = fair_shares(sale.discount - sale.subtotal(), fees)
     indexes(values.size).map(at => values[at] + off_fees[at])
+  }
+
+  // Parcel 1 has all of the shipping, and any discount that the others have nothing to take off.
+  if shipping_once {
+    shipping = [sale.shipping] + values[1..].map(_ => 0)
+    for at in 1..values.size { discounts[at] = min(discounts[at], values[at] + taxes[at]) }
+    discounts[0] = sale.discount - discounts[1..].sum()
   }
 
   for at, parcel in parcels {
@@ -594,14 +609,18 @@ fn random_percent(edit rng: Rng) -> Percent? {
   }
 }
 
+fn random_options(edit rng: Rng) -> Options {
+  Options { partial: random_percent(edit rng), shipping_once: rng.below(3) == 0 }
+}
+
 // Runs the shop's export, and then each waiting file in turn, with a delivery before each. Gives
-// `check` the shop with that run's stock, and the run's --partial and files.
-fn run_for_days(edit rng: Rng, edit shop: Shop, check: fn(edit Shop, Percent?, Map<Text, Text>)) {
+// `check` the shop with that run's stock, and the run's options and files.
+fn run_for_days(edit rng: Rng, edit shop: Shop, check: fn(edit Shop, Options, Map<Text, Text>)) {
   var inputs = shop.inputs()
   for _ in 0..4 {
-    partial = random_percent(edit rng)
-    files = run(inputs, partial)
-    check(edit shop, partial, files)
+    options = random_options(edit rng)
+    files = run(inputs, options)
+    check(edit shop, options, files)
     for edit depot in shop.depots {
       for edit count in depot.shelves { count = rng.below(3) * rng.below(3) }
     }
@@ -614,10 +633,10 @@ fn run_for_days(edit rng: Rng, edit shop: Shop, check: fn(edit Shop, Percent?, M
 test "the files keep every rule when orders ship in parts, run after run" (seed: u64) {
   var rng = random.new(seed)
   var start = random_shop(edit rng)
-  run_for_days(edit rng, edit start, (edit shop, partial, files) => {
+  run_for_days(edit rng, edit start, (edit shop, options, files) => {
     var left = shop.depots.map(depot => depot.shelves)
     shop.sales =
-      indexes(shop.sales.size).map(id => check_order(shop, id, files, edit left, partial))
+      indexes(shop.sales.size).map(id => check_order(shop, id, files, edit left, options))
     expect files.get("stock-left.csv") == shop.stock_table(left, count => "{count}")
   })
 }
@@ -662,9 +681,65 @@ test "however many runs an order takes, it adds back, and no bundle is incomplet
   })
 }
 
+// Returns what each of an order's parcels, and any back order, would cost with no shipping.
+fn Shop.costs_before_shipping(self, id: Int, files: Map<Text, Text>) -> List<(Text, Int)> {
+  headers = @rows_sent(id, "header", files)
+  var costs = headers.map(row => (row["parcel"], number(row["total"]) - number(row["shipping"])))
+  waiting = rows_for(id, files["waiting.csv"])
+  if not headers.is_empty() and waiting.first() is some(first) {
+    goods = waiting.sum(row => number(row["quantity"]) * number(row["unit_price"]))
+    costs.push(("back order", goods + number(first["tax"]) - number(first["discount"])))
+  }
+
+  costs
+}
+
+// This knows nothing of how the charges are shared. It compares two runs.
+test "--shipping-once changes only shipping and total, unless a cost would be negative" (
+  seed: u64,
+) {
+  var rng = random.new(seed)
+  shop = random_shop(edit rng)
+  partial = random_percent(edit rng)
+  shared = run(shop.inputs(), Options { partial })
+  once = run(shop.inputs(), Options { partial, shipping_once: true })
+  expect once.keys() == shared.keys()
+  for name, text in shared {
+    if not name.ends_with("header.csv") and name != "waiting.csv" {
+      expect once[name] == text
+      continue
+    }
+
+    expect csv.rows(once[name], ',').map(row => row[0]) == csv.rows(text, ',').map(row => row[0])
+    expect once[name].lines()[0] == text.lines()[0]
+    for id, sale in shop.sales {
+      costs = shop.costs_before_shipping(id, shared)
+      is_clash = costs.any(((parcel, cents)) => parcel != "1" and cents < 0)
+      var expected = rows_for(id, text)
+      rows = rows_for(id, once[name])
+      expect rows.size == expected.size
+      for at, edit row in expected {
+        if costs.is_empty() or at > 0 { continue }
+        shipping = if row.get("parcel") is some("1") { sale.shipping } else { 0 }
+        discount = number(if is_clash { rows[at]["discount"] } else { row["discount"] })
+        if row.get("total") is some(total) and total != "" {
+          extra = shipping - number(row["shipping"]) - discount + number(row["discount"])
+          row["total"] = dollars(number(total) + extra)
+        }
+
+        row["shipping"] = dollars(shipping)
+        row["discount"] = dollars(discount)
+      }
+
+      expect rows == expected
+    }
+  }
+}
+
 test "two runs, the second with the stock that's left, give the same parcels as one" (seed: u64) {
   var rng = random.new(seed)
   for partial in [none, none, none, some(Percent(0)), random_percent(edit rng)] {
+    options = Options { partial, shipping_once: rng.below(3) == 0 }
     shop = random_shop(edit rng)
     is_first = shop.sales.map(_ => rng.below(2) == 0)
     names = "{shop.columns.join(",")}\n"
@@ -673,12 +748,12 @@ test "two runs, the second with the stock that's left, give the same parcels as 
 
     var inputs = shop.inputs()
     inputs[0] = names + first_rows + second_rows
-    together = run(inputs, partial)
+    together = run(inputs, options)
     inputs[0] = names + first_rows
-    first = run(inputs, partial)
+    first = run(inputs, options)
     inputs[0] = names + second_rows
     inputs[1] = first.get("stock-left.csv") else panic("the first run left no stock table")
-    second = run(inputs, partial)
+    second = run(inputs, options)
 
     expect second.keys() == together.keys()
     expect second["stock-left.csv"] == together["stock-left.csv"]
@@ -737,15 +812,18 @@ test "the random shops reach the kinds of back order that the checks are for" {
   var rng = random.new(1), seen = Set<Text>()
   for _ in 0..100 {
     var start = random_shop(edit rng)
-    run_for_days(edit rng, edit start, (edit shop, partial, files) => {
+    run_for_days(edit rng, edit start, (edit shop, options, files) => {
       var left = shop.depots.map(depot => depot.shelves)
       for id in 0..shop.sales.size {
         sale = copy shop.sales[id]
-        rest = check_order(shop, id, files, edit left, partial)
+        rest = check_order(shop, id, files, edit left, options)
         shop.sales[id] = rest
         if rest == sale { continue }
         if rest.open_lines().is_empty() {
-          if sale.is_back_order and partial is none { seen.add("finished without --partial") }
+          if sale.is_back_order and options.partial is none {
+            seen.add("finished without --partial")
+          }
+
           continue
         }
 
@@ -754,6 +832,15 @@ test "the random shops reach the kinds of back order that the checks are for" {
         if shop.rows_sent(id, "header", files).size > 1 { seen.add("several parcels") }
         if sale.subtotal() == 0 and sale.shipping > 0 { seen.add("free goods") }
         if sale.subtotal() < sale.discount and sale.total() > 0 { seen.add("discount off fees") }
+        if options.shipping_once and sale.shipping > 0 {
+          seen.add(
+            if sale.is_back_order { "shipping once, after sharing" } else { "shipping once" }
+          )
+          if sale.discount > sale.subtotal() + sale.tax and rest.subtotal() > 0 {
+            seen.add("shipping once, with a discount off it")
+          }
+        }
+
         for index, line in rest.lines {
           if line.product >= stocked and 0 < line.quantity < sale.lines[index].quantity {
             seen.add("some of a row's sets")
@@ -770,6 +857,9 @@ test "the random shops reach the kinds of back order that the checks are for" {
     "free goods",
     "new first row",
     "several parcels",
+    "shipping once",
+    "shipping once, after sharing",
+    "shipping once, with a discount off it",
     "some of a row's sets",
   ]
 }
@@ -799,5 +889,6 @@ test "damaged input is refused or split, and never crashes" (seed: u64, damages:
   }
 
   _ = run(inputs) catch _mistake { return }
-  _ = run(inputs, partial: 0)
+  _ = run(inputs, Options { partial: 0 })
+  _ = run(inputs, Options { partial: 0, shipping_once: true })
 }

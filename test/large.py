@@ -1,5 +1,5 @@
 #!/usr/bin/env python3
-"""Runs the built program on a large export and twice on what waits, and adds up the files that it writes."""
+"""Runs the built program on a large export and again on what waits, and adds up the files that it writes."""
 import csv
 import os
 import random
@@ -72,6 +72,9 @@ def run(export, listed, out, *options):
             if row.get("to_follow") == "yes":
                 to_follow.add(order)
             assert row["ship_street"] == f"{order} Elm St, Rear", row
+            if "--shipping-once" in options:
+                due = charges[order][2] if row["parcel"] == "1" else 0
+                assert Decimal(row["shipping"]) == due, "parcel 1 has all of the shipping"
             charges[order] = [left - paid for left, paid in zip(charges[order], charges_in(row))]
         for row in read(f"{out}/{warehouse}-detail.csv"):
             found[row["order_id"], row["sku"]] += int(row["quantity"])
@@ -97,3 +100,7 @@ run("whole/waiting.csv", "whole/stock-left.csv", "parts", "--partial", "30")
 stock = {place: count + 5 for place, count in stock.items()}
 write_stock("delivered.csv")
 run("parts/waiting.csv", "delivered.csv", "later")
+
+stock = {place: count + 5 for place, count in stock.items()}
+write_stock("restocked.csv")
+run("later/waiting.csv", "restocked.csv", "once", "--shipping-once", "--partial", "0")

@@ -29,6 +29,11 @@ expect_text out '1 order assigned in 2 parcels, 0 waiting'
 expect_text today/reno-header.csv '1,1,2,Ann,1 Elm St,Ely,west,8.00,0.50,0.01,2.50,10.01'
 expect_text today/newark-header.csv '1,2,2,Ann,1 Elm St,Ely,west,8.00,0.50,0.00,2.50,10.00'
 
+# The option takes no value, so the export may come straight after it.
+expect_exit 0 "$PROGRAM" --shipping-once orders.csv --stock stock.csv --out once
+expect_text once/reno-header.csv '1,1,2,Ann,1 Elm St,Ely,west,8.00,0.50,0.01,5.00,12.51'
+expect_text once/newark-header.csv '1,2,2,Ann,1 Elm St,Ely,west,8.00,0.50,0.00,0.00,7.50'
+
 expect_exit 3 "$PROGRAM" orders.csv --stock stock.csv --out today
 expect_text err 'already exists'
 
