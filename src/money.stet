@@ -47,6 +47,10 @@ pub fn Charges.is_payable(self) -> Bool {
   @discount.units <= gross <= Int.max_value()
 }
 
+pub spec fn costs_zero_or_more(charges: Charges) -> Bool {
+  charges.discount.units <= charges.subtotal.units + charges.tax.units + charges.shipping.units
+}
+
 pub fn Charges.total(self) -> Cents { @subtotal + @tax + @shipping - @discount }
 
 // A parcel's tax, shipping and discount follow the value of its goods. A discount that's more than
@@ -122,10 +126,46 @@ pub fn Charges.share_among(self, parcels: [Goods]) -> List<Charges> {
   })
 }
 
+// The discount that a share has beyond the cost of its goods and tax.
+spec fn Charges.excess_discount(self) -> Int {
+  max(0, @discount.units - @subtotal.units - @tax.units)
+}
+
+// Each of `moved` has its share's goods, tax and discount, but that the first has all of the
+// shipping, and the others' excess discount.
+pub spec fn has_shipping_on_first(moved: [Charges], shares: [Charges]) -> Bool {
+  moved.size == shares.size > 0
+    and (every i, share in shares {
+      moved[i].subtotal == share.subtotal and moved[i].tax == share.tax
+    })
+    and moved[0].shipping.units == shares.sum(share => share.shipping.units)
+    and moved[0].discount.units
+      == shares[0].discount.units + shares[1..].sum(share => share.excess_discount())
+    and every i in 1..shares.size {
+      moved[i].shipping == 0
+        and moved[i].discount.units == shares[i].discount.units - shares[i].excess_discount()
+    }
+}
+
 // Moves all of an order's shipping to the first of its shares. Another share may then have more
 // discount than goods and tax. That much was paying for its shipping, so it moves too.
 pub fn put_shipping_on_first(edit shares: [Charges]) {
+  proved require not shares.is_empty()
+  proved require every share in shares { costs_zero_or_more(share) }
+  claim has_shipping_on_first(shares, old shares)
+  claim shares.sum(share => share.subtotal.units) == (old shares).sum(share => share.subtotal.units)
+  claim shares.sum(share => share.discount.units) == (old shares).sum(share => share.discount.units)
+  claim shares.sum(share => share.tax.units) == (old shares).sum(share => share.tax.units)
+  claim shares.sum(share => share.shipping.units) == (old shares).sum(share => share.shipping.units)
+
+  // Losing its shipping never leaves a share that costs less than nothing.
+  claim every share in shares { costs_zero_or_more(share) }
+
   for at in 1..shares.size {
+    invariant has_shipping_on_first(shares[..at], (old shares)[..at])
+    invariant every i in at..shares.size { shares[i] == (old shares)[i] }
+    invariant costs_zero_or_more(shares[0])
+
     later = copy shares[at]
     kept = min(later.discount, later.subtotal + later.tax)
     shares[0].shipping += later.shipping

@@ -85,6 +85,13 @@ spec fn is_outcome_of(outcome: Outcome, rows: [Row], columns: Columns, bundles: 
   }
 }
 
+spec fn follows_option(outcome: Outcome, shipping_once: Bool) -> Bool {
+  match outcome {
+    :ships(shipment) | :ships_part(shipment, _, _) => shipment.shipping_once == shipping_once
+    :waits(_, _) => true
+  }
+}
+
 // One order's rows, and the outcomes of those that were ahead of it.
 spec data Turn {
   rows: List<Row>,
@@ -215,6 +222,9 @@ pub fn split(
     is_outcome_of(result.outcomes[i], rows, export.columns, tables.bundles)
   }
 
+  // Every shipment has its shipping on the first parcel, or else every one shares it.
+  claim every outcome in result.outcomes { follows_option(outcome, shipping_once) }
+
   // Each order does as well as the stock that's left allows.
   claim every i, rows in export.rows_by_order.values() {
     Turn {
@@ -275,6 +285,7 @@ fn decide(
   spec turn = Turn { rows, columns, tables, partial, earlier }
   proved require turn.has_left(warehouses)
   claim is_outcome_of(result, rows, columns, tables.bundles)
+  claim follows_option(result, shipping_once)
   claim turn.has_best_outcome(result)
   claim every at, warehouse in warehouses { warehouse.is_same_as((old warehouses)[at]) }
   claim every at in 0..warehouses.size {
@@ -335,6 +346,7 @@ fn ship_part(
   proved require are_portions_of(portions, rows, columns)
     and any portion in portions { portion.sent > 0 }
   claim is_outcome_of(result, rows, columns, tables.bundles)
+  claim follows_option(result, shipping_once)
   claim result is :ships_part(shipment, _, _)
     and turn.has_best_route(shipment)
     and sends(shipment, portions, tables.bundles)

@@ -1,5 +1,5 @@
 // Packs one order into parcels.
-import ./money { Cents, Charges, Goods }
+import ./money { Cents, Charges, Goods, costs_zero_or_more, has_shipping_on_first }
 import ./orders { Item, Order, cents_in, units_of }
 import ./routing { is_route }
 import ./stock { Warehouse }
@@ -13,6 +13,8 @@ pub type Shipment {
   pub readonly order: Order,
   pub readonly parcels: List<Parcel>,
   pub readonly rest: Charges,
+  pub readonly shipping_once: Bool,
+  shares: ProofOnly<List<Charges>>,  // The parcels' and the rest's, before any shipping moved.
 }
   claim every sku: Text {
     @parcels.sum(parcel => units_of(parcel.items, sku)) == units_of(@order.items, sku)
@@ -28,11 +30,23 @@ pub type Shipment {
   claim every parcel in @parcels { not parcel.items.is_empty() }
   claim every parcel in @parcels { cents_in(parcel.items) == parcel.charges.subtotal.units }
   claim every parcel in @parcels { costs_zero_or_more(parcel.charges) }
-  claim every parcel in @parcels { parcel.charges.is_fair_part_of(@order.charges) }
-  claim costs_zero_or_more(@rest) and @rest.is_fair_part_of(@order.charges)
+  claim costs_zero_or_more(@rest)
+  claim every share in @shares { share.is_fair_part_of(@order.charges) }
+  claim if @shipping_once {
+    has_shipping_on_first(charges_of(@parcels, @rest), @shares)
+  } else {
+    charges_of(@parcels, @rest) == @shares
+  }
 
-spec fn costs_zero_or_more(charges: Charges) -> Bool {
-  charges.discount.units <= charges.subtotal.units + charges.tax.units + charges.shipping.units
+  // The customer sees one shipping charge, and there's none to refund on what stays behind.
+  claim if @shipping_once {
+    @rest.shipping == 0 and every at, parcel in @parcels {
+      parcel.charges.shipping == if at == 0 { @order.charges.shipping } else { 0 }
+    }
+  }
+
+spec fn charges_of(parcels: [Parcel], rest: Charges) -> [Charges] {
+  parcels.map(parcel => parcel.charges) + [rest]
 }
 
 pub spec fn units_from(parcels: [Parcel], warehouse: Int, sku: Text) -> Int {
@@ -68,7 +82,7 @@ pub fn Shipment.pack(
 ) -> Shipment {
   proved require cents_in(order.items) + cents_in(held_back) == order.charges.subtotal.units
   proved require is_just_enough(route, warehouses, order.items)
-  claim result.order == old order
+  claim result.order == old order and result.shipping_once == shipping_once
   claim result.rest.subtotal.units == cents_in(held_back)
   claim if held_back.is_empty() { result.rest == no_charges }
   claim every at, warehouse in warehouses { warehouse.is_same_as((old warehouses)[at]) }
@@ -86,15 +100,16 @@ pub fn Shipment.pack(
   var goods = picked.map(parcel => goods_in(parcel.items))
   if not held_back.is_empty() { goods.push(goods_in(held_back)) }
   var charges = order.charges.share_among(goods)
+  if held_back.is_empty() { charges.push(no_charges) }
+  spec shares = charges
   if shipping_once { money.put_shipping_on_first(edit charges) }
-  prove charges
-    == charges[..picked.size] + if held_back.is_empty() { [] } else { [charges[picked.size]] }
+  prove charges.sum(part => part.shipping.units) == order.charges.shipping.units
+  prove charges == charges[..picked.size] + [charges[picked.size]]
   parcels = List.filled_by(picked.size, at => Parcel { ..picked[at], charges: charges[at] })
-  Shipment {
-    order,
-    parcels,
-    rest: if held_back.is_empty() { no_charges } else { charges[picked.size] },
-  }
+  prove parcels.sum(parcel => parcel.charges.shipping.units)
+    == charges[..picked.size].sum(part => part.shipping.units)
+  prove charges_of(parcels, charges[picked.size]) == charges
+  Shipment { order, parcels, rest: charges[picked.size], shipping_once, shares: proof_only(shares) }
 }
 
 // Returns parcels that have their items, but no charges yet.
