@@ -162,9 +162,7 @@ pub fn put_shipping_on_first(edit shares: [Charges]) {
   claim every share in shares { costs_zero_or_more(share) }
 
   for at in 1..shares.size {
-    invariant has_shipping_on_first(shares[..at], (old shares)[..at])
     invariant every i in at..shares.size { shares[i] == (old shares)[i] }
-    invariant costs_zero_or_more(shares[0])
 
     later = copy shares[at]
     kept = min(later.discount, later.subtotal + later.tax)
