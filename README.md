@@ -74,6 +74,11 @@ The four parcels come to the order's 170.54. Had Friday's stock been short too, 
 have been divided again. Always go on from waiting.csv, since the shop's export still has the units
 that have shipped.
 
+A back order keeps the address, but not the other cells of a row that has shipped in full. So an
+e-mail or a note isn't kept once its row has shipped in full, unless its column is named `ship_…`,
+such as `ship_email`. That makes it part of the address, so it belongs on the order's first row only,
+and is in the header files too.
+
 ## Input
 Each file is CSV in UTF-8, with a row of column names in any order. example/ has one of each.
 
