@@ -76,8 +76,28 @@ that have shipped.
 
 A back order keeps the address, but not the other cells of a row that has shipped in full. So an
 e-mail or a note isn't kept once its row has shipped in full, unless its column is named `ship_…`,
-such as `ship_email`. That makes it part of the address, so it belongs on the order's first row only,
-and is in the header files too.
+such as `ship_email`. That makes it part of the address, so it belongs on the order's first row
+only, and is in the header files too.
+
+## Charging shipping once
+Shipping is shared among an order's parcels, unless you add `--shipping-once`, with or without
+`--partial`. Then all of it goes on parcel 1, and the other parcels and any back order get `0.00`.
+Only `shipping` and `total` change. With it, Monday's header rows and back order would be:
+
+    1,1,2,Ann Lee,1 Elm St,Boston,east,48.80,2.99,2.86,7.99,56.66,yes
+    1,2,2,Ann Lee,1 Elm St,Boston,east,61.20,3.76,3.59,0.00,61.03,yes
+
+    1,TEA-SET,1,45.00,Ann Lee,1 Elm St,Boston,east,3.25,3.10,0.00,52.85,2,"back order, short of TEAPOT (needs 1 with 0 left); MUG (needs 3 with 0 left)"
+    1,MUG,1,8.00,,,,,,,,,3,
+
+So Friday's parcels have no shipping, whether or not that run has the option. An order that waits
+whole keeps its cells as they were written. A back order that still has shipping, from a run without
+the option, is treated like any other order.
+
+**There's one exception, for a discount that's more than the order's goods cost.** A later parcel or
+a back order may then have more discount than goods and tax, and would cost less than nothing
+without its shipping. Just that excess moves to parcel 1, with the shipping that it paid for, and
+the later one's total is `0.00`.
 
 ## Input
 Each file is CSV in UTF-8, with a row of column names in any order. example/ has one of each.
@@ -144,6 +164,10 @@ memory. They hold for every run that makes a plan.
 - Unless all of an order's goods are free, each parcel's tax, shipping and discount are within a
   cent of its share by value. A discount that's more than the goods cost covers them all, and the
   rest is within a cent of the parcel's share of the tax and shipping. So are a back order's.
+- With `--shipping-once`, that holds of the shares before the shipping moves. Then parcel 1 has all
+  of the order's shipping, and the other parcels and any back order have none. The move changes no
+  goods or tax, and no discount but the excess that would leave a later one costing less than
+  nothing.
 - No warehouse is assigned more of a product than the stock table lists, over all the orders
   together.
 - For every warehouse and product, what's left and what's assigned add up to exactly what the stock
@@ -170,7 +194,9 @@ Most of these are also checked in the text of the output files, for random shops
 model in src/whole_run.tests.
 - Cutting the CSV files into cells, which files are refused, and writing the plan into the output
   files.
-- That the command passes each of its files to the plan as the right table, and `--partial` too.
+- That the command passes each of its files to the plan as the right table, and its options too.
+- That a run with `--shipping-once` has the same routes, spare cents, columns, summary and stock
+  left as one without it.
 - That two exports, run one after the other with the stock that's left, give the same parcels as one
   export that has the rows of both.
 - Which spellings count as the same region.
