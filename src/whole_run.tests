@@ -681,6 +681,12 @@ test "however many runs an order takes, it adds back, and no bundle is incomplet
   })
 }
 
+fn order_ids_in(file: Str) -> List<Text> {
+  lines = csv.rows(file, ',')
+  at = lines[0].find("order_id") else panic("the file has no order_id")
+  lines[1..].map(cells => cells[at])
+}
+
 // Returns what each of an order's parcels, and any back order, would cost with no shipping.
 fn Shop.costs_before_shipping(self, id: Int, files: Map<Text, Text>) -> List<(Text, Int)> {
   headers = @rows_sent(id, "header", files)
@@ -710,7 +716,7 @@ test "--shipping-once changes only shipping and total, unless a cost would be ne
       continue
     }
 
-    expect csv.rows(once[name], ',').map(row => row[0]) == csv.rows(text, ',').map(row => row[0])
+    expect order_ids_in(once[name]) == order_ids_in(text)
     expect once[name].lines()[0] == text.lines()[0]
     for id, sale in shop.sales {
       costs = shop.costs_before_shipping(id, shared)
