@@ -147,46 +147,58 @@ takes half of all the stock of ten products needs 0.1 seconds among 30 warehouse
 same search.
 
 ## What's proved
-The proofs start from the cells of the input files, and end at the plan that's made from them in
-memory. They hold for every run that makes a plan.
+The proofs cover one run, from the cells of its input files to the plan that it makes in memory.
+Reading and writing the files is only tested, and that includes waiting.csv and stock-left.csv. So
+what's proved carries over to the next run only if you give it those two files and the same bundles.
+
+Orders
 - An order is made from all the rows with its id and no others. Its address, and the region that
   it's routed by, come from the first of those.
-- Each order ships whole, ships a part, or waits and keeps all of its rows. An order with a mistake
-  in its rows ships nothing, such as one with a blank city, or with totals on a later row.
-- An order's parcels, and the rows of any back order, add back to the quantity of each product that
-  its rows ask for, with each bundle counted as the parts that the bundle table lists. No parcel is
-  empty.
-- They add back to the subtotal, discount, tax and shipping on its rows, and no parcel or back
-  order costs less than nothing.
-- A back order's rows have no mistake, and have the order's id, unit prices and address. So all of
-  this holds again when they're run, however many runs it takes. Writing them into waiting.csv and
-  reading them back is only tested.
-- Unless all of an order's goods are free, each parcel's tax, shipping and discount are within a
-  cent of its share by value. A discount that's more than the goods cost covers them all, and the
-  rest is within a cent of the parcel's share of the tax and shipping. So are a back order's.
-- With `--shipping-once`, that holds of the shares before the shipping moves. Then parcel 1 has all
-  of the order's shipping, and the other parcels and any back order have none. The move changes no
-  goods or tax, and no discount but the excess that would leave a later one costing less than
-  nothing.
-- No warehouse is assigned more of a product than the stock table lists, over all the orders
-  together.
-- For every warehouse and product, what's left and what's assigned add up to exactly what the stock
-  table lists. Each row of that table is matched with what's left of its own product at its own
-  warehouse. Writing those counts into stock-left.csv is only tested.
-- With the stock that the orders ahead of it have left, no set of warehouses could send an order, or
-  the part that ships, in fewer parcels, or in as few over less distance. Each warehouse sends at
-  most one of its parcels, and the nearest goes first.
-- A part ships only with `--partial`, only if that stock can't fill the whole order, and only if
-  it's worth the percentage. Its parcels together hold just as many whole units of each row as the
-  stock can supply after the rows above it, at their own prices, so no bundle is incomplete.
-- An order with no mistake waits whole only if it comes to more units than fit in 63 bits, or if
-  that stock can't fill it and, with `--partial`, its part is empty or worth too little.
+- Each order ships whole, ships a part, or waits and keeps all of its rows.
+- An order with a mistake in its rows ships nothing, such as one with a blank city, or with totals
+  on a later row. A missing or repeated item row only counts as a mistake if `total` shows it.
+- An order with no mistake waits whole only if the stock that's left can't fill it and, with
+  `--partial`, its part is empty or worth too little. The one exception is an order for more units
+  than fit in 63 bits.
+
+Quantities and stock
+- An order's parcels and any back order add back to the quantity of each product that was ordered,
+  with each bundle counted as its parts. No parcel is empty.
+- No warehouse is assigned more of a product than the stock table lists, over all of the run's
+  orders together.
+- For every row of the stock table, what's left and what's assigned add up to exactly what it lists.
+
+Money
+- An order's parcels and any back order add back to its subtotal, discount, tax and shipping. None
+  of them costs less than nothing.
+- Each of them gets its share of the discount, tax and shipping to within a cent, going by its
+  subtotal, unless all of the order's goods are free. That each parcel has the right subtotal for
+  the items in it is only tested.
+- If a discount is more than the goods cost, it covers all of the goods. The rest of it is shared,
+  to within a cent, by how much tax and shipping each one has.
+- `--shipping-once` starts from such shares. Then parcel 1 has all of the shipping, and the other
+  parcels and any back order have none. No goods or tax move. A discount moves only as far as it
+  must to keep a later parcel or a back order from costing less than nothing.
+
+Routes
+- With the stock that earlier orders have left, no other choice of warehouses could send the same
+  goods in fewer parcels, or in as few over less total distance.
+- No two of an order's parcels come from the same warehouse, and parcel 1 comes from the nearest of
+  those that are chosen.
+
+Parts and back orders
+- A part ships only with `--partial`, only if the stock that's left can't fill the whole order, and
+  only if it's worth the percentage.
+- A part has just the products and the value that you get if each row in turn takes as many whole
+  units as the stock allows. So no bundle is incomplete, though it may be in several parcels.
+- A back order has no mistake, and has the order's id, unit prices and address. So it can be run
+  again as an order in its own right, and its shares are then of its own charges.
 
 It isn't proved that a run always finishes, or never crashes. The claims are in the modules, and the
 longer proofs are in src/routing_proofs.stet, src/plan_proofs.stet and src/back_order_proofs.stet.
 
 ## What's checked as it runs
-- That the bundles have been ranked so that each is opened before those inside it. The proof of
+- That no bundle contains itself, and that each will be opened before those inside it. The proof of
   quantities relies on this, and it's checked once, as the table is read.
 
 ## What's only tested
@@ -204,11 +216,11 @@ model in src/whole_run.tests.
 - Just how much farther a pair of regions is when the distance table leaves it out, and which of two
   equally good routes wins.
 - Which parcel gets a spare cent, and how charges are shared when all the goods are free.
-- How a bundle's price is shared among its parts, and a row's price among parcels. Only the order's
-  sum is proved.
+- How a bundle's price is shared among its parts, and a row's price among parcels. Only their sum
+  over all of an order's parcels is proved.
 - Which row of a back order has which of the units that are left, the order of those rows, their
   other cells, and whether the first has a `total`.
-- Each row's `line` and `original_line`, `to_follow` and the summary.
+- Each row's `line`, `bundle` and `original_line`, `to_follow` and the summary.
 - The reason that's given for an order that waits, for a back order, or for a folder that's refused.
 - That a run leaves all of its files or none, even after a crash or beside another run, and that
   its exit code says which.
