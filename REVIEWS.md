@@ -75,3 +75,60 @@ I saw each of these. They follow from what README.md or NOTES.md says, but could
   all of the files or none.
 - A million rows with both options (2 seconds), one order of 200,000 rows, bundles 100,000 deep and
   500 wide, and 2,000 small orders among 1,000 warehouses (each under a second).
+
+## 2027-01-08, a second look, of 457a7b1
+The code is as it was for the review above, so its two bugs and nine questions stand. I found one
+more small bug. The export's columns are the same as above.
+
+### Bug
+**A Turkish region in another case isn't recognized, so the order goes from the wrong warehouse.**
+
+    orders.csv    1,MUG,1,8.00,Ali,1 Elm,Konak,İZMİR,,,,
+    stock.csv     far,Ankara,MUG,5
+                  near,İzmir,MUG,5
+
+- The right answer is a parcel from `near`, which is what `İzmir` gets. NOTES.md says that case
+  doesn't matter in regions, and `İZMİR` is `İzmir` in capitals.
+- The program sent it from `far`, with no warning. It did the same for `izmir`.
+
+A distance table doesn't help. With `Aydın,Ankara,600` and `Aydın,İzmir,110`, an order to `AYDIN`
+went from Ankara. And a stock table that gives one warehouse as both `İzmir` and `İZMİR` is refused
+with `near is in two regions`. `QUÉBEC` does match `Québec`.
+
+### For the owner to decide
+I saw each of these. They break no rule, but could hurt a user.
+
+1. **Should bundle codes that differ only in case be refused, as warehouses' names are?** With the
+   rows `TEA-SET,TEAPOT,1` and `Tea-Set,MUG,2`, a TEA-SET shipped as a teapot with no mugs, at the
+   full 45.00 and with no warning. `total` doesn't catch it.
+2. **Should a column that's nearly a known one get a warning?** `Ship Postcode`, `ship-country` and
+   `shipping_address2` were left out of the header file, so the parcel had no postcode, country or
+   flat number. With `order_total` for `total`, 8.00 of a 50.00 order shipped as all of it. With
+   `list price` for `list_price`, a 45.00 set's teapot was 15.00, where the list prices give 30.60.
+3. **Should a second row of column names refuse the export?** I joined two exports, of which the
+   second had `shipping` before `tax`. Its order shipped with the two amounts swapped, and `total`
+   still matched. The only sign was a waiting order called `order_id`.
+4. **Should an amount with three decimals be accepted?** Where a point marks thousands, `12.990`
+   with `3.500` of shipping and a total of `16.490` ships as 12.99, 3.50 and 16.49.
+5. **Should "spaces around a cell are ignored" cover a quoted cell?** `Ann, "1 Elm, 4",Boston`, as
+   someone might mend it in a text editor, refuses the whole export as broken CSV. So does a space
+   after the closing quote. The message does give the line.
+
+### What else I tried
+- 2,000 random shops, each through three runs, against a separate model in exact arithmetic. It
+  checked each parcel's spare cents of discount, tax and shipping, each part's share of a bundle's
+  price, every cell of waiting.csv with its reason, and the summary. All matched. It took the routes
+  as given, had no nested bundles, and left out the spare cent of the first bug in the review above.
+- About 1,450 runs of the built program, each with a file system call made to fail, once or from
+  then on, or with a kill at that call. Each left all of the files or none, and no exit code from 0
+  to 4 was untrue. Running it again never overwrote anything, and cleared the private folder. The
+  only panic was the runtime's, at startup, when `fcntl` was made to fail on the standard streams.
+- Standard output and standard error both full, closed or broken, and very few open files allowed.
+- `--out` under a setgid folder, a default ACL or a strict umask, with a name of 255 bytes or one
+  that isn't UTF-8, and with a file, a link or someone's own folder in the private folder's place.
+- Bare CRs, NULs, stray quotes, UTF-16, semicolons, odd spellings of `--partial`, and the inputs
+  and outputs given in each other's places. One quibble: a missing column is always said to be on
+  line 1, even when empty lines come before the column names.
+- Speed: one product among 300 warehouses (0.1 seconds), an order in 5,000 parcels (2 seconds), and
+  1,000 orders for a kit of 2,000 parts (2 seconds). A day of 5,000 orders of up to 12 rows, with a
+  distance table, took 2 seconds among 200 thinly stocked shops, and 23 seconds among 1,000.
