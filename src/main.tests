@@ -56,11 +56,12 @@ test "the bundle and distance tables are optional" with scenarios {
   })
 }
 
+const usual_columns = "order_id,sku,quantity,unit_price,ship_name,ship_street,ship_city,"
+  + "ship_region,discount,tax,shipping"
+
 // Writes an export that has these rows, and any more columns after the usual ones.
 fn write_export(name: Str, rows: [Str], more_columns: Str = "") {
-  columns = "order_id,sku,quantity,unit_price,ship_name,ship_street,ship_city,ship_region,"
-    + "discount,tax,shipping{more_columns}"
-  write_file(name, "{columns}\n{rows.join("\n")}\n")
+  write_file(name, "{usual_columns}{more_columns}\n{rows.join("\n")}\n")
 }
 
 test "each run gives out only the stock that the one before it left" with scenarios {
@@ -401,6 +402,39 @@ test "a mistake in any input names the file, and nothing is written" with scenar
     expect result.exit_code == 1
     expect result.stderr.starts_with("split-orders: {name}: line 1: there's no column named ")
     expect read_file("out/waiting.csv") is none
+  })
+}
+
+fn expect_refusal(args: Str, message: Str) {
+  expect run_command(args) == CommandResult { exit_code: 1, stderr: "split-orders: {message}\n" }
+  expect not io.exists("out")
+}
+
+test "blank rows above the column names are skipped in all four files" with scenarios {
+  with_tool(() => {
+    blank = ",,,,,,,,,,,"
+    set = "1,TEA-SET,1,45.00,Ann Lee,1 Elm St,Boston,east,,,,45.00"
+    write_file("orders", "\u{feff}{blank}\n\n{blank}\n{usual_columns},total\n{set}\n")
+    write_file(
+      "stock",
+      ",,,\nwarehouse,region,sku,quantity\nnewark,east,MUG,9\nnewark,east,TEAPOT,9\n",
+    )
+    write_file("bundles", " , ,\nbundle,sku,quantity\nTEA-SET,TEAPOT,1\nTEA-SET,MUG,2\n")
+    write_file("distances", ",,\nship_region,warehouse_region,distance\neast,east,0\n")
+    expect run_command(command)
+      == CommandResult { stdout: "1 order assigned in 1 parcel, 0 waiting\n" }
+    expect read_file("out/stock-left.csv")
+      == "warehouse,region,sku,quantity\nnewark,east,MUG,7\nnewark,east,TEAPOT,8\n"
+  })
+}
+
+const anns_mug = "1,MUG,1,8.00,Ann Lee,1 Elm St,Boston,east,,0.50,5.00,13.50"
+
+test "a missing column is reported on the line that has the column names" with scenarios {
+  with_tool(() => {
+    names = usual_columns.replace("sku", "item")
+    write_file("orders", ",,,,,,,,,,,\n\n{names},total\n{anns_mug}\n")
+    expect_refusal("orders --stock stock --out out", "orders: line 3: there's no column named sku")
   })
 }
 
