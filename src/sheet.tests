@@ -13,6 +13,53 @@ test "a row that was cut off before its first filled cell isn't skipped as empty
   expect Sheet.parse("a,b,c\n1,2,3\n{each(",", " ")}") fails Mistake { line: 3, .. }
 }
 
+// A line that says nothing, in a file of three columns.
+table Filler | text: Str {
+  empty_line | "\n"
+  commas     | ",,\n"
+  spaces     | " ,\t,\u{a0}\r\n"
+  quotes     | "\"\",\" \",\n"
+  two_lines  | ",\"\n\",\n"
+}
+
+// Adds a row below some fillers, and returns the line that it's on.
+fn add_below(edit text: Text, fillers: [Filler], row: Str) -> Int {
+  for filler in fillers { text.add(filler.text) }
+  text.add("{row}\n")
+  text.count("\n")
+}
+
+test "blank rows, wherever they are, change nothing but line numbers" (gaps: [List<Filler>; 3]) {
+  var text: Text = each("", "\u{feff}")
+  names_line = add_below(edit text, gaps[0], "A, b,")
+  row_line = add_below(edit text, gaps[1], "1,,3")
+  _ = add_below(edit text, gaps[2], "")
+
+  sheet = Sheet.parse(text)
+  expect sheet.headings == ["A", " b", ""] and sheet.names == ["a", "b", ""]
+  expect sheet.rows == [Row { line: row_line, cells: ["1", "", "3"] }]
+  expect sheet.column("c") fails Mistake { line: names_line, message: "there's no column named c" }
+}
+
+test "a blank row of the wrong width is refused on its own line, wherever it is" (
+  gaps: [List<Filler>; 2],
+  is_above: Bool,
+) {
+  var text = ""
+  if not is_above { _ = add_below(edit text, gaps[0], "a,b,c") }
+  line = add_below(edit text, gaps[1], each(" ", ",", ",,,"))
+  if is_above { _ = add_below(edit text, gaps[0], "a,b,c") }
+
+  message = "a row has a different number of cells than the header"
+  expect Sheet.parse(text) fails Mistake { line, message }
+}
+
+test "a mistake in the column names is on their line" (gap: List<Filler>) {
+  var text = ""
+  line = add_below(edit text, gap, each("a,b,a", "a,b,A", "a,b,\"c"))
+  expect Sheet.parse(text) fails Mistake { line, .. }
+}
+
 test "broken CSV is a mistake on its line" {
   expect Sheet.parse(each("a,b\n1\n", "a,b\n1,2,3\n", "a,b\n\"1,2\n")) fails Mistake { line: 2, .. }
   expect Sheet.parse("a,A\n") fails Mistake { line: 1, .. }
