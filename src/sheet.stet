@@ -1,4 +1,4 @@
-// A CSV file whose first row names its columns. Every input is one.
+// A CSV file with a row that names its columns. Every input is one.
 import csv
 import unicode
 import ./money { Cents, Money }
@@ -18,23 +18,56 @@ pub spec fn Column.is_among(self, names: [Text]) -> Bool {
 }
 
 // `names` are the headings, trimmed and in lower case. Headings and cells are as they were written.
-pub data Sheet { headings: List<Text>, names: List<Text>, rows: List<Row> }
+pub data Sheet { names_line: Int, headings: List<Text>, names: List<Text>, rows: List<Row> }
 
-// Rows with nothing in them, which spreadsheets leave behind, are skipped.
+// Rows with nothing in them, which spreadsheets leave behind, are skipped, even above the names.
 pub fn Sheet.parse(text: Str) -> Sheet {
-  read_rows(text) catch e { fail Mistake { line: e.line, message: "{e.kind.message()}" } }
+  found = find_names(text) catch e { fail Mistake { line: e.line, message: "{e.kind.message()}" } }
+  names_line = found else return Sheet { names_line: 1, headings: [], names: [], rows: [] }
+  read_rows(from_line(text, names_line), names_line) catch e {
+    fail Mistake { line: names_line + e.line - 1, message: "{e.kind.message()}" }
+  }
 }
 
-fn read_rows(text: Str) -> Sheet {
+// Returns the line of the first row that isn't blank. Those above it have to be just as wide.
+fn find_names(text: Str) -> Size? {
+  var reader = csv.reader(text, ','), blanks = List<(Size, Size)>()
+  while reader.next() {
+    if are_blank(reader.row) {
+      blanks.push((reader.line, reader.row.size))
+      continue
+    }
+
+    for (line, width) in blanks {
+      if width != reader.row.size { fail csv.ParseError { line, kind: :wrong_cell_count } }
+    }
+
+    return reader.line
+  }
+
+  none
+}
+
+// The text starts with the names, which are on `names_line` of their file.
+fn read_rows(text: Str, names_line: Size) -> Sheet {
   var reader = csv.named_reader(text, ','), rows = List<Row>()
   headings = reader.names
   reader.rename_columns(name => unicode.trim(name).lower_ascii())
   while reader.next() {
-    if reader.row.all(cell => unicode.trim(cell).is_empty()) { continue }
-    rows.push(Row { line: reader.line, cells: reader.row })
+    if are_blank(reader.row) { continue }
+    rows.push(Row { line: names_line + reader.line - 1, cells: reader.row })
   }
 
-  Sheet { headings, names: reader.names, rows }
+  Sheet { names_line, headings, names: reader.names, rows }
+}
+
+fn are_blank(cells: [Text]) -> Bool { cells.all(cell => unicode.trim(cell).is_empty()) }
+
+// Returns the text from the start of one of its lines to its end.
+fn from_line(text: Str, line: Int) -> Str {
+  var rest = text
+  for _ in 1..line { rest = rest.cut('\n').1 else panic("the text has that line") }
+  rest
 }
 
 pub fn Sheet.optional_column(self, name: Str) -> Column? {
@@ -53,7 +86,8 @@ pub fn Sheet.column(self, name: Str) -> Column {
   claim if succeeds { result == @named(name) }
   claim if succeeds { result.name == name and result.is_among(@names) }
 
-  @optional_column(name) else fail Mistake { line: 1, message: "there's no column named {name}" }
+  @optional_column(name)
+    else fail Mistake { line: @names_line, message: "there's no column named {name}" }
 }
 
 // Returns a column that has been read before, so it can't be missing.

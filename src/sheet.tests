@@ -60,6 +60,11 @@ test "a mistake in the column names is on their line" (gap: List<Filler>) {
   expect Sheet.parse(text) fails Mistake { line, .. }
 }
 
+test "a file of only blank rows has no columns" {
+  sheet = Sheet.parse(each("", "\n\n", ",,\n , , \n"))
+  expect sheet.column("a") fails Mistake { line: 1, message: "there's no column named a" }
+}
+
 test "broken CSV is a mistake on its line" {
   expect Sheet.parse(each("a,b\n1\n", "a,b\n1,2,3\n", "a,b\n\"1,2\n")) fails Mistake { line: 2, .. }
   expect Sheet.parse("a,A\n") fails Mistake { line: 1, .. }
