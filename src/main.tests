@@ -438,6 +438,24 @@ test "a missing column is reported on the line that has the column names" with s
   })
 }
 
+test "two exports that were joined are refused" with scenarios {
+  names = "{usual_columns},total"
+  (mark, second_names, item) = each(
+    ("", names.replace("quantity,unit_price", "unit_price,quantity"), "8,1"),
+    ("\u{feff}", names.upper_ascii().replace("SKU", " SKU "), "1,8.00"),
+  )
+
+  with_tool(() => {
+    write_stock(["newark,east,MUG,9", "newark,east,TEAPOT,9"])
+    bos_mug = "2,MUG,{item},Bo Diaz,2 Oak St,Albany,east,,0.50,5.00,13.50"
+    write_file("orders", "{mark}{names}\n{anns_mug}\n{mark}{second_names}\n{bos_mug}\n")
+    expect_refusal(
+      "orders --stock stock --out out",
+      "orders: line 3: this row repeats the column names",
+    )
+  })
+}
+
 test "input that can't be read, and a wrong command line, exit with 2" with scenarios {
   with_tool(() => {
     expect run_command("gone --stock stock -o out")
