@@ -8,7 +8,7 @@ import ./orders { Export }
 import ./plan { Tables }
 import ./regions { Distances }
 import ./reports
-import ./sheet { Sheet }
+import ./sheet { Mistake, Sheet }
 import ./stock
 
 // Products below this are stocked. The rest are bundles, which hold products with lower numbers.
@@ -769,6 +769,32 @@ test "two runs, the second with the stock that's left, give the same parcels as 
       }
     }
   }
+}
+
+// Writes a row of column names as another export might, in any case and with any padding.
+fn respelled(edit rng: Rng, columns: [Text]) -> Text {
+  pads: List<Text> = ["", "", " ", "\t\u{a0}", "\u{feff}", " \u{feff} "]
+  quote = if rng.below(3) == 0 { "\"" } else { "" }
+  cells = columns.map(column => {
+    at = rng.below(column.size + 1)
+    name = column[..at].upper_ascii() + column[at..]
+    "{pads[rng.below(6)]}{quote}{name}{quote}{pads[rng.below(4)]}"
+  })
+
+  cells.join(",") + if rng.below(2) == 0 { "\n" } else { "\r\n" }
+}
+
+// The second export has the first's columns, the same in another order, or its own.
+test "any two exports that are joined are refused where the second starts" (seed: u64) {
+  var rng = random.new(seed)
+  first = random_shop(edit rng)
+  var second = random_shop(edit rng), inputs = first.inputs()
+  if rng.below(3) > 0 { second.columns = first.columns }
+  if rng.below(2) > 0 { rng.shuffle(edit second.columns) }
+
+  line = inputs[0].count("\n") + 1
+  inputs[0] += respelled(edit rng, second.columns) + second.export_rows(_ => true)
+  expect run(inputs) fails Mistake { line, message: "this row repeats the column names" }
 }
 
 test "any text in a stock table's other columns is kept" (heading: Text, cell: Text) {
