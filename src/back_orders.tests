@@ -62,12 +62,12 @@ test "a free part may ship, but an empty one never does" {
 
 // Returns the line and the cells of each row that's left of a three-row order.
 fn left_after(sent: [Count], total: Str, charges: Charges) -> List<(Int, Text)> {
-  export = Export.of(Sheet.parse("""
+  export = Export.parse("""
     order_id,sku,quantity,unit_price,ship_name,ship_street,ship_city,ship_region,discount,tax,shipping,total,note
     1,MUG,2,8, Ann ,1 Elm St,Ely,East,,1,2,{total},gift
     1,TEA,1,1.5,,,,,,,,,
     1 ,POT,+03,9,,,,,,,,,blue
-    """))
+    """)
 
   rows = export.rows_by_order["1"]
   items = export.columns.read_order(rows).items

@@ -42,27 +42,31 @@ table Trouble      | exit_code: u8 {
 
 data Failure { trouble: Trouble, message: Text }
 
-fn load<T: Owned>(file: cli.File, convert: fn(take Sheet) -> T fails Mistake) -> T {
+fn load<T: Owned>(file: cli.File, parse: fn(Str) -> T fails Mistake) -> T {
   text = io.read_text(file.path()) catch e {
     fail Failure { trouble: :unreadable_input, message: e.unquoted() }
   }
 
-  convert(Sheet.parse(text)) catch mistake {
+  parse(text) catch mistake {
     fail Failure { trouble: :mistake_in_input, message: "{file.text()}: {mistake}" }
   }
 }
 
 fn load_tables(options: Options) -> Tables {
-  (warehouses, stock_sheet) = load(options.stock, sheet => (stock.read_warehouses(sheet), sheet))
+  (warehouses, stock_sheet) = load(options.stock, text => {
+    sheet = Sheet.parse(text)
+    (stock.read_warehouses(sheet), sheet)
+  })
+
   Tables {
     stock_sheet,
     warehouses,
     bundles: match options.bundles {
-      some(file) => load(file, sheet => Bundles.of(sheet))
+      some(file) => load(file, text => Bundles.of(Sheet.parse(text)))
       none => Bundles.empty()
     },
     distances: match options.distances {
-      some(file) => load(file, sheet => Distances.of(sheet))
+      some(file) => load(file, text => Distances.of(Sheet.parse(text)))
       none => Distances.unknown()
     },
   }
@@ -130,7 +134,7 @@ fn run(options: Options) {
   claim never uses Console except [io.write_stdout]
 
   tables = load_tables(options)
-  export = load(options.orders, sheet => Export.of(sheet))
+  export = load(options.orders, text => Export.parse(text))
   planned = plan.split(export, tables, options.partial, options.shipping_once)
   save(options.out, reports.render(export, tables, planned))
   io.write_stdout("{reports.summary(planned)}\n") catch e {

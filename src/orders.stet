@@ -1,4 +1,5 @@
 // Rebuilds orders from the shop's export, which has a row for each item.
+import unicode
 import ./money { Cents, Charges, Money }
 import ./regions { Region }
 import ./sheet { Column, Row, Sheet, group_rows }
@@ -129,8 +130,24 @@ pub data Export {
   rows_by_order: Map<Text, List<Row>>,  // The orders are in the order of their first rows.
 }
 
+// A second row of names refuses the whole export, since the rows below it may have other columns.
+pub fn Export.parse(text: Str) -> Export {
+  Export.of(Sheet.parse_with(text, row => {
+    if has_column_names(row) { fail row.mistake("this row repeats the column names") }
+  }))
+}
+
+const item_names: List<Text> = ["order_id", "sku", "quantity", "unit_price"]
+const byte_order_mark: Char = '\u{feff}'
+
+fn has_column_names(row: Row) -> Bool {
+  item_names.all(name => row.cells.any(cell => {
+    unicode.trim_where(cell, c => c.is_space() or c == byte_order_mark).equals_no_case_ascii(name)
+  }))
+}
+
 // A row with no order id refuses the whole export, since any order might be missing that item.
-pub fn Export.of(take sheet: Sheet) -> Export {
+fn Export.of(take sheet: Sheet) -> Export {
   claim if succeeds {
     result.names == (old sheet).names and result.columns.match_names(result.names)
   }

@@ -3,7 +3,7 @@ import ./sheet { Mistake }
 const header = "order_id,sku,quantity,unit_price,ship_name,ship_street,ship_flat,ship_city,"
   + "ship_region,discount,tax,shipping,total\n"
 
-fn export_of(rows: [Str]) -> Export { Export.of(Sheet.parse(header + rows.join("\n"))) }
+fn export_of(rows: [Str]) -> Export { Export.parse(header + rows.join("\n")) }
 
 fn order_in(export: Export, id: Str) -> Order {
   export.columns.read_order(export.rows_by_order[id])
@@ -61,6 +61,13 @@ fn with_cell(row: Str, column: Str, value: Str) -> Text {
   cells.join(",")
 }
 
+test "a row with only some of the column names is read like any other" {
+  names = with_cell(header.trim(), each(item_names), each("7", "order_ids", "my sku"))
+  expect export_of([ann, names]).rows_by_order.size == 2
+  expect mistake_in([with_cell(ann, "ship_flat", `"order_id,sku,quantity,unit_price"`)])
+    == "no mistake"
+}
+
 test "an order needs each of its name, street, city and region" {
   column = each("ship_name", "ship_street", "ship_city", "ship_region")
   expect mistake_in([with_cell(ann, column, each("", " "))]) == "line 2: {column} is blank"
@@ -88,11 +95,11 @@ test "no part of the address or the totals may be on any later row, even as a ze
 
 test "an export needs every column but the total and the extra address" {
   column = each(column_names)
-  sheet = Sheet.parse(with_cell(header.trim(), column, "other"))
+  text = with_cell(header.trim(), column, "other")
   if column is "total" | "ship_flat" {
-    expect Export.of(sheet) succeeds
+    expect Export.parse(text) succeeds
   } else {
-    expect Export.of(sheet) fails Mistake { line: 1, message: "there's no column named {column}" }
+    expect Export.parse(text) fails Mistake { line: 1, message: "there's no column named {column}" }
   }
 }
 
@@ -130,7 +137,7 @@ test "amounts that are too large are a mistake, and not a crash" {
 fn lines_given(cells: [Str]) -> List<Int> {
   var text = "Original_Line,{header}{cells[0]},{ann}\n"
   for cell in cells[1..] { text.add("{cell},1,TEA,1,1,,,,,,,,,\n") }
-  order_in(Export.of(Sheet.parse(text)), "1").items.map(item => item.line)
+  order_in(Export.parse(text), "1").items.map(item => item.line)
 }
 
 test "a row's line is its original_line, or else its place in the order" {

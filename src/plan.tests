@@ -17,7 +17,7 @@ fn outcomes_of(stock_rows: [Str], wanted: [(Str, Str, List<Text>)]) -> List<Text
     distances: Distances.unknown(),
   }
 
-  split(Export.of(Sheet.parse(text)), tables).outcomes.map(outcome => match outcome {
+  split(Export.parse(text), tables).outcomes.map(outcome => match outcome {
     :waits(_, reason) => reason
     :ships(shipment) | :ships_part(shipment, _, _) => shipment.parcels
       .map(parcel => {

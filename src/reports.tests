@@ -20,7 +20,7 @@ fn files_for(
     distances: Distances.unknown(),
   }
 
-  export = Export.of(Sheet.parse(text))
+  export = Export.parse(text)
   reports = render(export, tables, plan.split(export, tables, partial))
   Map.of(reports, report => (report.name, report.text))
 }

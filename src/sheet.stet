@@ -22,11 +22,41 @@ pub data Sheet { names_line: Int, headings: List<Text>, names: List<Text>, rows:
 
 // Rows with nothing in them, which spreadsheets leave behind, are skipped, even above the names.
 pub fn Sheet.parse(text: Str) -> Sheet {
-  found = find_names(text) catch e { fail Mistake { line: e.line, message: "{e.kind.message()}" } }
+  Sheet.parse_with(text, _ => {})
+}
+
+// `check` may refuse any row below the names. It gets a rough reading of one that's broken CSV, so
+// that it can give a better reason.
+pub fn Sheet.parse_with(text: Str, check: fn(Row) fails Mistake) -> Sheet {
+  found = find_names(text) catch e { fail broken_csv(e.line, e.kind) }
   names_line = found else return Sheet { names_line: 1, headings: [], names: [], rows: [] }
-  read_rows(from_line(text, names_line), names_line) catch e {
-    fail Mistake { line: names_line + e.line - 1, message: "{e.kind.message()}" }
+  skipped = names_line - 1
+  var reader = csv.named_reader(from_line(text, names_line), ',') catch e {
+    fail broken_csv(skipped + e.line, e.kind)
   }
+
+  headings = reader.names
+  reader.rename_columns(name => unicode.trim(name).lower_ascii()) catch e {
+    fail broken_csv(skipped + e.line, e.kind)
+  }
+
+  var sheet = Sheet { names_line, headings, names: reader.names, rows: [] }
+  loop {
+    has_row = reader.next() catch e {
+      check(rough_row(text, skipped + e.line))
+      fail broken_csv(skipped + e.line, e.kind)
+    }
+
+    if not has_row { return sheet }
+    if are_blank(reader.row) { continue }
+    row = Row { line: skipped + reader.line, cells: reader.row }
+    check(row)
+    sheet.rows.push(row)
+  }
+}
+
+fn broken_csv(line: Int, kind: csv.ErrorKind) -> Mistake {
+  Mistake { line, message: "{kind.message()}" }
 }
 
 // Returns the line of the first row that isn't blank. Those above it have to be just as wide.
@@ -48,17 +78,12 @@ fn find_names(text: Str) -> Size? {
   none
 }
 
-// The text starts with the names, which are on `names_line` of their file.
-fn read_rows(text: Str, names_line: Size) -> Sheet {
-  var reader = csv.named_reader(text, ','), rows = List<Row>()
-  headings = reader.names
-  reader.rename_columns(name => unicode.trim(name).lower_ascii())
-  while reader.next() {
-    if are_blank(reader.row) { continue }
-    rows.push(Row { line: names_line + reader.line - 1, cells: reader.row })
+// Cuts a line at every comma, and drops its quotes.
+fn rough_row(text: Str, line: Int) -> Row {
+  Row {
+    line,
+    cells: from_line(text, line).cut('\n').0.split(',').map(cell => cell.replace("\"", "")),
   }
-
-  Sheet { names_line, headings, names: reader.names, rows }
 }
 
 fn are_blank(cells: [Text]) -> Bool { cells.all(cell => unicode.trim(cell).is_empty()) }

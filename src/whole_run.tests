@@ -315,7 +315,7 @@ data Options { partial: Percent? = none, shipping_once: Bool = false }
 
 // Returns the text of each file by its name, and the summary too.
 fn run(inputs: [Text], options: Options = Options {}) -> Map<Text, Text> {
-  export = Export.of(Sheet.parse(inputs[0]))
+  export = Export.parse(inputs[0])
   stock_sheet = Sheet.parse(inputs[1])
   tables = Tables {
     stock_sheet,
