@@ -1,6 +1,8 @@
 # Notes
 
 ## Open question
+**May a back order be run, if its first row happens to say all four column names?** That row has the address from one of the shop's rows and the other cells from another. So an address of `order_id`, `sku` and `quantity`, with a note of `unit_price` on a later row, is accepted, and then comes together in waiting.csv. Refusing that file would break rule 12. For now, a row that has both a number in `original_line` and a `wait_reason` is never taken for the column names. Two waiting files that were joined are still refused.
+
 **With `--shipping-once`, what should happen to a discount that pays for shipping?** The ticket has later parcels lose their shipping and keep their discount. But if a discount is more than the goods cost, that can leave a parcel or a back order costing less than nothing, against rule 2, and such a back order couldn't be run again, against rule 12. Two mugs at 8.00, in two parcels, with 5.00 of shipping and 21.00 off, would come to 2.50 and -2.50.
 
 For now, parcel 1 still gets all of the shipping, and also just as much of each other's discount as is more than that one's goods and tax. So the mugs have discounts of 13.00 and 8.00, and not 10.50 each, and both come to 0.00. No other order's discounts move. The other way would be to keep the discounts, and leave 2.50 of shipping on parcel 2. The totals would be the same, but the shipping would show twice.

@@ -456,6 +456,29 @@ test "two exports that were joined are refused" with scenarios {
   })
 }
 
+test "a back order can be run even if its address and item say the four names between them"
+    with scenarios {
+  with_tool(() => {
+    write_stock(["newark,east,MUG,1"])
+    rows: List<Str> = ["1,MUG,1,8,order_id,sku,quantity,east,,,,", "1,TEA,1,6,,,,,,,,unit_price"]
+    write_export("orders", rows, ",note")
+    expect run_command("orders --stock stock --partial 0 --out mon").exit_code == 0
+    expect run_command("mon/waiting.csv --stock stock --out tue")
+      == CommandResult { stdout: "0 orders assigned in 0 parcels, 1 waiting\n" }
+
+    // Two waiting files that were joined are still refused.
+    write_file("joined", (read_file("tue/waiting.csv") else panic("it was written")).repeat(2))
+    expect_refusal(
+      "joined --stock stock -o out",
+      "joined: line 3: this row repeats the column names",
+    )
+
+    write_stock(["newark,east,TEA,1"])
+    expect run_command("tue/waiting.csv --stock stock --out out")
+      == CommandResult { stdout: "1 order assigned in 1 parcel, 0 waiting\n" }
+  })
+}
+
 test "input that can't be read, and a wrong command line, exit with 2" with scenarios {
   with_tool(() => {
     expect run_command("gone --stock stock -o out")

@@ -52,6 +52,7 @@ pub data Order {
 
 const address_prefix = "ship_"
 pub const line_column = "original_line"
+pub const reason_column = "wait_reason"
 
 // Where each fact is in the export's rows.
 pub type Columns {
@@ -132,8 +133,10 @@ pub data Export {
 
 // A second row of names refuses the whole export, since the rows below it may have other columns.
 pub fn Export.parse(text: Str) -> Export {
-  Export.of(Sheet.parse_with(text, row => {
-    if has_column_names(row) { fail row.mistake("this row repeats the column names") }
+  Export.of(Sheet.parse_with(text, (names, row) => {
+    if has_column_names(row) and not starts_back_order(names, row) {
+      fail row.mistake("this row repeats the column names")
+    }
   }))
 }
 
@@ -144,6 +147,16 @@ fn has_column_names(row: Row) -> Bool {
   item_names.all(name => row.cells.any(cell => {
     unicode.trim_where(cell, c => c.is_space() or c == byte_order_mark).equals_no_case_ascii(name)
   }))
+}
+
+// A back order's first row has cells from two of the shop's rows, which could say all of the names
+// between them. It still has to be possible to run it.
+fn starts_back_order(names: [Text], row: Row) -> Bool {
+  line_at = names.find(line_column) else return false
+  reason_at = names.find(reason_column) else return false
+  row.cells.size == names.size
+    and row.cells[line_at].to_int() is not none
+    and row.cells[reason_at] != ""
 }
 
 // A row with no order id refuses the whole export, since any order might be missing that item.

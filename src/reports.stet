@@ -1,6 +1,6 @@
 // Turns the outcomes into the files that a run writes.
 import csv
-import ./orders { Export }
+import ./orders { Export, reason_column }
 import ./plan { Outcome, Plan, Tables }
 import ./sheet { Sheet }
 import ./shipments { Shipment }
@@ -81,8 +81,6 @@ fn write_details(edit file: csv.Writer, shipment: Shipment, index: Size) {
     file.end_row()
   }
 }
-
-const reason_column = "wait_reason"
 
 // The waiting file is itself an export, to be run again later.
 fn waiting_file(export: Export, plan: Plan) -> Text {

@@ -22,12 +22,12 @@ pub data Sheet { names_line: Int, headings: List<Text>, names: List<Text>, rows:
 
 // Rows with nothing in them, which spreadsheets leave behind, are skipped, even above the names.
 pub fn Sheet.parse(text: Str) -> Sheet {
-  Sheet.parse_with(text, _ => {})
+  Sheet.parse_with(text, (_, _) => {})
 }
 
-// `check` may refuse any row below the names. It gets a rough reading of one that's broken CSV, so
-// that it can give a better reason.
-pub fn Sheet.parse_with(text: Str, check: fn(Row) fails Mistake) -> Sheet {
+// `check` is given the names and each row below them, and may refuse it. It gets a rough reading of
+// a row that's broken CSV, so that it can give a better reason.
+pub fn Sheet.parse_with(text: Str, check: fn([Text], Row) fails Mistake) -> Sheet {
   found = find_names(text) catch e { fail broken_csv(e.line, e.kind) }
   names_line = found else return Sheet { names_line: 1, headings: [], names: [], rows: [] }
   skipped = names_line - 1
@@ -43,14 +43,14 @@ pub fn Sheet.parse_with(text: Str, check: fn(Row) fails Mistake) -> Sheet {
   var sheet = Sheet { names_line, headings, names: reader.names, rows: [] }
   loop {
     has_row = reader.next() catch e {
-      check(rough_row(text, skipped + e.line))
+      check(sheet.names, rough_row(text, skipped + e.line))
       fail broken_csv(skipped + e.line, e.kind)
     }
 
     if not has_row { return sheet }
     if are_blank(reader.row) { continue }
     row = Row { line: skipped + reader.line, cells: reader.row }
-    check(row)
+    check(sheet.names, row)
     sheet.rows.push(row)
   }
 }
