@@ -479,6 +479,19 @@ test "a back order can be run even if its address and item say the four names be
   })
 }
 
+test "a table that spells a bundle in two cases is refused, whatever was ordered" with scenarios {
+  sku = each("TEA-SET", "MUG")
+  with_tool(() => {
+    write_stock(["newark,east,MUG,9", "newark,east,TEAPOT,9"])
+    write_file("bundles", "bundle,sku,quantity\nTEA-SET,TEAPOT,1\nTea-Set,MUG,2\n")
+    write_export("orders", ["1,{sku},1,45.00,Ann Lee,1 Elm St,Boston,east,,,,45.00"], ",total")
+    expect_refusal(
+      "orders --stock stock --bundles bundles --out out",
+      "bundles: line 3: Tea-Set is also spelled TEA-SET",
+    )
+  })
+}
+
 test "input that can't be read, and a wrong command line, exit with 2" with scenarios {
   with_tool(() => {
     expect run_command("gone --stock stock -o out")
