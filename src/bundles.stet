@@ -1,5 +1,6 @@
 // The bundle table, and breaking a bundle up into the things that warehouses stock.
 import graph { Graph }
+import unicode
 import ./money
 import ./orders { Columns, Item, Quantity, cents_in, units_of }
 import ./sheet { Column, Mistake, Row, Sheet, group_rows }
@@ -87,6 +88,16 @@ pub fn Bundles.of(sheet: Sheet) -> Bundles {
 
   claim if succeeds {
     every row in sheet.rows { result.is_bundle(row.text_in(sheet.named("bundle"))) }
+  }
+
+  // No row is left out of its bundle for being in another case.
+  claim if succeeds {
+    every sku, _ in result.by_sku {
+      every row in sheet.rows {
+        code = row.text_in(sheet.named("bundle"))
+        if unicode.name_key(code) == unicode.name_key(sku) { code == sku }
+      }
+    }
   }
 
   bundle_column = sheet.column("bundle")
