@@ -22,7 +22,7 @@ For now, parcel 1 still gets all of the shipping, and also just as much of each 
 12. A back order can be run again unedited, with or without `--partial`, as an order in its own right.
 13. Without `--partial` or an `original_line` column, no file or summary shows any trace of back orders.
 14. However many parcels and runs an order takes, its shipping is charged exactly once in all, whichever of those runs have `--shipping-once`.
-15. No order ships from an export that repeats its column names.
+15. No order ships from an export that repeats its column names, or with a table that spells one bundle in two cases.
 
 ## Other rules
 - The search for the fewest parcels is exact and has no limit, so one bulk order may hold up the whole run.
@@ -47,7 +47,7 @@ For now, parcel 1 still gets all of the shipping, and also just as much of each 
 - `total` is optional. An order waits if it's filled in and doesn't match, or if the order's cents or units don't fit in 63 bits.
 - A row with no `order_id` refuses the whole export, since any order might be missing that item. So does broken CSV. In all four files, empty lines and full rows of blank cells are skipped, even above the column names, and line numbers count them. A blank row with the wrong number of cells, even a line of spaces, is broken CSV, since the file may have been cut short.
 - A row repeats the column names if its cells say all four of `order_id`, `sku`, `quantity` and `unit_price`, in any order or case, with any spaces or byte-order mark around them. That's the reason given even if its line is also broken CSV, as when the second export has more columns.
-- Any mistake in a table refuses the run: a repeated row, a negative count, a warehouse with two regions or two spellings, a bundle that contains itself, or one with list prices for only some parts.
+- Any mistake in a table refuses the run: a repeated row, a negative count, a warehouse with two regions or two spellings, a bundle that contains itself, one with two spellings in the `bundle` column, or one with list prices for only some parts. Two spellings are names that differ only in case, or in whether an accent was typed as a character of its own.
 - A warehouse's name can't start with a dot, or have a slash, a backslash or a control character, since it names files.
 - A product that's in no table is out of stock. Stock that's listed under a bundle's own code isn't used.
 - Spaces around a cell are ignored. Case matters in order ids and product codes, but not in regions or column names.

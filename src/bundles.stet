@@ -106,6 +106,7 @@ pub fn Bundles.of(sheet: Sheet) -> Bundles {
   price_column = sheet.optional_column("list_price")
 
   groups = group_rows(sheet.rows, bundle_column)
+  refuse_second_spelling(sheet.rows, bundle_column)
   skus = groups.keys()
   parts = skus.map(sku => read_parts(groups[sku], sku_column, quantity_column, price_column))
 
@@ -123,6 +124,20 @@ pub fn Bundles.of(sheet: Sheet) -> Bundles {
 
   prove every i in 0..skus.size { by_sku.has(skus[i]) }
   Bundles { by_sku }
+}
+
+// Codes that differ only in case are surely meant as one bundle, and each would lack some parts.
+fn refuse_second_spelling(rows: [Row], column: Column) {
+  var spellings = Map<Text, Text>()
+  for at, row in rows {
+    invariant every earlier in rows[..at] {
+      spellings.get(unicode.name_key(earlier.text_in(column))) == earlier.text_in(column)
+    }
+
+    code = row.cell(column)
+    first = spellings.get_or_insert(unicode.name_key(code), code)
+    if first != code { fail row.mistake("{code} is also spelled {first}") }
+  }
 }
 
 // Parts are weighed by their list prices. If there are none, or all are 0, each unit weighs the

@@ -66,3 +66,18 @@ test "a table that's unclear about a bundle is refused" {
   expect bundles_of(["A,B,1,5", "A,C,1,"]) fails Mistake { line: 3, message: "list_price is blank" }
   expect bundles_of(["A,B,0,"]) fails Mistake { line: 2, .. }
 }
+
+test "a bundle's second spelling is refused on its own line" {
+  code = each("thé", "Thé", "THE\u{301}")
+  rows: List<Text> = ["THÉ,POT,1,", "BOX,MUG,1,", " THÉ ,TEA,1,", " {code},MUG,2,", "{code},CUP,1,"]
+  expect bundles_of(rows.map(row => row[..])) fails Mistake {
+    line: 5,
+    message: "{code} is also spelled THÉ",
+  }
+}
+
+test "otherwise, case and accents still matter in codes" {
+  bundles = bundles_of(["THE,the,1,", "THE,MUG,1,", "THE,mug,1,", "THÉ,POT,1,"])
+  expect bundles.show("THE", 1, 3.00) == "1 the 1.00, 1 MUG 1.00, 1 mug 1.00"
+  expect bundles.show("The", 1, 3.00) == "1 The 3.00"
+}
