@@ -492,6 +492,42 @@ test "a table that spells a bundle in two cases is refused, whatever was ordered
   })
 }
 
+// Order 1 should go from İzmir, which leaves Ankara's mug for order 2.
+fn expect_parcel_from_izmir(place: Str, args: Str) {
+  (ali, ece) = ("Ali Can,1 Elm St,{place}", "Ece Kaya,2 Oak St,Çankaya,ANKARA")
+  write_export(
+    "orders",
+    ["1,MUG,1,8.00,{ali},,,,", "2,MUG,1,8.00,{ece},,,,", "2,TEAPOT,1,34.00,,,,,,,,"],
+    ",total",
+  )
+  expect run_command(args)
+    == CommandResult { stdout: "2 orders assigned in 2 parcels, 0 waiting\n" }
+  expect rows_of("near-header.csv") == ["1,1,1,{ali},8.00,0.00,0.00,0.00,8.00"]
+  expect rows_of("far-header.csv") == ["2,1,1,{ece},42.00,0.00,0.00,0.00,42.00"]
+}
+
+test "a Turkish region in another case is still the warehouse's own" with scenarios {
+  region = each("İZMİR", "izmir")
+  with_tool(() => {
+    write_stock(["far,Ankara,MUG,1", "far,Ankara,TEAPOT,1", "near,İzmir,MUG,1"])
+    expect_parcel_from_izmir("Konak,{region}", "orders --stock stock --out out")
+  })
+}
+
+test "a Turkish region in another case is the same in the tables too" with scenarios {
+  with_tool(() => {
+    write_stock([
+      "far,Ankara,MUG,1", "far,Ankara,TEAPOT,1", "near,İzmir,MUG,1", "near,İZMİR,SENCHA,1",
+    ])
+    write_file(
+      "distances",
+      "ship_region,warehouse_region,distance\nAydın,Ankara,600\nAydın,izmir,110\n",
+    )
+    expect_parcel_from_izmir("Efeler,AYDIN", "orders --stock stock --distances distances --out out")
+    expect rows_of("stock-left.csv")[2..] == ["near,İzmir,MUG,0", "near,İZMİR,SENCHA,1"]
+  })
+}
+
 test "input that can't be read, and a wrong command line, exit with 2" with scenarios {
   with_tool(() => {
     expect run_command("gone --stock stock -o out")
