@@ -51,6 +51,7 @@ For now, parcel 1 still gets all of the shipping, and also just as much of each 
 - A warehouse's name can't start with a dot, or have a slash, a backslash or a control character, since it names files.
 - A product that's in no table is out of stock. Stock that's listed under a bundle's own code isn't used.
 - Spaces around a cell are ignored. Case matters in order ids and product codes, but not in regions or column names.
+- `I`, `i`, `İ` and `ı` are one letter only in regions, and not in warehouses' names or bundles' codes. A distance table that lists one pair under two such spellings, as `Aydın` and `AYDIN`, has a repeated row.
 - Columns that the program doesn't know are kept in waiting.csv and stock-left.csv, and left out of the warehouses' files.
 - No cell is escaped for a spreadsheet, even one that looks like a formula, since that would change what's printed on labels.
 - Every run writes stock-left.csv, even if no order ships. It keeps every row of the stock table, even one that's at 0 or under a bundle's own code, but not the blank rows that are skipped.

@@ -5,7 +5,14 @@ import ./sheet { Row, Sheet }
 // Regions are typed by people, so their case doesn't matter.
 pub type Region = distinct Text
 
-pub fn Region.named(name: Str) -> Region { Region(unicode.name_key(name)) }
+// Turkish pairs İ with i and I with ı, where other languages pair I with i, so all four are one.
+pub fn Region.named(name: Str) -> Region {
+  key = unicode.name_key(name)
+  if key.is_ascii() { return Region(key) }
+
+  // With its accents taken apart, the key of İ is an i and a dot.
+  Region(unicode.nfd(key).replace("ı", "i").replace("i\u{307}", "i"))
+}
 
 // This is wide enough that a sum of distances can't overflow.
 pub type Distance = i128

@@ -66,5 +66,6 @@ test "a pair has one distance, which isn't negative" {
     message: "WEST to tx is listed twice",
   }
 
+  expect distances_of("Aydın,west,1\nAYDIN,west,1\n") fails Mistake { line: 3, .. }
   expect distances_of("TX,west,-1\n") fails Mistake { line: 2, .. }
 }
