@@ -528,6 +528,32 @@ test "a Turkish region in another case is the same in the tables too" with scena
   })
 }
 
+test "a row's spare cents go to the parcels that rounding cost the most, and then the earlier"
+    with scenarios {
+  with_tool(() => {
+    write_stock([
+      "a,east,MUG,1", "a,east,CUP,1", "b,central,MUG,1", "b,central,CUP,1", "c,west,MUG,1",
+      "c,west,CUP,10",
+    ])
+    write_file("bundles", "bundle,sku,quantity\nTRIO,MUG,3\nDOZEN,CUP,12\n")
+    write_file("distances", "ship_region,warehouse_region,distance\neast,central,1\neast,west,2\n")
+    (ann, bo) = ("Ann Lee,1 Elm St,Boston,east", "Bo Diaz,2 Oak St,Albany,east")
+    write_export("orders", ["1,TRIO,1,10.00,{ann},,,,", "2,DOZEN,1,19.99,{bo},,,,"], ",total")
+    expect run_command(command)
+      == CommandResult { stdout: "2 orders assigned in 6 parcels, 0 waiting\n" }
+
+    parcels = [("a", "3.34", 1, "1.67"), ("b", "3.33", 1, "1.66"), ("c", "3.33", 10, "16.66")]
+    for at, (name, for_mug, cups, for_cups) in parcels {
+      expect rows_of("{name}-detail.csv")
+        == ["1,1,TRIO,MUG,1,{for_mug}", "2,1,DOZEN,CUP,{cups},{for_cups}"]
+      expect rows_of("{name}-header.csv") == [
+        "1,{at + 1},3,{ann},{for_mug},0.00,0.00,0.00,{for_mug}",
+        "2,{at + 1},3,{bo},{for_cups},0.00,0.00,0.00,{for_cups}",
+      ]
+    }
+  })
+}
+
 test "input that can't be read, and a wrong command line, exit with 2" with scenarios {
   with_tool(() => {
     expect run_command("gone --stock stock -o out")
