@@ -1,5 +1,7 @@
 // Packs one order into parcels.
-import ./money { Cents, Charges, Goods, costs_zero_or_more, has_shipping_on_first }
+import ./money {
+  Cents, Charges, Goods, costs_zero_or_more, has_shipping_on_first, is_in_proportion,
+}
 import ./orders { Item, Order, cents_in, units_of }
 import ./routing { is_route }
 import ./stock { Warehouse }
@@ -44,6 +46,32 @@ pub type Shipment {
       parcel.charges.shipping == if at == 0 { @order.charges.shipping } else { 0 }
     }
   }
+
+  // However many parcels a row's product is in, each pays for its own units, and they add back.
+  claim are_priced_from(@parcels, @order.items)
+
+spec fn are_priced_from(parcels: [Parcel], items: [Item]) -> Bool {
+  (every parcel in parcels {
+    every piece in parcel.items {
+      any item in items { is_piece_of(piece, item) }
+    }
+  })
+    and every line: Int {
+      every sku: Text {
+        parcels.sum(parcel => cents_for(parcel.items, line, sku)) == cents_for(items, line, sku)
+      }
+    }
+}
+
+spec fn is_piece_of(piece: Item, item: Item) -> Bool {
+  piece.line == item.line
+    and piece.sku == item.sku
+    and is_in_proportion(piece.amount.units, item.amount.units, piece.quantity, item.quantity)
+}
+
+spec fn cents_for(items: [Item], line: Int, sku: Text) -> Int {
+  items.sum(item => if item.line == line and item.sku == sku { item.amount.units } else { 0 })
+}
 
 spec fn charges_of(parcels: [Parcel], rest: Charges) -> [Charges] {
   parcels.map(parcel => parcel.charges) + [rest]

@@ -554,20 +554,22 @@ fn check_shares(sale: Sale, parcels: [Parcel], rest: Lot, shipping_once: Bool) {
 // The nearest warehouse goes first, and each sends all that it can, at its share of the price.
 fn check_picking(shop: Shop, sale: Sale, parcels: [Parcel], shelves: [List<Int>]) {
   expect parcels.map(parcel => (shop.distance(sale, parcel.depot), parcel.depot)).is_sorted()
-  var wanted = sale.lines.map(line => shop.lots_of(line))
-  for parcel in parcels {
-    for product in 0..stocked {
-      var on_hand = shelves[parcel.depot][product]
-      for index, edit lots in wanted {
-        edit lot = lots[product]
-        units = min(lot.units, on_hand)
-        cents = fair_shares(lot.cents, [units, lot.units - units])[0]
-        sent =
-          parcel.details.filter(row => row["line"] == "{index + 1}" and row["sku"] == "P{product}")
-        expect sum_of(sent, "quantity") == units and sum_of(sent, "amount") == cents
-        lot = Lot { units: lot.units - units, cents: lot.cents - cents }
-        on_hand -= units
+  var left = parcels.map(parcel => shelves[parcel.depot])
+  for index, line in sale.lines {
+    for product, lot in shop.lots_of(line) {
+      var units = List<Int>()
+      for edit counts in left {
+        taken = min(lot.units - units.sum(), counts[product])
+        counts[product] -= taken
+        units.push(taken)
       }
+
+      sent = parcels.map(parcel => {
+        parcel.details.filter(row => row["line"] == "{index + 1}" and row["sku"] == "P{product}")
+      })
+
+      expect sent.map(rows => sum_of(rows, "quantity")) == units
+      expect sent.map(rows => sum_of(rows, "amount")) == fair_shares(lot.cents, units)
     }
   }
 }
@@ -598,6 +600,27 @@ test "the files keep every rule" (seed: u64) {
     for id in 0..shop.sales.size { _ = check_order(shop, id, files, edit left) }
     expect files.get("stock-left.csv") == shop.stock_table(left, count => "{count}")
   }
+}
+
+// The usual shops seldom put one row's product in more than two parcels.
+test "the files keep every rule when packs are spread over many parcels" (seed: u64) {
+  var rng = random.new(seed)
+  var shop = random_shop(edit rng)
+  pack = Part { product: 0, quantity: 3 + rng.below(5), list_price: 0 }
+  shop.recipes = [Recipe { parts: [pack], has_prices: false }]
+  shop.depots = List.filled_by(7, _ => Depot {
+    region: rng.below(region_count),
+    shelves: [1 + rng.below(4), 0, 0],
+  })
+
+  shop.stock_rows = random_stock_rows(edit rng, shop.depots.size, stocked)
+  sale = random_sale(edit rng, stocked, shop.columns)
+  lines = sale.lines.map(line => Line { ..line, product: stocked })
+  shop.sales = [Sale { ..sale, lines, flaw: none }]
+
+  options = Options { partial: 0 }
+  var left = shop.depots.map(depot => depot.shelves)
+  _ = check_order(shop, 0, run(shop.inputs(), options), edit left, options)
 }
 
 fn random_percent(edit rng: Rng) -> Percent? {
