@@ -23,6 +23,7 @@ For now, parcel 1 still gets all of the shipping, and also just as much of each 
 13. Without `--partial` or an `original_line` column, no file or summary shows any trace of back orders.
 14. However many parcels and runs an order takes, its shipping is charged exactly once in all, whichever of those runs have `--shipping-once`.
 15. No order ships from an export that repeats its column names, or with a table that spells one bundle in two cases.
+16. However many parcels a row's product goes in, each amount is less than a cent from its exact share, and they add back.
 
 ## Other rules
 - The search for the fewest parcels is exact and has no limit, so one bulk order may hold up the whole run.
@@ -38,7 +39,7 @@ For now, parcel 1 still gets all of the shipping, and also just as much of each 
 - With no distance table, the order's own region is near, and all others are equally far.
 - Nearest means the least sum of the parcels' distances. Of two warehouses that are equally near and could each send the whole order, the first in the stock table does. Other ties are settled the same way in every run.
 - A pair of regions that the distance table leaves out is 1 farther than its largest distance, unless they're the same region, which is 0.
-- The nearest chosen warehouse sends all that it can, and is parcel 1. One row's quantity, or one bundle's parts, may be divided among parcels.
+- The nearest chosen warehouse sends all that it can, and is parcel 1. One row's quantity, or one bundle's parts, may be divided among parcels. What a row pays for a product is then shared among all of them at once, by units. With `--partial`, that's what it pays for the units that ship in this run.
 - A spare cent goes to the share that rounding cost the most, and then to the earlier parcel or part.
 - If all of an order's goods are free, tax and shipping are shared by units, with each bundle counted as its parts.
 - A discount comes off the goods first, and the rest off tax and shipping. If it's more than all three, the order waits.

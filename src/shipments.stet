@@ -4,7 +4,7 @@ import ./money {
 }
 import ./orders { Item, Order, cents_in, units_of }
 import ./routing { is_route }
-import ./stock { Warehouse }
+import ./stock { Count, Warehouse }
 
 // `warehouse` is a position in the list of warehouses.
 pub data Parcel { warehouse: Size, items: List<Item>, charges: Charges }
@@ -148,6 +148,7 @@ fn pick_along(route: [Size], items: [Item], edit warehouses: [Warehouse]) -> Lis
   claim result.map(parcel => parcel.warehouse) == route
   claim every at, warehouse in warehouses { warehouse.is_same_as((old warehouses)[at]) }
   claim result.sum(parcel => cents_in(parcel.items)) == cents_in(items)
+  claim are_priced_from(result, items)
   claim every sku: Text {
     result.sum(parcel => units_of(parcel.items, sku)) == units_of(items, sku)
   }
@@ -158,45 +159,170 @@ fn pick_along(route: [Size], items: [Item], edit warehouses: [Warehouse]) -> Lis
     }
   }
 
-  var wanted = copy items, parcels = List<Parcel>()
-  for done, warehouse in route {
-    invariant every at in 0..warehouses.size {
-      route[..done].has(at) or identical(warehouses[at], (old warehouses)[at])
-    }
-
+  var parcels = route.map(warehouse => Parcel { warehouse, items: [], charges: no_charges })
+  for done, item in items {
+    invariant parcels.size == route.size
+      and every i, parcel in parcels { parcel.warehouse == route[i] }
+    invariant differ_only_along(route, warehouses, old warehouses)
+    invariant parcels.sum(parcel => cents_in(parcel.items)) == cents_in(items[..done])
+    invariant are_priced_from(parcels, items[..done])
     invariant every sku: Text {
-      units_of(wanted, sku)
-        == max(0, units_of(items, sku) - on_hand_along(route[..done], old warehouses, sku))
+      parcels.sum(parcel => units_of(parcel.items, sku)) == units_of(items[..done], sku)
     }
 
-    invariant parcels.sum(parcel => cents_in(parcel.items)) + cents_in(wanted) == cents_in(items)
-    invariant every sku: Text {
-      parcels.sum(parcel => units_of(parcel.items, sku)) + units_of(wanted, sku)
-        == units_of(items, sku)
-    }
-
-    prove not route[..done].has(warehouse)
-    picked = warehouses[warehouse].pick(edit wanted)
-
-    // A warehouse that had nothing to send could have been left off the route.
-    prove if picked.is_empty() { can_send(route.without(done), old warehouses, items) } by {
-      prove every sku: Text {
-        units_of(items, sku) <= on_hand_along(route.without(done), old warehouses, sku)
-      } by {
-        prove on_hand_along(route.without(done), old warehouses, sku)
-          == on_hand_along(route, old warehouses, sku) - (old warehouses)[warehouse].on_hand(sku)
+    invariant every i, at in route {
+      every sku: Text {
+        units_of(parcels[i].items, sku) + warehouses[at].on_hand(sku)
+          == (old warehouses)[at].on_hand(sku)
       }
     }
 
-    parcels.push(Parcel { warehouse, items: picked, charges: no_charges })
+    // The earlier items have left enough for this one.
+    prove item.quantity <= on_hand_along(route, warehouses, item.sku) by {
+      prove units_of(items[..done + 1], item.sku) <= units_of(items, item.sku)
+      prove parcels.sum(parcel => units_of(parcel.items, item.sku))
+          + on_hand_along(route, warehouses, item.sku)
+        == on_hand_along(route, old warehouses, item.sku)
+    }
+
+    units = take_along(route, item, edit warehouses)
+    divide(item, units, edit parcels)
   }
 
-  // Nothing is left unpicked.
-  prove wanted.is_empty() by {
-    if wanted.size > 0 { prove units_of(wanted, wanted[0].sku) > 0 }
+  // A warehouse that had nothing to send could have been left off the route.
+  prove every i in 0..route.size { not parcels[i].items.is_empty() } by {
+    prove if parcels[i].items.is_empty() { can_send(route.without(i), old warehouses, items) } by {
+      prove every sku: Text {
+        units_of(items, sku) <= on_hand_along(route.without(i), old warehouses, sku)
+      } by {
+        prove parcels.without(i).sum(parcel => units_of(parcel.items, sku))
+          <= on_hand_along(route.without(i), old warehouses, sku)
+      }
+    }
+  }
+
+  prove every at in 0..warehouses.size {
+    every sku: Text {
+      units_from(parcels, at, sku) + warehouses[at].on_hand(sku)
+        == (old warehouses)[at].on_hand(sku)
+    }
+  } by {
+    one_parcel_from_each(route, parcels, at)
   }
 
   parcels
+}
+
+proof fn one_parcel_from_each(route: [Size], parcels: [Parcel], warehouse: Size) {
+  require route.count_of(warehouse) <= 1
+  require parcels.size == route.size, every i, parcel in parcels { parcel.warehouse == route[i] }
+  claim every sku: Text {
+    units_from(parcels, warehouse, sku)
+      == if route.find(warehouse) is some(i) { units_of(parcels[i].items, sku) } else { 0 }
+  }
+
+  if route.size > 0 {
+    one_parcel_from_each(route[..route.size - 1], parcels[..route.size - 1], warehouse)
+  }
+}
+
+// They're the same warehouses, and those that aren't on the route have the same stock.
+spec fn differ_only_along(route: [Size], now: [Warehouse], earlier: [Warehouse]) -> Bool {
+  now.size == earlier.size and every at, warehouse in now {
+    warehouse.is_same_as(earlier[at]) and (route.has(at) or identical(warehouse, earlier[at]))
+  }
+}
+
+// Takes all that it can of an item from each warehouse in turn, and returns how many each gave.
+fn take_along(route: [Size], item: Item, edit warehouses: [Warehouse]) -> List<Int> {
+  proved require is_route(route, warehouses.size)
+  proved require item.quantity <= on_hand_along(route, warehouses, item.sku)
+  claim result.size == route.size and result.sum() == item.quantity
+  claim every count in result { count >= 0 }
+  claim differ_only_along(route, warehouses, old warehouses)
+  claim every i, at in route {
+    every sku: Text {
+      warehouses[at].on_hand(sku) + (if sku == item.sku { result[i] } else { 0 })
+        == (old warehouses)[at].on_hand(sku)
+    }
+  }
+
+  var units = List<Int>(), wanted: Count = item.quantity
+  for done, warehouse in route {
+    invariant units.size == done and units.sum() + wanted == item.quantity
+    invariant wanted
+      == max(0, item.quantity - on_hand_along(route[..done], old warehouses, item.sku))
+    invariant differ_only_along(route[..done], warehouses, old warehouses)
+    invariant every i in 0..done {
+      every sku: Text {
+        warehouses[route[i]].on_hand(sku) + (if sku == item.sku { units[i] } else { 0 })
+          == (old warehouses)[route[i]].on_hand(sku)
+      }
+    }
+
+    prove not route[..done].has(warehouse)
+    taken = warehouses[warehouse].pick(item.sku, wanted)
+    units.push(taken)
+    wanted -= taken
+  }
+
+  units
+}
+
+// Puts so many units of an item in each parcel. Its amount is shared among all of them at once, so
+// that each is rounded only once.
+fn divide(item: Item, units: [Int], edit parcels: [Parcel]) {
+  proved require units.size == parcels.size and units.sum() == item.quantity
+  proved require every count in units { count >= 0 }
+  claim every i, parcel in parcels { parcel.warehouse == (old parcels)[i].warehouse }
+  claim every i, parcel in parcels {
+    every sku: Text {
+      units_of(parcel.items, sku)
+        == units_of((old parcels)[i].items, sku) + if sku == item.sku { units[i] } else { 0 }
+    }
+  }
+
+  claim every i, parcel in parcels {
+    every piece in parcel.items {
+      (old parcels)[i].items.has(piece) or is_piece_of(piece, item)
+    }
+  }
+
+  claim gains(parcels, old parcels, item, item.quantity, item.amount.units)
+
+  amounts = money.share(item.amount, units)
+  for at, quantity in units {
+    invariant every i in at..parcels.size { parcels[i] == (old parcels)[i] }
+    invariant gains(
+      parcels,
+      old parcels,
+      item,
+      units[..at].sum(),
+      amounts[..at].sum(part => part.units),
+    )
+
+    prove quantity > 0 or amounts[at].units == 0
+    if quantity > 0 {
+      parcels[at].items.push(Item { ..item, quantity, amount: amounts[at] })
+    }
+  }
+}
+
+// Between them, the parcels have this many more units and cents of an item than they had.
+spec fn gains(now: [Parcel], earlier: [Parcel], item: Item, units: Int, cents: Int) -> Bool {
+  now.sum(parcel => cents_in(parcel.items)) == earlier.sum(parcel => cents_in(parcel.items)) + cents
+    and (every sku: Text {
+      now.sum(parcel => units_of(parcel.items, sku))
+        == earlier.sum(parcel => units_of(parcel.items, sku))
+          + if sku == item.sku { units } else { 0 }
+    })
+    and every line: Int {
+      every sku: Text {
+        now.sum(parcel => cents_for(parcel.items, line, sku))
+          == earlier.sum(parcel => cents_for(parcel.items, line, sku))
+            + if line == item.line and sku == item.sku { cents } else { 0 }
+      }
+    }
 }
 
 pub const no_charges = Charges { subtotal: 0, discount: 0, tax: 0, shipping: 0 }

@@ -1,7 +1,5 @@
 // The warehouses, what each one has, and taking items off their shelves.
 import unicode
-import ./money
-import ./orders { Item, Quantity, cents_in, units_of }
 import ./regions { Region }
 import ./sheet { Row, Sheet }
 
@@ -133,53 +131,18 @@ pub fn counts_by_row(sheet: Sheet, warehouses: [Warehouse]) -> List<Count> {
   })
 }
 
-// Moves as much of what's wanted as this warehouse has into the result.
-pub fn Warehouse.pick(edit self, edit wanted: List<Item>) -> List<Item> {
-  claim every sku: Text {
-    units_of(result, sku) + @on_hand(sku) == (old self).on_hand(sku)
-  }
-
-  claim every sku: Text {
-    units_of(result, sku) + units_of(wanted, sku) == units_of(old wanted, sku)
+// Takes as many of the units that are wanted as this warehouse has, and returns how many.
+pub fn Warehouse.pick(edit self, sku: Text, wanted: Count) -> Count {
+  claim result <= wanted
+  claim every each: Text {
+    @on_hand(each) + (if each == sku { result } else { 0 }) == (old self).on_hand(each)
   }
 
   // It sends all that it can.
-  claim every sku: Text { @on_hand(sku) == 0 or units_of(wanted, sku) == 0 }
+  claim @on_hand(sku) == 0 or result == wanted
 
-  claim cents_in(result) + cents_in(wanted) == cents_in(old wanted)
-
-  var picked = List<Item>(), left = List<Item>()
-  for at, item in wanted {
-    invariant every sku: Text {
-      units_of(picked, sku) + units_of(left, sku) == units_of(wanted[..at], sku)
-    }
-
-    invariant every sku: Text { @on_hand(sku) == 0 or units_of(left, sku) == 0 }
-    invariant cents_in(picked) + cents_in(left) == cents_in(wanted[..at])
-
-    on_hand = @on_hand(item.sku)
-    if on_hand == 0 {
-      left.push(item)
-    } else if on_hand >= item.quantity {
-      @shelves[item.sku] = on_hand - item.quantity
-      picked.push(item)
-    } else {
-      @shelves[item.sku] = 0
-      (part, rest) = divide(item, on_hand)
-      picked.push(part)
-      left.push(rest)
-    }
-  }
-
-  wanted = left
-  picked
-}
-
-// Returns `quantity` units of an item and the rest of it, each with its share of the amount.
-fn divide(item: Item, quantity: Quantity) -> (Item, Item) {
-  require quantity < item.quantity
-
-  rest = item.quantity - quantity
-  amount = money.share(item.amount, [quantity, rest])[0]
-  (Item { ..item, quantity, amount }, Item { ..item, quantity: rest, amount: item.amount - amount })
+  edit on_hand = @shelves.get(sku) else return 0
+  taken = min(on_hand, wanted)
+  on_hand -= taken
+  taken
 }

@@ -1,12 +1,7 @@
-import ./money { Money }
 import ./sheet { Mistake }
 
 fn warehouses_of(rows: [Str]) -> List<Warehouse> {
   read_warehouses(Sheet.parse("warehouse,region,sku,quantity\n" + rows.join("\n")))
-}
-
-fn item(sku: Str, quantity: Quantity, amount: Money) -> Item {
-  Item { line: 1, ordered_sku: sku, sku, quantity, amount }
 }
 
 test "a warehouse's rows needn't be together" {
@@ -30,10 +25,10 @@ test "a table that's unclear about the stock is refused" {
   expect warehouses_of(["Reno,west,MUG,3", bad.row]) fails Mistake { line: 3, message: bad.message }
 }
 
-test "picking takes what's there, and leaves the rest wanted" {
+test "picking takes what's there, and no more than is wanted" {
   var warehouses = warehouses_of(["Reno,west,MUG,3"])
-  var wanted: List<Item> = [item("MUG", 2, 8.00), item("TEA", 1, 6.00), item("MUG", 3, 10.00)]
-  expect warehouses[0].pick(edit wanted) == [item("MUG", 2, 8.00), item("MUG", 1, 3.33)]
-  expect wanted == [item("TEA", 1, 6.00), item("MUG", 2, 6.67)]
+  expect warehouses[0].pick("MUG", 2) == 2
+  expect warehouses[0].pick("TEA", 1) == 0
+  expect warehouses[0].pick("MUG", 3) == 1
   expect warehouses[0].on_hand("MUG") == 0
 }
