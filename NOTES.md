@@ -3,10 +3,6 @@
 ## Open question
 **May a back order be run, if its first row happens to say all four column names?** That row has the address from one of the shop's rows and the other cells from another. So an address of `order_id`, `sku` and `quantity`, with a note of `unit_price` on a later row, is accepted, and then comes together in waiting.csv. Refusing that file would break rule 12. For now, a row that has both a number in `original_line` and a `wait_reason` is never taken for the column names. Two waiting files that were joined are still refused.
 
-**With `--shipping-once`, what should happen to a discount that pays for shipping?** The ticket has later parcels lose their shipping and keep their discount. But if a discount is more than the goods cost, that can leave a parcel or a back order costing less than nothing, against rule 2, and such a back order couldn't be run again, against rule 12. Two mugs at 8.00, in two parcels, with 5.00 of shipping and 21.00 off, would come to 2.50 and -2.50.
-
-For now, parcel 1 still gets all of the shipping, and also just as much of each other's discount as is more than that one's goods and tax. So the mugs have discounts of 13.00 and 8.00, and not 10.50 each, and both come to 0.00. No other order's discounts move. The other way would be to keep the discounts, and leave 2.50 of shipping on parcel 2. The totals would be the same, but the shipping would show twice.
-
 ## Rules that must always hold
 1. However many runs an order takes, its parcels and what still waits add back to exactly what was ordered, with each bundle counted as its parts.
 2. They add back to its price, discount, tax and shipping, to the cent, and no parcel or back order costs less than nothing.
@@ -24,6 +20,7 @@ For now, parcel 1 still gets all of the shipping, and also just as much of each 
 14. However many parcels and runs an order takes, its shipping is charged exactly once in all, whichever of those runs have `--shipping-once`.
 15. No order ships from an export that repeats its column names, or with a table that spells one bundle in two cases.
 16. However many parcels a row's product goes in, each amount is less than a cent from its exact share, and they add back.
+17. With `--shipping-once`, shipping shows only on parcel 1. If a later parcel or a back order then has more discount than goods and tax, just that excess moves to parcel 1 too.
 
 ## Other rules
 - The search for the fewest parcels is exact and has no limit, so one bulk order may hold up the whole run.
@@ -34,7 +31,7 @@ For now, parcel 1 still gets all of the shipping, and also just as much of each 
 - A back order's quantities and totals are written plainly, so `+07` becomes `7`. Its address is as it was written.
 - A row with a blank `original_line` has its place in the order as its `line`, even if another row gives the same number. Lines needn't be different or in order.
 - Discount, tax and shipping are shared by the value of each parcel's goods. A back order counts as one more parcel, the last.
-- With `--shipping-once`, the charges are shared in that way first, and then all of the shipping moves to parcel 1, even if its goods are free. Only `shipping` and `total` change, but for the discounts in the open question.
+- With `--shipping-once`, the charges are shared in that way first, and then all of the shipping moves to parcel 1, even if its goods are free. Only `shipping` and `total` change, but for the discounts in rule 17.
 - `--shipping-once` leaves the cells of an order that waits whole as they were written. A back order that still has shipping, from a run without the option, has it put on its own parcel 1.
 - With no distance table, the order's own region is near, and all others are equally far.
 - Nearest means the least sum of the parcels' distances. Of two warehouses that are equally near and could each send the whole order, the first in the stock table does. Other ties are settled the same way in every run.
