@@ -101,6 +101,7 @@ the later one's total is `0.00`.
 
 ## Input
 Each file is CSV in UTF-8, with a row of column names in any order. example/ has one of each.
+Empty lines and full rows of blank cells are skipped, even above the names.
 
 | File | Columns | Optional columns |
 |-|-|-|
@@ -119,6 +120,11 @@ Include `total` if the shop can export it. It's the only check that finds an ord
 missing, as when an export is cut short or a row's id is mistyped. Without it, the rest of that
 order ships.
 
+Run two exports one after the other, and don't join them. An export is refused if a later row repeats
+the column names, by having all of `order_id`, `sku`, `quantity` and `unit_price` among its cells.
+A bundle table is refused if two codes in its `bundle` column differ only in case, such as `TEA-SET`
+and `Tea-Set`. Otherwise, case matters in codes.
+
 ## Output
 | File | Rows | Columns |
 |-|-|-|
@@ -136,15 +142,24 @@ couldn't be saved. After those, nothing was written. It's 4 if the disk failed a
 there, though a power cut could still lose them. Look in the folder before you run it again, or the
 orders could ship twice.
 
+## Limits
+- A misspelled optional column, such as `Ship Postcode` or `order_total`, is ignored with no
+  warning. That postcode never reaches the header files, and that total isn't checked.
+- A region that no table knows is equally far from every warehouse, with no warning. Two spellings
+  are the same region if they differ only in case, in the spaces around them, or in whether an
+  accent was typed as a character of its own. `I`, `i`, `İ` and `ı` count as one letter, and `ß` as
+  `ss`. So `İZMİR` is `izmir` and `QUÉBEC` is `Québec`, but `Quebec` isn't, and `Mass.` isn't `MA`.
+- A point is always the decimal mark, so `12.990` is 12.99.
+
 The export and the stock table are held in memory. A million rows of orders take about 3 seconds and
 1 GB, and a million rows of stock add about 1.5 seconds and 400 MB. Dividing a third of those orders
 with `--partial` takes a fifth longer.
 
-The search for the fewest parcels is exact, so it slows down sharply for an order that needs ten or
-more parcels out of dozens of warehouses, and nothing is written until that order is done. One that
-takes half of all the stock of ten products needs 0.1 seconds among 30 warehouses, 20 seconds among
-40, and over two minutes among 50. With `--partial`, the part of a bulk order that's short gets the
-same search.
+The search for the fewest parcels is exact, so it slows down sharply for an order that needs many
+parcels out of dozens of warehouses, and nothing is written until that order is done. It can be slow
+below ten parcels: seven among 100 warehouses have taken 25 seconds. An order that takes half of all
+the stock of ten products needs 0.1 seconds among 30 warehouses, 20 seconds among 40, and over two
+minutes among 50. With `--partial`, the part of a bulk order that's short gets the same search.
 
 ## What's proved
 The proofs cover one run, from the cells of its input files to the plan that it makes in memory.
@@ -164,6 +179,7 @@ Orders
 Quantities and stock
 - An order's parcels and any back order add back to the quantity of each product that was ordered,
   with each bundle counted as its parts. No parcel is empty.
+- A bundle table that's accepted has no two codes in its `bundle` column that differ only in case.
 - No warehouse is assigned more of a product than the stock table lists, over all of the run's
   orders together.
 - For every row of the stock table, what's left and what's assigned add up to exactly what it lists.
@@ -172,8 +188,10 @@ Money
 - An order's parcels and any back order add back to its subtotal, discount, tax and shipping. None
   of them costs less than nothing.
 - Each of them gets its share of the discount, tax and shipping to within a cent, going by its
-  subtotal, unless all of the order's goods are free. That each parcel has the right subtotal for
-  the items in it is only tested.
+  subtotal, unless all of the order's goods are free.
+- A parcel's subtotal is the sum of its items' amounts. However many parcels a row's product goes
+  in, each amount is less than a cent from its share by units, and they add back. If two rows have
+  the same `line` and product, the proof doesn't tell them apart.
 - If a discount is more than the goods cost, it covers all of the goods. The rest of it is shared,
   to within a cent, by how much tax and shipping each one has.
 - `--shipping-once` starts from such shares. Then parcel 1 has all of the shipping, and the other
@@ -204,20 +222,20 @@ longer proofs are in src/routing_proofs.stet, src/plan_proofs.stet and src/back_
 ## What's only tested
 Most of these are also checked in the text of the output files, for random shops, against a plain
 model in src/whole_run.tests.
-- Cutting the CSV files into cells, which files are refused, and writing the plan into the output
-  files.
+- Cutting the CSV files into cells, which files are refused, such as an export that repeats its
+  column names, and writing the plan into the output files.
 - That the command passes each of its files to the plan as the right table, and its options too.
 - That a run with `--shipping-once` has the same routes, spare cents, columns, summary and stock
   left as one without it.
 - That two exports, run one after the other with the stock that's left, give the same parcels as one
   export that has the rows of both.
-- Which spellings count as the same region.
+- Which spellings count as the same region, or as one bundle's code in two cases.
 - That orders take their turns in the order of their first rows.
 - Just how much farther a pair of regions is when the distance table leaves it out, and which of two
   equally good routes wins.
 - Which parcel gets a spare cent, and how charges are shared when all the goods are free.
-- How a bundle's price is shared among its parts, and a row's price among parcels. Only their sum
-  over all of an order's parcels is proved.
+- What each row pays for each product, before that's shared among parcels, and so how a bundle's
+  price is shared among its parts. Only their sum over the whole order is proved.
 - Which row of a back order has which of the units that are left, the order of those rows, their
   other cells, and whether the first has a `total`.
 - Each row's `line`, `bundle` and `original_line`, `to_follow` and the summary.
