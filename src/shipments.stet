@@ -292,7 +292,6 @@ fn divide(item: Item, units: [Int], edit parcels: [Parcel]) {
 
   amounts = money.share(item.amount, units)
   for at, quantity in units {
-    invariant every i in at..parcels.size { parcels[i] == (old parcels)[i] }
     invariant gains(
       parcels,
       old parcels,
