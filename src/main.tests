@@ -225,6 +225,25 @@ test "a part ships in its order's turn, unless it's too small or there's a mista
   })
 }
 
+test "in waiting.csv, original_line stays where it was and wait_reason moves last" with scenarios {
+  with_tool(() => {
+    write_stock(["newark,east,MUG,1"])
+    ann = "Ann Lee,1 Elm St,Boston,east"
+    write_file(
+      "orders",
+      "wait_reason,original_line,{usual_columns}\n"
+        + "an old reason,4,1,MUG,1,8.00,{ann},,,3.00\n,,1,TEAPOT,1,16.00,,,,,,,\n",
+    )
+    expect run_command("orders --stock stock --partial 0 --out out")
+      == CommandResult { stdout: "0 orders assigned whole and 1 in part, in 1 parcel, 0 waiting\n" }
+    expect rows_of("newark-detail.csv") == ["1,4,,MUG,1,8.00"]
+    expect rows_of("newark-header.csv") == ["1,1,1,{ann},8.00,0.00,0.00,1.00,9.00,yes"]
+    expect read_file("out/waiting.csv")
+      == "original_line,{usual_columns},wait_reason\n2,1,TEAPOT,1,16.00,{ann},0.00,0.00,2.00,"
+        + "\"back order, short of TEAPOT (needs 1 with 0 left)\"\n"
+  })
+}
+
 test "with --partial 100, only free goods are left to follow" with scenarios {
   with_tool(() => {
     write_stock(["newark,east,MUG,2", "newark,east,SENCHA,2", "reno,west,TEAPOT,1"])
@@ -387,6 +406,29 @@ test "a discount that pays for the shipping goes with it, so the back order can 
   })
 }
 
+test "a discount that's more than the goods moves from a later parcel and a back order alike"
+    with scenarios {
+  with_tool(() => {
+    write_stock(["newark,east,MUG,1", "reno,west,MUG,1"])
+    ann = "Ann Lee,1 Elm St,Boston,east"
+    write_export("orders", ["1,MUG,3,10.00,{ann},33.00,1.50,6.00,4.50"], ",total")
+    expect run_command("orders --stock stock --partial 0 --shipping-once --out out")
+      == CommandResult {
+        stdout: "0 orders assigned whole and 1 in part, in 2 parcels, 0 waiting\n",
+      }
+
+    // The back order can't be run into its own folder, and that leaves the files alone.
+    again = run_command("out/waiting.csv --stock stock --out out")
+    expect again.exit_code == 3 and again.stdout == "" and again.stderr.contains("already exists")
+    expect rows_of("newark-header.csv") == ["1,1,2,{ann},10.00,12.00,0.50,6.00,4.50,yes"]
+    expect rows_of("reno-header.csv") == ["1,2,2,{ann},10.00,10.50,0.50,0.00,0.00,yes"]
+    expect rows_of("waiting.csv") == [
+      "1,MUG,1,10.00,{ann},10.50,0.50,0.00,0.00,1,"
+        + `"back order, short of MUG (needs 1 with 0 left)"`,
+    ]
+  })
+}
+
 test "--shipping-once takes no value" with scenarios {
   value = each("=true", "=false", "=", " yes")
   with_tool(() => {
@@ -456,13 +498,33 @@ test "two exports that were joined are refused" with scenarios {
   })
 }
 
+test "a second export with more columns is refused on its line, counting every line above it"
+    with scenarios {
+  with_tool(() => {
+    write_stock(["newark,east,MUG,6"])
+    write_file(
+      "orders",
+      ",,,,,,,,,,\n\n{usual_columns}\n1,MUG,1,8.00,Ann Lee,\"1 Elm St\nRear\",Boston,east,,,\n"
+        + "{usual_columns},total\n2,MUG,1,8.00,Bo Diaz,2 Oak St,Albany,east,,,,8.00\n",
+    )
+    expect_refusal(
+      "orders --stock stock --out out",
+      "orders: line 6: this row repeats the column names",
+    )
+  })
+}
+
 test "a back order can be run even if its address and item say the four names between them"
     with scenarios {
   with_tool(() => {
     write_stock(["newark,east,MUG,1"])
-    rows: List<Str> = ["1,MUG,1,8,order_id,sku,quantity,east,,,,", "1,TEA,1,6,,,,,,,,unit_price"]
+    rows: List<Str> = [
+      "1,MUG,1,8.00,order_id,sku,quantity,east,,,,", "1,SENCHA,1,6.00,,,,,,,,unit_price",
+    ]
+
     write_export("orders", rows, ",note")
-    expect run_command("orders --stock stock --partial 0 --out mon").exit_code == 0
+    expect run_command("orders --stock stock --partial 0 --out mon")
+      == CommandResult { stdout: "0 orders assigned whole and 1 in part, in 1 parcel, 0 waiting\n" }
     expect run_command("mon/waiting.csv --stock stock --out tue")
       == CommandResult { stdout: "0 orders assigned in 0 parcels, 1 waiting\n" }
 
@@ -473,9 +535,11 @@ test "a back order can be run even if its address and item say the four names be
       "joined: line 3: this row repeats the column names",
     )
 
-    write_stock(["newark,east,TEA,1"])
-    expect run_command("tue/waiting.csv --stock stock --out out")
-      == CommandResult { stdout: "1 order assigned in 1 parcel, 0 waiting\n" }
+    write_stock(["newark,east,SENCHA,1"])
+    for day in ["mon", "tue"] {
+      expect run_command("{day}/waiting.csv --stock stock --out after-{day}")
+        == CommandResult { stdout: "1 order assigned in 1 parcel, 0 waiting\n" }
+    }
   })
 }
 
@@ -488,6 +552,29 @@ test "a table that spells a bundle in two cases is refused, whatever was ordered
     expect_refusal(
       "orders --stock stock --bundles bundles --out out",
       "bundles: line 3: Tea-Set is also spelled TEA-SET",
+    )
+  })
+}
+
+test "with no list prices, an inner bundle weighs as one unit" with scenarios {
+  with_tool(() => {
+    write_stock(["newark,east,MUG,6", "newark,east,TEAPOT,1"])
+    write_file("bundles", "bundle,sku,quantity\nBOX,SIX-PACK,1\nBOX,TEAPOT,1\nSIX-PACK,MUG,6\n")
+    write_export("orders", ["1,BOX,1,70.00,Ann Lee,1 Elm St,Boston,east,,,"])
+    expect run_command("orders --stock stock --bundles bundles --out out")
+      == CommandResult { stdout: "1 order assigned in 1 parcel, 0 waiting\n" }
+    expect rows_of("newark-detail.csv") == ["1,1,BOX,TEAPOT,1,35.00", "1,1,BOX,MUG,6,35.00"]
+  })
+}
+
+test "a bundle that contains itself is refused, even if nobody ordered it" with scenarios {
+  with_tool(() => {
+    write_stock(["newark,east,MUG,6"])
+    write_file("bundles", "bundle,sku,quantity\nBOX,SIX-PACK,1\nSIX-PACK,MUG,6\nSIX-PACK,BOX,1\n")
+    write_export("orders", ["1,MUG,1,8.00,Ann Lee,1 Elm St,Boston,east,,,"])
+    expect_refusal(
+      "orders --stock stock --bundles bundles --out out",
+      "bundles: line 2: BOX contains itself",
     )
   })
 }
