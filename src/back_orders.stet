@@ -132,13 +132,14 @@ pub fn is_worth_sending(part: [Item], subtotal: Cents, least: Percent) -> Bool {
 }
 
 // The rows of an order for the units that are left, and the line that each has in the shop's order.
-pub data BackOrder { rows: List<Row>, lines: List<Int> }
+pub data BackOrder { rows: List<Row>, lines: List<Int>, reason: Text }
 
 // There's a portion for each of the order's rows, and `charges` are the rest's own.
 pub fn BackOrder.of(
   rows: [Row],
   portions: [Portion],
   charges: Charges,
+  take reason: Text,
   columns: Columns,
 ) -> BackOrder {
   proved require columns.are_sound(rows) and are_portions_of(portions, rows, columns)
@@ -163,5 +164,5 @@ pub fn BackOrder.of(
   }
 
   columns.write_heading(edit kept[0], rows[0], charges)
-  BackOrder { rows: kept, lines }
+  BackOrder { rows: kept, lines, reason }
 }

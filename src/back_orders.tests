@@ -72,7 +72,7 @@ fn left_after(sent: [Count], total: Str, charges: Charges) -> List<(Int, Text)> 
   rows = export.rows_by_order["1"]
   items = export.columns.read_order(rows).items
   portions = List.filled_by(sent.size, at => Portion { item: items[at], sent: sent[at] })
-  back_order = BackOrder.of(rows, portions, charges, export.columns)
+  back_order = BackOrder.of(rows, portions, charges, "short", export.columns)
 
   read_again = export.columns.read_order(back_order.rows)
   expect read_again.charges == charges

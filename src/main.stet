@@ -12,7 +12,7 @@ import unix { Process }
 import ./back_orders { Percent }
 import ./bundles { Bundles }
 import ./orders { Export }
-import ./plan { Tables }
+import ./plan { Policy, Tables }
 import ./regions { Distances }
 import ./reports { Report }
 import ./sheet { Mistake, Sheet }
@@ -135,9 +135,10 @@ fn run(options: Options) {
 
   tables = load_tables(options)
   export = load(options.orders, text => Export.parse(text))
-  planned = plan.split(export, tables, options.partial, options.shipping_once)
-  save(options.out, reports.render(export, tables, planned))
-  io.write_stdout("{reports.summary(planned)}\n") catch e {
+  policy = Policy { partial: options.partial, shipping_once: options.shipping_once }
+  planned = plan.split(export, tables, policy)
+  save(options.out, reports.render(export, tables, policy, planned))
+  io.write_stdout("{reports.summary(policy, planned)}\n") catch e {
     io.print_error("split-orders: the results were saved, but the summary was lost: {e.unquoted()}")
   }
 }

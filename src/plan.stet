@@ -20,19 +20,22 @@ pub data Tables {
   distances: Distances,
 }
 
+// How a run treats every order. With `partial`, one that's short ships what it can, if that's worth
+// at least so much of its goods. With `shipping_once`, its first parcel has all of its shipping.
+pub data Policy { partial: Percent? = none, shipping_once: Bool = false }
+
+pub fn Policy.allows_parts(self) -> Bool { @partial is not none }
+
+// An order that ships only a part leaves a back order.
 pub type Outcome =
-  | ships(Shipment)
-  | ships_part(shipment: Shipment, back_order: BackOrder, reason: Text)
+  | ships(shipment: Shipment, back_order: BackOrder?)
   | waits(rows: List<Row>, reason: Text)
 
 // What becomes of each order, and the warehouses once those that ship have been picked.
-pub data Plan { outcomes: List<Outcome>, left: List<Warehouse>, allows_parts: Bool }
+pub data Plan { outcomes: List<Outcome>, left: List<Warehouse> }
 
 spec fn assigned(outcome: Outcome, warehouse: Int, sku: Text) -> Int {
-  match outcome {
-    :ships(shipment) | :ships_part(shipment, _, _) => units_from(shipment.parcels, warehouse, sku)
-    :waits(_, _) => 0
-  }
+  if outcome is :ships(shipment, _) { units_from(shipment.parcels, warehouse, sku) } else { 0 }
 }
 
 // How many units an order's rows ask for, of all products together.
@@ -78,18 +81,15 @@ spec fn is_back_order_of(left: [Row], rows: [Row], columns: Columns) -> Bool {
 // An order that waits keeps every row.
 spec fn is_outcome_of(outcome: Outcome, rows: [Row], columns: Columns, bundles: Bundles) -> Bool {
   match outcome {
-    :ships(shipment) => is_shipment_of(shipment, [], rows, columns, bundles)
-    :ships_part(shipment, back_order, _) => is_back_order_of(back_order.rows, rows, columns)
+    :ships(shipment, none) => is_shipment_of(shipment, [], rows, columns, bundles)
+    :ships(shipment, some(back_order)) => is_back_order_of(back_order.rows, rows, columns)
       and is_shipment_of(shipment, back_order.rows, rows, columns, bundles)
     :waits(kept, _) => kept == rows
   }
 }
 
 spec fn follows_option(outcome: Outcome, shipping_once: Bool) -> Bool {
-  match outcome {
-    :ships(shipment) | :ships_part(shipment, _, _) => shipment.shipping_once == shipping_once
-    :waits(_, _) => true
-  }
+  if outcome is :ships(shipment, _) { shipment.shipping_once == shipping_once }
 }
 
 // One order's rows, and the outcomes of those that were ahead of it.
@@ -97,7 +97,7 @@ spec data Turn {
   rows: List<Row>,
   columns: Columns,
   tables: Tables,
-  partial: Percent?,
+  policy: Policy,
   earlier: List<Outcome>,
 }
 
@@ -156,7 +156,7 @@ spec fn Turn.is_divided_into(self, portions: [Portion]) -> Bool {
 }
 
 spec fn Turn.may_send(self, portions: [Portion]) -> Bool {
-  @partial is some(least)
+  @policy.partial is some(least)
     and (any portion in portions { portion.sent > 0 })
     and 100 * cents_sent(portions) >= least * @rows.sum(row => @columns.amount_in(row))
 }
@@ -174,8 +174,8 @@ spec fn sends(shipment: Shipment, portions: [Portion], bundles: Bundles) -> Bool
 // rows, for too many units, or if no route can fill it and its part may not be sent.
 spec fn Turn.has_best_outcome(self, outcome: Outcome) -> Bool {
   match outcome {
-    :ships(shipment) => @has_best_route(shipment)
-    :ships_part(shipment, _, _) => @is_short()
+    :ships(shipment, none) => @has_best_route(shipment)
+    :ships(shipment, some(_)) => @is_short()
       and @has_best_route(shipment)
       and any portions: List<Portion> {
         @is_divided_into(portions)
@@ -185,21 +185,14 @@ spec fn Turn.has_best_outcome(self, outcome: Outcome) -> Bool {
     :waits(_, _) => not @columns.are_sound(@rows)
       or size_ordered(@rows, @columns, @tables.bundles) > Int.max_value()
       or (@is_short()
-        and (@partial is none or any portions: List<Portion> {
+        and (@policy.partial is none or any portions: List<Portion> {
           @is_divided_into(portions) and not @may_send(portions)
         }))
   }
 }
 
-// Orders get stock in the order of their first rows. What waits reserves nothing. With `partial`,
-// an order that's short ships what it can, if that's worth at least so much of its goods. With
-// `shipping_once`, each order's first parcel has all of its shipping.
-pub fn split(
-  export: Export,
-  tables: Tables,
-  partial: Percent? = none,
-  shipping_once: Bool = false,
-) -> Plan {
+// Orders get stock in the order of their first rows. What waits reserves nothing.
+pub fn split(export: Export, tables: Tables, policy: Policy) -> Plan {
   // No warehouse is assigned more than it has.
   claim every at in 0..tables.warehouses.size {
     every sku: Text {
@@ -223,7 +216,7 @@ pub fn split(
   }
 
   // Every shipment has its shipping on the first parcel, or else every one shares it.
-  claim every outcome in result.outcomes { follows_option(outcome, shipping_once) }
+  claim every outcome in result.outcomes { follows_option(outcome, policy.shipping_once) }
 
   // Each order does as well as the stock that's left allows.
   claim every i, rows in export.rows_by_order.values() {
@@ -231,7 +224,7 @@ pub fn split(
       rows,
       columns: export.columns,
       tables,
-      partial,
+      policy,
       earlier: result.outcomes[..i],
     }.has_best_outcome(result.outcomes[i])
   }
@@ -252,40 +245,31 @@ pub fn split(
         rows: groups[i],
         columns: export.columns,
         tables,
-        partial,
+        policy,
         earlier: outcomes[..i],
       }.has_best_outcome(outcome)
     }
 
     outcomes.push(
-      decide(
-        rows,
-        export.columns,
-        tables,
-        partial,
-        shipping_once,
-        proof_only(outcomes),
-        edit warehouses,
-      )
+      decide(rows, export.columns, tables, policy, proof_only(outcomes), edit warehouses)
     )
   }
 
-  Plan { outcomes, left: warehouses, allows_parts: partial is not none }
+  Plan { outcomes, left: warehouses }
 }
 
 fn decide(
   rows: [Row],
   columns: Columns,
   tables: Tables,
-  partial: Percent?,
-  shipping_once: Bool,
+  policy: Policy,
   earlier: ProofOnly<[Outcome]>,
   edit warehouses: [Warehouse],
 ) -> Outcome {
-  spec turn = Turn { rows, columns, tables, partial, earlier }
+  spec turn = Turn { rows, columns, tables, policy, earlier }
   proved require turn.has_left(warehouses)
   claim is_outcome_of(result, rows, columns, tables.bundles)
-  claim follows_option(result, shipping_once)
+  claim follows_option(result, policy.shipping_once)
   claim turn.has_best_outcome(result)
   claim every at, warehouse in warehouses { warehouse.is_same_as((old warehouses)[at]) }
   claim every at in 0..warehouses.size {
@@ -302,26 +286,19 @@ fn decide(
   proof offers_stand_for_turn(turn, ordered.region, offers, needs, items, warehouses)
   if routing.choose(offers, needs.values()) is some(route) {
     proof fewest_are_just_enough(route, offers, needs, items, warehouses)
-    return :ships(Shipment.pack(Order { ..ordered, items }, route, edit warehouses, shipping_once))
+    shipment =
+      Shipment.pack(Order { ..ordered, items }, route, edit warehouses, policy.shipping_once)
+    return :ships(shipment, none)
   }
 
   prove turn.is_short()
 
-  if partial is some(least) {
+  if policy.partial is some(least) {
     portions = back_orders.portions_of(ordered.items, tables.bundles, warehouses)
     part = back_orders.part_of(portions)
     prove turn.is_divided_into(portions)
     if back_orders.is_worth_sending(part, ordered.charges.subtotal, least) {
-      return ship_part(
-        ordered,
-        portions,
-        rows,
-        columns,
-        tables,
-        shipping_once,
-        earlier,
-        edit warehouses,
-      )
+      return ship_part(ordered, portions, rows, columns, tables, policy, earlier, edit warehouses)
     }
   }
 
@@ -334,20 +311,19 @@ fn ship_part(
   rows: [Row],
   columns: Columns,
   tables: Tables,
-  shipping_once: Bool,
+  policy: Policy,
   earlier: ProofOnly<[Outcome]>,
   edit warehouses: [Warehouse],
 ) -> Outcome {
-  // The percentage has no bearing on the route.
-  spec turn = Turn { rows, columns, tables, partial: none, earlier }
+  spec turn = Turn { rows, columns, tables, policy, earlier }
   proved require turn.has_left(warehouses) and columns.are_sound(rows)
   proved require columns.is_heading_of(rows[0], ordered)
     and columns.are_charges_of(rows, ordered.charges)
   proved require are_portions_of(portions, rows, columns)
     and any portion in portions { portion.sent > 0 }
   claim is_outcome_of(result, rows, columns, tables.bundles)
-  claim follows_option(result, shipping_once)
-  claim result is :ships_part(shipment, _, _)
+  claim follows_option(result, policy.shipping_once)
+  claim result is :ships(shipment, some(_))
     and turn.has_best_route(shipment)
     and sends(shipment, portions, tables.bundles)
   claim every at, warehouse in warehouses { warehouse.is_same_as((old warehouses)[at]) }
@@ -364,10 +340,15 @@ fn ship_part(
   proof offers_stand_for_turn(turn, ordered.region, offers, needs, items, warehouses)
   route = routing.choose(offers, needs.values()) else panic("the part is all in stock")
   proof fewest_are_just_enough(route, offers, needs, items, warehouses)
-  shipment =
-    Shipment.pack(Order { ..ordered, items }, route, edit warehouses, shipping_once, held_back)
-  back_order = BackOrder.of(rows, portions, shipment.rest, columns)
-  :ships_part(shipment, back_order, "back order, {shortage(still_needed, warehouses)}")
+  shipment = Shipment.pack(
+    Order { ..ordered, items },
+    route,
+    edit warehouses,
+    policy.shipping_once,
+    held_back,
+  )
+  reason = "back order, {shortage(still_needed, warehouses)}"
+  :ships(shipment, BackOrder.of(rows, portions, shipment.rest, reason, columns))
 }
 
 const too_many = "the order has too many units to count"

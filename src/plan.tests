@@ -17,9 +17,9 @@ fn outcomes_of(stock_rows: [Str], wanted: [(Str, Str, List<Text>)]) -> List<Text
     distances: Distances.unknown(),
   }
 
-  split(Export.parse(text), tables).outcomes.map(outcome => match outcome {
+  split(Export.parse(text), tables, Policy {}).outcomes.map(outcome => match outcome {
     :waits(_, reason) => reason
-    :ships(shipment) | :ships_part(shipment, _, _) => shipment.parcels
+    :ships(shipment, _) => shipment.parcels
       .map(parcel => {
         items = parcel.items.map(item => "{item.quantity} {item.sku}").join(" ")
         "{tables.warehouses[parcel.warehouse].name}: {items}"

@@ -1,7 +1,7 @@
 // Turns the outcomes into the files that a run writes.
 import csv
 import ./orders { Export, reason_column }
-import ./plan { Outcome, Plan, Tables }
+import ./plan { Outcome, Plan, Policy, Tables }
 import ./sheet { Sheet }
 import ./shipments { Shipment }
 import ./stock { Warehouse }
@@ -11,12 +11,12 @@ pub data Report { name: Text, text: Text }
 pub const waiting_name = "waiting.csv"
 
 // Every warehouse gets its two files, even with no parcels, so that a missing file means a fault.
-pub fn render(export: Export, tables: Tables, plan: Plan) -> List<Report> {
-  var headers = tables.warehouses.map(_ => new_file(header_columns(export, plan.allows_parts)))
+pub fn render(export: Export, tables: Tables, policy: Policy, plan: Plan) -> List<Report> {
+  var headers = tables.warehouses.map(_ => new_file(header_columns(export, policy.allows_parts())))
   var details = tables.warehouses.map(_ => new_file(detail_columns))
   for outcome in plan.outcomes {
-    (:ships(shipment) | :ships_part(shipment, _, _)) = outcome else continue
-    to_follow: Bool? = if plan.allows_parts { outcome is :ships_part(_, _, _) } else { none }
+    :ships(shipment, back_order) = outcome else continue
+    to_follow: Bool? = if policy.allows_parts() { back_order is not none } else { none }
     for index, parcel in shipment.parcels {
       write_header(edit headers[parcel.warehouse], shipment, index, to_follow)
       write_details(edit details[parcel.warehouse], shipment, index)
@@ -29,7 +29,7 @@ pub fn render(export: Export, tables: Tables, plan: Plan) -> List<Report> {
     reports.push(Report { name: "{warehouse.name}-detail.csv", text: details[at].take_text() })
   }
 
-  reports.push(Report { name: waiting_name, text: waiting_file(export, plan) })
+  reports.push(Report { name: waiting_name, text: waiting_file(export, policy, plan) })
   reports.push(Report { name: "stock-left.csv", text: stock_left(tables.stock_sheet, plan.left) })
   reports
 }
@@ -83,8 +83,8 @@ fn write_details(edit file: csv.Writer, shipment: Shipment, index: Size) {
 }
 
 // The waiting file is itself an export, to be run again later.
-fn waiting_file(export: Export, plan: Plan) -> Text {
-  adds_lines = plan.allows_parts and export.columns.original_line is none
+fn waiting_file(export: Export, policy: Policy, plan: Plan) -> Text {
+  adds_lines = policy.allows_parts() and export.columns.original_line is none
   line_at = export.columns.original_line?.index else export.names.size
   var names = copy export.names
   if adds_lines { names.push(orders.line_column) }
@@ -92,15 +92,15 @@ fn waiting_file(export: Export, plan: Plan) -> Text {
   var file = new_file(waiting_row(names, names, reason_column))
   for outcome in plan.outcomes {
     (rows, reason) = match outcome {
-      :ships(_) => continue
-      :ships_part(_, back_order, reason) => (back_order.rows[..], reason[..])
+      :ships(_, none) => continue
+      :ships(_, some(back_order)) => (back_order.rows[..], back_order.reason[..])
       :waits(rows, reason) => (rows[..], reason[..])
     }
 
     for index, row in rows {
       var cells = copy row.cells
       if adds_lines { cells.push("") }
-      if outcome is :ships_part(_, back_order, _) { cells[line_at] = "{back_order.lines[index]}" }
+      if outcome is :ships(_, some(back_order)) { cells[line_at] = "{back_order.lines[index]}" }
 
       // A reason can be as long as the whole order, so it's only written once.
       file.write_row(waiting_row(names, cells, if index == 0 { reason } else { "" }))
@@ -132,15 +132,15 @@ fn stock_left(sheet: Sheet, left: [Warehouse]) -> Text {
   file.take_text()
 }
 
-pub fn summary(plan: Plan) -> Text {
-  whole = plan.outcomes.count(outcome => outcome is :ships(_)).with_noun("order", "orders")
-  in_part = plan.outcomes.count(outcome => outcome is :ships_part(_, _, _)).with_commas()
+pub fn summary(policy: Policy, plan: Plan) -> Text {
+  whole = plan.outcomes.count(outcome => outcome is :ships(_, none)).with_noun("order", "orders")
+  in_part = plan.outcomes.count(outcome => outcome is :ships(_, some(_))).with_commas()
   waiting = plan.outcomes.count(outcome => outcome is :waits(_, _)).with_commas()
   parcels = plan.outcomes.sum(outcome => match outcome {
-    :ships(shipment) | :ships_part(shipment, _, _) => shipment.parcels.size
+    :ships(shipment, _) => shipment.parcels.size
     :waits(_, _) => 0
   })
 
-  how = if plan.allows_parts { " whole and {in_part} in part," } else { "" }
+  how = if policy.allows_parts() { " whole and {in_part} in part," } else { "" }
   "{whole} assigned{how} in {parcels.with_noun("parcel", "parcels")}, {waiting} waiting"
 }

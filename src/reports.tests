@@ -21,7 +21,8 @@ fn files_for(
   }
 
   export = Export.parse(text)
-  reports = render(export, tables, plan.split(export, tables, partial))
+  policy = Policy { partial }
+  reports = render(export, tables, policy, plan.split(export, tables, policy))
   Map.of(reports, report => (report.name, report.text))
 }
 

@@ -5,7 +5,7 @@ import random { Rng }
 import ./back_orders { Percent }
 import ./bundles { Bundles }
 import ./orders { Export }
-import ./plan { Tables }
+import ./plan { Policy, Tables }
 import ./regions { Distances }
 import ./reports
 import ./sheet { Mistake, Sheet }
@@ -311,10 +311,8 @@ fn Shop.bundle_table(self) -> Text {
   text
 }
 
-data Options { partial: Percent? = none, shipping_once: Bool = false }
-
 // Returns the text of each file by its name, and the summary too.
-fn run(inputs: [Text], options: Options = Options {}) -> Map<Text, Text> {
+fn run(inputs: [Text], policy: Policy = Policy {}) -> Map<Text, Text> {
   export = Export.parse(inputs[0])
   stock_sheet = Sheet.parse(inputs[1])
   tables = Tables {
@@ -328,9 +326,10 @@ fn run(inputs: [Text], options: Options = Options {}) -> Map<Text, Text> {
     bundles: if inputs[3] == "" { Bundles.empty() } else { Bundles.of(Sheet.parse(inputs[3])) },
   }
 
-  planned = plan.split(export, tables, options.partial, options.shipping_once)
-  var files = Map.of(reports.render(export, tables, planned), file => (file.name, file.text))
-  files["summary"] = reports.summary(planned)
+  planned = plan.split(export, tables, policy)
+  var files =
+    Map.of(reports.render(export, tables, policy, planned), file => (file.name, file.text))
+  files["summary"] = reports.summary(policy, planned)
   files
 }
 
@@ -399,10 +398,10 @@ fn check_order(
   id: Int,
   files: Map<Text, Text>,
   edit left: List<List<Int>>,
-  options: Options = Options {},
+  policy: Policy = Policy {},
 ) -> Sale {
   sale = shop.sales[id]
-  to_send = shop.part_to_send(sale, left, options.partial)
+  to_send = shop.part_to_send(sale, left, policy.partial)
 
   before = copy left
   var headers = List<Record>(), details = List<Record>(), parcels = List<Parcel>(), distance = 0
@@ -446,13 +445,13 @@ fn check_order(
     shop,
     id,
     headers,
-    if options.partial is none { none } else if is_whole { "no" } else { "yes" },
-    options.shipping_once,
+    if policy.partial is none { none } else if is_whole { "no" } else { "yes" },
+    policy.shipping_once,
   )
   check_details(shop, part, details)
   parcels.sort_by(parcel => number(parcel.header["parcel"]))
   held_back = Lot { units: shop.needs_of(rest).sum(), cents: rest.subtotal() }
-  check_shares(sale, parcels, held_back, options.shipping_once)
+  check_shares(sale, parcels, held_back, policy.shipping_once)
   check_picking(shop, part, parcels, before)
   check_waiting(shop, id, rest, waiting, "back order, ", left)
   rest
@@ -618,9 +617,9 @@ test "the files keep every rule when packs are spread over many parcels" (seed: 
   lines = sale.lines.map(line => Line { ..line, product: stocked })
   shop.sales = [Sale { ..sale, lines, flaw: none }]
 
-  options = Options { partial: 0 }
+  policy = Policy { partial: 0 }
   var left = shop.depots.map(depot => depot.shelves)
-  _ = check_order(shop, 0, run(shop.inputs(), options), edit left, options)
+  _ = check_order(shop, 0, run(shop.inputs(), policy), edit left, policy)
 }
 
 fn random_percent(edit rng: Rng) -> Percent? {
@@ -632,18 +631,18 @@ fn random_percent(edit rng: Rng) -> Percent? {
   }
 }
 
-fn random_options(edit rng: Rng) -> Options {
-  Options { partial: random_percent(edit rng), shipping_once: rng.below(3) == 0 }
+fn random_policy(edit rng: Rng) -> Policy {
+  Policy { partial: random_percent(edit rng), shipping_once: rng.below(3) == 0 }
 }
 
 // Runs the shop's export, and then each waiting file in turn, with a delivery before each. Gives
-// `check` the shop with that run's stock, and the run's options and files.
-fn run_for_days(edit rng: Rng, edit shop: Shop, check: fn(edit Shop, Options, Map<Text, Text>)) {
+// `check` the shop with that run's stock, and the run's policy and files.
+fn run_for_days(edit rng: Rng, edit shop: Shop, check: fn(edit Shop, Policy, Map<Text, Text>)) {
   var inputs = shop.inputs()
   for _ in 0..4 {
-    options = random_options(edit rng)
-    files = run(inputs, options)
-    check(edit shop, options, files)
+    policy = random_policy(edit rng)
+    files = run(inputs, policy)
+    check(edit shop, policy, files)
     for edit depot in shop.depots {
       for edit count in depot.shelves { count = rng.below(3) * rng.below(3) }
     }
@@ -656,10 +655,9 @@ fn run_for_days(edit rng: Rng, edit shop: Shop, check: fn(edit Shop, Options, Ma
 test "the files keep every rule when orders ship in parts, run after run" (seed: u64) {
   var rng = random.new(seed)
   var start = random_shop(edit rng)
-  run_for_days(edit rng, edit start, (edit shop, options, files) => {
+  run_for_days(edit rng, edit start, (edit shop, policy, files) => {
     var left = shop.depots.map(depot => depot.shelves)
-    shop.sales =
-      indexes(shop.sales.size).map(id => check_order(shop, id, files, edit left, options))
+    shop.sales = indexes(shop.sales.size).map(id => check_order(shop, id, files, edit left, policy))
     expect files.get("stock-left.csv") == shop.stock_table(left, count => "{count}")
   })
 }
@@ -730,8 +728,8 @@ test "--shipping-once changes only shipping and total, unless a cost would be ne
   var rng = random.new(seed)
   shop = random_shop(edit rng)
   partial = random_percent(edit rng)
-  shared = run(shop.inputs(), Options { partial })
-  once = run(shop.inputs(), Options { partial, shipping_once: true })
+  shared = run(shop.inputs(), Policy { partial })
+  once = run(shop.inputs(), Policy { partial, shipping_once: true })
   expect once.keys() == shared.keys()
   for name, text in shared {
     if not name.ends_with("header.csv") and name != "waiting.csv" {
@@ -768,7 +766,7 @@ test "--shipping-once changes only shipping and total, unless a cost would be ne
 test "two runs, the second with the stock that's left, give the same parcels as one" (seed: u64) {
   var rng = random.new(seed)
   for partial in [none, none, none, some(Percent(0)), random_percent(edit rng)] {
-    options = Options { partial, shipping_once: rng.below(3) == 0 }
+    policy = Policy { partial, shipping_once: rng.below(3) == 0 }
     shop = random_shop(edit rng)
     is_first = shop.sales.map(_ => rng.below(2) == 0)
     names = "{shop.columns.join(",")}\n"
@@ -777,12 +775,12 @@ test "two runs, the second with the stock that's left, give the same parcels as 
 
     var inputs = shop.inputs()
     inputs[0] = names + first_rows + second_rows
-    together = run(inputs, options)
+    together = run(inputs, policy)
     inputs[0] = names + first_rows
-    first = run(inputs, options)
+    first = run(inputs, policy)
     inputs[0] = names + second_rows
     inputs[1] = first.get("stock-left.csv") else panic("the first run left no stock table")
-    second = run(inputs, options)
+    second = run(inputs, policy)
 
     expect second.keys() == together.keys()
     expect second["stock-left.csv"] == together["stock-left.csv"]
@@ -867,15 +865,15 @@ test "the random shops reach the kinds of back order that the checks are for" {
   var rng = random.new(1), seen = Set<Text>()
   for _ in 0..100 {
     var start = random_shop(edit rng)
-    run_for_days(edit rng, edit start, (edit shop, options, files) => {
+    run_for_days(edit rng, edit start, (edit shop, policy, files) => {
       var left = shop.depots.map(depot => depot.shelves)
       for id in 0..shop.sales.size {
         sale = copy shop.sales[id]
-        rest = check_order(shop, id, files, edit left, options)
+        rest = check_order(shop, id, files, edit left, policy)
         shop.sales[id] = rest
         if rest == sale { continue }
         if rest.open_lines().is_empty() {
-          if sale.is_back_order and options.partial is none {
+          if sale.is_back_order and policy.partial is none {
             seen.add("finished without --partial")
           }
 
@@ -887,7 +885,7 @@ test "the random shops reach the kinds of back order that the checks are for" {
         if shop.rows_sent(id, "header", files).size > 1 { seen.add("several parcels") }
         if sale.subtotal() == 0 and sale.shipping > 0 { seen.add("free goods") }
         if sale.subtotal() < sale.discount and sale.total() > 0 { seen.add("discount off fees") }
-        if options.shipping_once and sale.shipping > 0 {
+        if policy.shipping_once and sale.shipping > 0 {
           seen.add(
             if sale.is_back_order { "shipping once, after sharing" } else { "shipping once" }
           )
@@ -944,6 +942,6 @@ test "damaged input is refused or split, and never crashes" (seed: u64, damages:
   }
 
   _ = run(inputs) catch _mistake { return }
-  _ = run(inputs, Options { partial: 0 })
-  _ = run(inputs, Options { partial: 0, shipping_once: true })
+  _ = run(inputs, Policy { partial: 0 })
+  _ = run(inputs, Policy { partial: 0, shipping_once: true })
 }
