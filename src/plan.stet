@@ -28,14 +28,14 @@ pub fn Policy.allows_parts(self) -> Bool { @partial is not none }
 
 // An order that ships only a part leaves a back order.
 pub type Outcome =
-  | ships(shipment: Shipment, back_order: BackOrder?)
+  | ships(order: Order, shipment: Shipment, back_order: BackOrder?)
   | waits(rows: List<Row>, reason: Text)
 
 // What becomes of each order, and the warehouses once those that ship have been picked.
 pub data Plan { outcomes: List<Outcome>, left: List<Warehouse> }
 
 spec fn assigned(outcome: Outcome, warehouse: Int, sku: Text) -> Int {
-  if outcome is :ships(shipment, _) { units_from(shipment.parcels, warehouse, sku) } else { 0 }
+  if outcome is :ships(_, shipment, _) { units_from(shipment.parcels, warehouse, sku) } else { 0 }
 }
 
 // How many units an order's rows ask for, of all products together.
@@ -47,6 +47,7 @@ spec fn size_ordered(rows: [Row], columns: Columns, bundles: Bundles) -> Int {
 // Its parcels, and any rows that are left, add back to the quantities and charges that the rows
 // give.
 spec fn is_shipment_of(
+  order: Order,
   shipment: Shipment,
   left: [Row],
   rows: [Row],
@@ -54,8 +55,8 @@ spec fn is_shipment_of(
   bundles: Bundles,
 ) -> Bool {
   columns.are_sound(rows)
-    and columns.is_heading_of(rows[0], shipment.order)
-    and columns.are_charges_of(rows, shipment.order.charges)
+    and columns.is_heading_of(rows[0], order)
+    and columns.are_charges_of(rows, shipment.order_charges)
     and (if left.is_empty() {
       shipment.rest == no_charges
     } else {
@@ -81,15 +82,15 @@ spec fn is_back_order_of(left: [Row], rows: [Row], columns: Columns) -> Bool {
 // An order that waits keeps every row.
 spec fn is_outcome_of(outcome: Outcome, rows: [Row], columns: Columns, bundles: Bundles) -> Bool {
   match outcome {
-    :ships(shipment, none) => is_shipment_of(shipment, [], rows, columns, bundles)
-    :ships(shipment, some(back_order)) => is_back_order_of(back_order.rows, rows, columns)
-      and is_shipment_of(shipment, back_order.rows, rows, columns, bundles)
+    :ships(order, shipment, none) => is_shipment_of(order, shipment, [], rows, columns, bundles)
+    :ships(order, shipment, some(back_order)) => is_back_order_of(back_order.rows, rows, columns)
+      and is_shipment_of(order, shipment, back_order.rows, rows, columns, bundles)
     :waits(kept, _) => kept == rows
   }
 }
 
 spec fn follows_option(outcome: Outcome, shipping_once: Bool) -> Bool {
-  if outcome is :ships(shipment, _) { shipment.shipping_once == shipping_once }
+  if outcome is :ships(_, shipment, _) { shipment.shipping_once == shipping_once }
 }
 
 // One order's rows, and the outcomes of those that were ahead of it.
@@ -132,8 +133,8 @@ spec fn Turn.distance_along(self, region: Region, route: [Size]) -> Int {
 
 // The route can supply what ships, and no other does so in fewer parcels, or in as few and from
 // nearer. Its nearest warehouse comes first.
-spec fn Turn.has_best_route(self, shipment: Shipment) -> Bool {
-  (region, items) = (shipment.order.region, shipment.order.items)
+spec fn Turn.has_best_route(self, region: Region, shipment: Shipment) -> Bool {
+  items: [Item] = shipment.items_sent
   route = shipment.parcels.map(parcel => parcel.warehouse)
   @can_supply(route, items)
     and (every i in 1..route.size {
@@ -174,9 +175,9 @@ spec fn sends(shipment: Shipment, portions: [Portion], bundles: Bundles) -> Bool
 // rows, for too many units, or if no route can fill it and its part may not be sent.
 spec fn Turn.has_best_outcome(self, outcome: Outcome) -> Bool {
   match outcome {
-    :ships(shipment, none) => @has_best_route(shipment)
-    :ships(shipment, some(_)) => @is_short()
-      and @has_best_route(shipment)
+    :ships(order, shipment, none) => @has_best_route(order.region, shipment)
+    :ships(order, shipment, some(_)) => @is_short()
+      and @has_best_route(order.region, shipment)
       and any portions: List<Portion> {
         @is_divided_into(portions)
           and @may_send(portions)
@@ -278,27 +279,26 @@ fn decide(
     }
   }
 
-  ordered = columns.read_order(rows) catch mistake { return :waits(rows, "{mistake}") }
-  proof items_count_as_rows(ordered.items, rows, columns, tables.bundles)
-  items = tables.bundles.break_up(ordered.items) catch _ { return :waits(rows, too_many) }
+  order = columns.read_order(rows) catch mistake { return :waits(rows, "{mistake}") }
+  proof items_count_as_rows(order.items, rows, columns, tables.bundles)
+  items = tables.bundles.break_up(order.items) catch _ { return :waits(rows, too_many) }
   needs = needs_of(items) else return :waits(rows, too_many)
-  offers = offers_for(needs, ordered.region, tables.distances, warehouses)
-  proof offers_stand_for_turn(turn, ordered.region, offers, needs, items, warehouses)
+  offers = offers_for(needs, order.region, tables.distances, warehouses)
+  proof offers_stand_for_turn(turn, order.region, offers, needs, items, warehouses)
   if routing.choose(offers, needs.values()) is some(route) {
     proof fewest_are_just_enough(route, offers, needs, items, warehouses)
-    shipment =
-      Shipment.pack(Order { ..ordered, items }, route, edit warehouses, policy.shipping_once)
-    return :ships(shipment, none)
+    shipment = Shipment.pack(items, [], order.charges, policy.shipping_once, route, edit warehouses)
+    return :ships(order, shipment, none)
   }
 
   prove turn.is_short()
 
   if policy.partial is some(least) {
-    portions = back_orders.portions_of(ordered.items, tables.bundles, warehouses)
+    portions = back_orders.portions_of(order.items, tables.bundles, warehouses)
     part = back_orders.part_of(portions)
     prove turn.is_divided_into(portions)
-    if back_orders.is_worth_sending(part, ordered.charges.subtotal, least) {
-      return ship_part(ordered, portions, rows, columns, tables, policy, earlier, edit warehouses)
+    if back_orders.is_worth_sending(part, order.charges.subtotal, least) {
+      return ship_part(order, portions, rows, columns, tables, policy, earlier, edit warehouses)
     }
   }
 
@@ -306,7 +306,7 @@ fn decide(
 }
 
 fn ship_part(
-  ordered: Order,
+  order: Order,
   portions: [Portion],
   rows: [Row],
   columns: Columns,
@@ -317,14 +317,14 @@ fn ship_part(
 ) -> Outcome {
   spec turn = Turn { rows, columns, tables, policy, earlier }
   proved require turn.has_left(warehouses) and columns.are_sound(rows)
-  proved require columns.is_heading_of(rows[0], ordered)
-    and columns.are_charges_of(rows, ordered.charges)
+  proved require columns.is_heading_of(rows[0], order)
+    and columns.are_charges_of(rows, order.charges)
   proved require are_portions_of(portions, rows, columns)
     and any portion in portions { portion.sent > 0 }
   claim is_outcome_of(result, rows, columns, tables.bundles)
   claim follows_option(result, policy.shipping_once)
-  claim result is :ships(shipment, some(_))
-    and turn.has_best_route(shipment)
+  claim result is :ships(sent_for, shipment, some(_))
+    and turn.has_best_route(sent_for.region, shipment)
     and sends(shipment, portions, tables.bundles)
   claim every at, warehouse in warehouses { warehouse.is_same_as((old warehouses)[at]) }
   claim every at in 0..warehouses.size {
@@ -336,19 +336,14 @@ fn ship_part(
   proof portions_add_back(portions, rows, columns, tables.bundles)
   (items, needs) = back_orders.contents_of(back_orders.part_of(portions), tables.bundles)
   (held_back, still_needed) = back_orders.contents_of(back_orders.rest_of(portions), tables.bundles)
-  offers = offers_for(needs, ordered.region, tables.distances, warehouses)
-  proof offers_stand_for_turn(turn, ordered.region, offers, needs, items, warehouses)
+  offers = offers_for(needs, order.region, tables.distances, warehouses)
+  proof offers_stand_for_turn(turn, order.region, offers, needs, items, warehouses)
   route = routing.choose(offers, needs.values()) else panic("the part is all in stock")
   proof fewest_are_just_enough(route, offers, needs, items, warehouses)
-  shipment = Shipment.pack(
-    Order { ..ordered, items },
-    route,
-    edit warehouses,
-    policy.shipping_once,
-    held_back,
-  )
+  shipment =
+    Shipment.pack(items, held_back, order.charges, policy.shipping_once, route, edit warehouses)
   reason = "back order, {shortage(still_needed, warehouses)}"
-  :ships(shipment, BackOrder.of(rows, portions, shipment.rest, reason, columns))
+  :ships(order, shipment, BackOrder.of(rows, portions, shipment.rest, reason, columns))
 }
 
 const too_many = "the order has too many units to count"

@@ -19,7 +19,7 @@ fn outcomes_of(stock_rows: [Str], wanted: [(Str, Str, List<Text>)]) -> List<Text
 
   split(Export.parse(text), tables, Policy {}).outcomes.map(outcome => match outcome {
     :waits(_, reason) => reason
-    :ships(shipment, _) => shipment.parcels
+    :ships(_, shipment, _) => shipment.parcels
       .map(parcel => {
         items = parcel.items.map(item => "{item.quantity} {item.sku}").join(" ")
         "{tables.warehouses[parcel.warehouse].name}: {items}"

@@ -1,9 +1,9 @@
 // Turns the outcomes into the files that a run writes.
 import csv
-import ./orders { Export, reason_column }
+import ./orders { Export, Order, reason_column }
 import ./plan { Outcome, Plan, Policy, Tables }
 import ./sheet { Sheet }
-import ./shipments { Shipment }
+import ./shipments { Parcel, Shipment }
 import ./stock { Warehouse }
 
 pub data Report { name: Text, text: Text }
@@ -15,11 +15,11 @@ pub fn render(export: Export, tables: Tables, policy: Policy, plan: Plan) -> Lis
   var headers = tables.warehouses.map(_ => new_file(header_columns(export, policy.allows_parts())))
   var details = tables.warehouses.map(_ => new_file(detail_columns))
   for outcome in plan.outcomes {
-    :ships(shipment, back_order) = outcome else continue
+    :ships(order, shipment, back_order) = outcome else continue
     to_follow: Bool? = if policy.allows_parts() { back_order is not none } else { none }
     for index, parcel in shipment.parcels {
-      write_header(edit headers[parcel.warehouse], shipment, index, to_follow)
-      write_details(edit details[parcel.warehouse], shipment, index)
+      write_header(edit headers[parcel.warehouse], order, shipment, index, to_follow)
+      write_details(edit details[parcel.warehouse], order, parcel)
     }
   }
 
@@ -50,12 +50,18 @@ fn header_columns(export: Export, allows_parts: Bool) -> List<Text> {
 }
 
 // `to_follow` is none if the file has no such column.
-fn write_header(edit file: csv.Writer, shipment: Shipment, index: Size, to_follow: Bool?) {
+fn write_header(
+  edit file: csv.Writer,
+  order: Order,
+  shipment: Shipment,
+  index: Size,
+  to_follow: Bool?,
+) {
   charges = shipment.parcels[index].charges
-  file.write_cell(shipment.order.id)
+  file.write_cell(order.id)
   file.write_cell("{index + 1}")
   file.write_cell("{shipment.parcels.size}")
-  for cell in shipment.order.address { file.write_cell(cell) }
+  for cell in order.address { file.write_cell(cell) }
   for amount in [charges.subtotal, charges.discount, charges.tax, charges.shipping] {
     file.write_cell("{amount}")
   }
@@ -70,9 +76,9 @@ fn write_header(edit file: csv.Writer, shipment: Shipment, index: Size, to_follo
 
 const detail_columns: List<Text> = ["order_id", "line", "bundle", "sku", "quantity", "amount"]
 
-fn write_details(edit file: csv.Writer, shipment: Shipment, index: Size) {
-  for item in shipment.parcels[index].items {
-    file.write_cell(shipment.order.id)
+fn write_details(edit file: csv.Writer, order: Order, parcel: Parcel) {
+  for item in parcel.items {
+    file.write_cell(order.id)
     file.write_cell("{item.line}")
     file.write_cell(if item.sku == item.ordered_sku { "" } else { item.ordered_sku })
     file.write_cell(item.sku)
@@ -92,15 +98,15 @@ fn waiting_file(export: Export, policy: Policy, plan: Plan) -> Text {
   var file = new_file(waiting_row(names, names, reason_column))
   for outcome in plan.outcomes {
     (rows, reason) = match outcome {
-      :ships(_, none) => continue
-      :ships(_, some(back_order)) => (back_order.rows[..], back_order.reason[..])
+      :ships(_, _, none) => continue
+      :ships(_, _, some(back_order)) => (back_order.rows[..], back_order.reason[..])
       :waits(rows, reason) => (rows[..], reason[..])
     }
 
     for index, row in rows {
       var cells = copy row.cells
       if adds_lines { cells.push("") }
-      if outcome is :ships(_, some(back_order)) { cells[line_at] = "{back_order.lines[index]}" }
+      if outcome is :ships(_, _, some(back_order)) { cells[line_at] = "{back_order.lines[index]}" }
 
       // A reason can be as long as the whole order, so it's only written once.
       file.write_row(waiting_row(names, cells, if index == 0 { reason } else { "" }))
@@ -133,11 +139,11 @@ fn stock_left(sheet: Sheet, left: [Warehouse]) -> Text {
 }
 
 pub fn summary(policy: Policy, plan: Plan) -> Text {
-  whole = plan.outcomes.count(outcome => outcome is :ships(_, none)).with_noun("order", "orders")
-  in_part = plan.outcomes.count(outcome => outcome is :ships(_, some(_))).with_commas()
+  whole = plan.outcomes.count(outcome => outcome is :ships(_, _, none)).with_noun("order", "orders")
+  in_part = plan.outcomes.count(outcome => outcome is :ships(_, _, some(_))).with_commas()
   waiting = plan.outcomes.count(outcome => outcome is :waits(_, _)).with_commas()
   parcels = plan.outcomes.sum(outcome => match outcome {
-    :ships(shipment, _) => shipment.parcels.size
+    :ships(_, shipment, _) => shipment.parcels.size
     :waits(_, _) => 0
   })
 

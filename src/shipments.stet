@@ -2,38 +2,38 @@
 import ./money {
   Cents, Charges, Goods, costs_zero_or_more, has_shipping_on_first, is_in_proportion,
 }
-import ./orders { Item, Order, cents_in, units_of }
+import ./orders { Item, cents_in, units_of }
 import ./routing { is_route }
 import ./stock { Count, Warehouse }
 
 // `warehouse` is a position in the list of warehouses.
 pub data Parcel { warehouse: Size, items: List<Item>, charges: Charges }
 
-// The order's items are those that ship now, with their bundles broken up, but its charges are the
-// whole order's. `rest` is the share of those that belongs to any goods that stay behind.
+// The parcels that an order ships in now, and the charges of any goods that are held back.
 pub type Shipment {
-  pub readonly order: Order,
   pub readonly parcels: List<Parcel>,
   pub readonly rest: Charges,
   pub readonly shipping_once: Bool,
+  pub readonly items_sent: ProofOnly<List<Item>>,  // What the parcels were packed from.
+  pub readonly order_charges: ProofOnly<Charges>,  // What the parcels and the rest share.
   shares: ProofOnly<List<Charges>>,  // The parcels' and the rest's, before any shipping moved.
 }
   claim every sku: Text {
-    @parcels.sum(parcel => units_of(parcel.items, sku)) == units_of(@order.items, sku)
+    @parcels.sum(parcel => units_of(parcel.items, sku)) == units_of(@items_sent, sku)
   }
   claim @parcels.sum(parcel => parcel.charges.subtotal.units) + @rest.subtotal.units
-    == @order.charges.subtotal.units
+    == @order_charges.subtotal.units
   claim @parcels.sum(parcel => parcel.charges.discount.units) + @rest.discount.units
-    == @order.charges.discount.units
+    == @order_charges.discount.units
   claim @parcels.sum(parcel => parcel.charges.tax.units) + @rest.tax.units
-    == @order.charges.tax.units
+    == @order_charges.tax.units
   claim @parcels.sum(parcel => parcel.charges.shipping.units) + @rest.shipping.units
-    == @order.charges.shipping.units
+    == @order_charges.shipping.units
   claim every parcel in @parcels { not parcel.items.is_empty() }
   claim every parcel in @parcels { cents_in(parcel.items) == parcel.charges.subtotal.units }
   claim every parcel in @parcels { costs_zero_or_more(parcel.charges) }
   claim costs_zero_or_more(@rest)
-  claim every share in @shares { share.is_fair_part_of(@order.charges) }
+  claim every share in @shares { share.is_fair_part_of(@order_charges) }
   claim if @shipping_once {
     has_shipping_on_first(charges_of(@parcels, @rest), @shares)
   } else {
@@ -43,12 +43,12 @@ pub type Shipment {
   // The customer sees one shipping charge, and there's none to refund on what stays behind.
   claim if @shipping_once {
     @rest.shipping == 0 and every at, parcel in @parcels {
-      parcel.charges.shipping == if at == 0 { @order.charges.shipping } else { 0 }
+      parcel.charges.shipping == if at == 0 { @order_charges.shipping } else { 0 }
     }
   }
 
   // However many parcels a row's product is in, each pays for its own units, and they add back.
-  claim are_priced_from(@parcels, @order.items)
+  claim are_priced_from(@parcels, @items_sent)
 
 spec fn are_priced_from(parcels: [Parcel], items: [Item]) -> Bool {
   (every parcel in parcels {
@@ -102,15 +102,17 @@ pub spec fn is_just_enough(route: [Size], warehouses: [Warehouse], items: [Item]
 // share the charges as if they were one more parcel, the last. With `shipping_once`, the shipping
 // then moves to the first.
 pub fn Shipment.pack(
-  take order: Order,
+  items: [Item],
+  held_back: [Item],
+  order_charges: Charges,
+  shipping_once: Bool,
   route: [Size],
   edit warehouses: [Warehouse],
-  shipping_once: Bool = false,
-  held_back: [Item] = [],
 ) -> Shipment {
-  proved require cents_in(order.items) + cents_in(held_back) == order.charges.subtotal.units
-  proved require is_just_enough(route, warehouses, order.items)
-  claim result.order == old order and result.shipping_once == shipping_once
+  proved require cents_in(items) + cents_in(held_back) == order_charges.subtotal.units
+  proved require is_just_enough(route, warehouses, items)
+  claim result.items_sent == items and result.order_charges == order_charges
+  claim result.shipping_once == shipping_once
   claim result.rest.subtotal.units == cents_in(held_back)
   claim if held_back.is_empty() { result.rest == no_charges }
   claim every at, warehouse in warehouses { warehouse.is_same_as((old warehouses)[at]) }
@@ -124,20 +126,27 @@ pub fn Shipment.pack(
     }
   }
 
-  picked = pick_along(route, order.items, edit warehouses)
+  picked = pick_along(route, items, edit warehouses)
   var goods = picked.map(parcel => goods_in(parcel.items))
   if not held_back.is_empty() { goods.push(goods_in(held_back)) }
-  var charges = order.charges.share_among(goods)
+  var charges = order_charges.share_among(goods)
   if held_back.is_empty() { charges.push(no_charges) }
   spec shares = charges
   if shipping_once { money.put_shipping_on_first(edit charges) }
-  prove charges.sum(part => part.shipping.units) == order.charges.shipping.units
+  prove charges.sum(part => part.shipping.units) == order_charges.shipping.units
   prove charges == charges[..picked.size] + [charges[picked.size]]
   parcels = List.filled_by(picked.size, at => Parcel { ..picked[at], charges: charges[at] })
   prove parcels.sum(parcel => parcel.charges.shipping.units)
     == charges[..picked.size].sum(part => part.shipping.units)
   prove charges_of(parcels, charges[picked.size]) == charges
-  Shipment { order, parcels, rest: charges[picked.size], shipping_once, shares: proof_only(shares) }
+  Shipment {
+    parcels,
+    rest: charges[picked.size],
+    shipping_once,
+    items_sent: proof_only(items),
+    order_charges: proof_only(order_charges),
+    shares: proof_only(shares),
+  }
 }
 
 // Returns parcels that have their items, but no charges yet.

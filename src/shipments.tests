@@ -1,6 +1,5 @@
 import ./money { Money }
 import ./orders { Quantity }
-import ./regions { Region }
 import ./sheet { Sheet }
 
 fn item(line: Int, sku: Str, quantity: Quantity, amount: Money) -> Item {
@@ -11,15 +10,10 @@ test "the first warehouse on the route sends all it can, and the next sends the 
   var warehouses = stock.read_warehouses(
     Sheet.parse("warehouse,region,sku,quantity\nA,east,MUG,9\nA,east,TEA,1\nB,west,MUG,2\n")
   )
-  order = Order {
-    id: "1",
-    address: ["Ann"],
-    region: Region.named("west"),
-    items: [item(1, "MUG", 3, 15.00), item(2, "TEA", 1, 15.00)],
-    charges: Charges { subtotal: 30.00, discount: 1.00, tax: 2.00, shipping: 0.01 },
-  }
-
-  expect Shipment.pack(order, [1, 0], edit warehouses).parcels == [
+  items = [item(1, "MUG", 3, 15.00), item(2, "TEA", 1, 15.00)]
+  charges = Charges { subtotal: 30.00, discount: 1.00, tax: 2.00, shipping: 0.01 }
+  shipment = Shipment.pack(items, [], charges, shipping_once: false, route: [1, 0], edit warehouses)
+  expect shipment.parcels == [
     Parcel {
       warehouse: 1,
       items: [item(1, "MUG", 2, 10.00)],
@@ -49,8 +43,7 @@ test "two rows of one product are picked in turn and priced apart, even if they 
 fn share_with_rest(mug: Money, tea: Item, charges: Charges) -> (Charges, Charges) {
   var warehouses = stock.read_warehouses(Sheet.parse("warehouse,region,sku,quantity\nA,east,MUG,1"))
   items: List<Item> = [item(1, "MUG", 1, mug)]
-  order = Order { id: "1", address: ["Ann"], region: Region.named("east"), items, charges }
-  shipment = Shipment.pack(order, [0], edit warehouses, held_back: [tea])
+  shipment = Shipment.pack(items, [tea], charges, shipping_once: false, route: [0], edit warehouses)
   expect shipment.parcels.map(parcel => parcel.items) == [items]
   (shipment.parcels[0].charges, shipment.rest)
 }
