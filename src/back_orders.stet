@@ -1,9 +1,9 @@
 // Divides an order that's short into the part that can ship now, and the rest.
 part back_order_proofs
 
-import ./bundles { Bundles, units_ordered }
+import ./bundles { Bundles, Contents, units_ordered }
 import ./money { Cents, Charges }
-import ./orders { Columns, Item, Quantity, are_needs_of, cents_in, needs_of, units_of }
+import ./orders { Columns, Item, Quantity, cents_in, units_of }
 import ./sheet { Row }
 import ./stock { Count, Warehouse, units_on_hand }
 
@@ -28,7 +28,7 @@ pub fn portions_of(items: [Item], bundles: Bundles, warehouses: [Warehouse]) -> 
         <= units_on_hand(warehouses, sku)
     }
 
-    (_, set) = contents_of([Item { ..item, quantity: 1 }], bundles)
+    set = contents_of_piece([Item { ..item, quantity: 1 }], bundles).needs
     prove every sku: Text { (set.get(sku) else 0) == bundles.units_in_one(item.sku, sku) }
     sent = take_sets(set, item.quantity, warehouses, edit taken)
     portions.push(Portion { item, sent })
@@ -88,17 +88,13 @@ fn take_sets(
   count
 }
 
-// Breaks up the bundles in a piece of an order, and counts each product.
-pub fn contents_of(items: [Item], bundles: Bundles) -> (List<Item>, Map<Text, Int>) {
-  claim are_needs_of(result.1, result.0) and result.0.is_empty() == items.is_empty()
-  claim cents_in(result.0) == cents_in(items)
-  claim every sku: Text { units_of(result.0, sku) == bundles.units_in(items, sku) }
+pub fn contents_of_piece(items: [Item], bundles: Bundles) -> Contents {
+  claim result.items.is_empty() == items.is_empty() and cents_in(result.items) == cents_in(items)
+  claim every sku: Text { units_of(result.items, sku) == bundles.units_in(items, sku) }
 
-  loose = bundles.break_up(items) catch _ { panic(was_counted) }
-  (loose, needs_of(loose) else panic(was_counted))
+  bundles.contents_of(items)
+    else panic("a piece of an order has no more units than the whole, which was counted")
 }
-
-const was_counted = "a piece of an order has no more units than the whole, which was counted"
 
 // Returns the items of an order for just the units that can ship.
 pub fn part_of(portions: [Portion]) -> List<Item> {

@@ -2,7 +2,7 @@
 import graph { Graph }
 import unicode
 import ./money
-import ./orders { Columns, Item, Quantity, cents_in, units_of }
+import ./orders { Columns, Item, Quantity, are_needs_of, cents_in, needs_of, units_of }
 import ./sheet { Column, Mistake, Row, Sheet, group_rows }
 
 // A part's weight sets its share of the bundle's price.
@@ -186,8 +186,26 @@ fn nesting(skus: [Text], parts: [List<Part>]) -> Graph {
 // An order for so many bundles that their parts can't be counted.
 pub data TooMany { sku: Text }
 
+// Items with their bundles broken up, and how many units of each product they come to.
+pub type Contents { pub readonly items: List<Item>, pub readonly needs: Map<Text, Int> }
+  claim are_needs_of(@needs, @items)
+
+// Returns none if the items have too many units to count.
+pub fn Bundles.contents_of(self, items: [Item]) -> Contents? {
+  claim (result is none) == (@size_of_all(items) > Int.max_value())
+  claim if result is some(contents) {
+    contents.items.is_empty() == items.is_empty()
+      and cents_in(contents.items) == cents_in(items)
+      and every sku: Text { units_of(contents.items, sku) == @units_in(items, sku) }
+  }
+
+  loose = @break_up(items) catch _ { return none }
+  needs = try needs_of(loose)
+  Contents { items: loose, needs }
+}
+
 // Replaces each bundle by its parts, and those that are bundles by theirs.
-pub fn Bundles.break_up(self, items: [Item]) -> List<Item> {
+fn Bundles.break_up(self, items: [Item]) -> List<Item> {
   claim if succeeds {
     cents_in(result) == cents_in(items) and result.size >= items.size
   }

@@ -5,8 +5,8 @@ import ./back_orders {
   BackOrder, Percent, Portion, are_portions_of, cents_sent, portions_add_back, take_all_they_can,
   units_sent,
 }
-import ./bundles { Bundles, units_ordered }
-import ./orders { Columns, Export, Item, Order, are_needs_of, cents_in, needs_of, units_of }
+import ./bundles { Bundles, Contents, units_ordered }
+import ./orders { Columns, Export, Item, Order, are_needs_of, cents_in, units_of }
 import ./regions { Distances, Region }
 import ./routing { Offer, are_offers, distance_of, fills, is_route, supply }
 import ./sheet { Row, Sheet }
@@ -93,13 +93,13 @@ spec fn follows_option(outcome: Outcome, shipping_once: Bool) -> Bool {
   if outcome is :ships(_, shipment, _) { shipment.shipping_once == shipping_once }
 }
 
-// One order's rows, and the outcomes of those that were ahead of it.
-spec data Turn {
-  rows: List<Row>,
-  columns: Columns,
-  tables: Tables,
+// One order's rows, what they're judged by, and the outcomes of the orders that were ahead of it.
+data Turn {
+  rows: [Row],
+  columns: read Columns,
+  tables: read Tables,
   policy: Policy,
-  earlier: List<Outcome>,
+  earlier: ProofOnly<[Outcome]>,
 }
 
 spec fn Turn.left(self, at: Size, sku: Text) -> Int {
@@ -162,6 +162,11 @@ spec fn Turn.may_send(self, portions: [Portion]) -> Bool {
     and 100 * cents_sent(portions) >= least * @rows.sum(row => @columns.amount_in(row))
 }
 
+spec fn Turn.may_send_no_part(self) -> Bool {
+  @policy.partial is none
+    or any portions: List<Portion> { @is_divided_into(portions) and not @may_send(portions) }
+}
+
 // The parcels hold a whole number of each row's units, at its price, so no bundle is incomplete.
 spec fn sends(shipment: Shipment, portions: [Portion], bundles: Bundles) -> Bool {
   shipment.parcels.sum(parcel => parcel.charges.subtotal.units) == cents_sent(portions)
@@ -185,10 +190,7 @@ spec fn Turn.has_best_outcome(self, outcome: Outcome) -> Bool {
       }
     :waits(_, _) => not @columns.are_sound(@rows)
       or size_ordered(@rows, @columns, @tables.bundles) > Int.max_value()
-      or (@is_short()
-        and (@policy.partial is none or any portions: List<Portion> {
-          @is_divided_into(portions) and not @may_send(portions)
-        }))
+      or (@is_short() and @may_send_no_part())
   }
 }
 
@@ -226,7 +228,7 @@ pub fn split(export: Export, tables: Tables, policy: Policy) -> Plan {
       columns: export.columns,
       tables,
       policy,
-      earlier: result.outcomes[..i],
+      earlier: proof_only(result.outcomes[..i]),
     }.has_best_outcome(result.outcomes[i])
   }
 
@@ -247,31 +249,22 @@ pub fn split(export: Export, tables: Tables, policy: Policy) -> Plan {
         columns: export.columns,
         tables,
         policy,
-        earlier: outcomes[..i],
+        earlier: proof_only(outcomes[..i]),
       }.has_best_outcome(outcome)
     }
 
-    outcomes.push(
-      decide(rows, export.columns, tables, policy, proof_only(outcomes), edit warehouses)
-    )
+    turn = Turn { rows, columns: export.columns, tables, policy, earlier: proof_only(outcomes) }
+    outcomes.push(turn.decide(edit warehouses))
   }
 
   Plan { outcomes, left: warehouses }
 }
 
-fn decide(
-  rows: [Row],
-  columns: Columns,
-  tables: Tables,
-  policy: Policy,
-  earlier: ProofOnly<[Outcome]>,
-  edit warehouses: [Warehouse],
-) -> Outcome {
-  spec turn = Turn { rows, columns, tables, policy, earlier }
-  proved require turn.has_left(warehouses)
-  claim is_outcome_of(result, rows, columns, tables.bundles)
-  claim follows_option(result, policy.shipping_once)
-  claim turn.has_best_outcome(result)
+fn Turn.decide(self, edit warehouses: [Warehouse]) -> Outcome {
+  proved require @has_left(warehouses)
+  claim is_outcome_of(result, @rows, @columns, @tables.bundles)
+  claim follows_option(result, @policy.shipping_once)
+  claim @has_best_outcome(result)
   claim every at, warehouse in warehouses { warehouse.is_same_as((old warehouses)[at]) }
   claim every at in 0..warehouses.size {
     every sku: Text {
@@ -279,71 +272,68 @@ fn decide(
     }
   }
 
-  order = columns.read_order(rows) catch mistake { return :waits(rows, "{mistake}") }
-  proof items_count_as_rows(order.items, rows, columns, tables.bundles)
-  items = tables.bundles.break_up(order.items) catch _ { return :waits(rows, too_many) }
-  needs = needs_of(items) else return :waits(rows, too_many)
-  offers = offers_for(needs, order.region, tables.distances, warehouses)
-  proof offers_stand_for_turn(turn, order.region, offers, needs, items, warehouses)
-  if routing.choose(offers, needs.values()) is some(route) {
-    proof fewest_are_just_enough(route, offers, needs, items, warehouses)
-    shipment = Shipment.pack(items, [], order.charges, policy.shipping_once, route, edit warehouses)
+  order = @columns.read_order(@rows) catch mistake { return :waits(@rows, "{mistake}") }
+  proof items_count_as_rows(order.items, @rows, @columns, @tables.bundles)
+  whole = @tables.bundles.contents_of(order.items) else return :waits(@rows, too_many)
+  if @ship(order, whole, held_back: [], edit warehouses) is some(shipment) {
     return :ships(order, shipment, none)
   }
 
-  prove turn.is_short()
+  prove @is_short()
+  portions = @portions_to_send(order, warehouses)
+    else return :waits(@rows, shortage(whole.needs, warehouses))
 
-  if policy.partial is some(least) {
-    portions = back_orders.portions_of(order.items, tables.bundles, warehouses)
-    part = back_orders.part_of(portions)
-    prove turn.is_divided_into(portions)
-    if back_orders.is_worth_sending(part, order.charges.subtotal, least) {
-      return ship_part(order, portions, rows, columns, tables, policy, earlier, edit warehouses)
-    }
-  }
-
-  :waits(rows, shortage(needs, warehouses))
+  proof portions_add_back(portions, @rows, @columns, @tables.bundles)
+  part = back_orders.contents_of_piece(back_orders.part_of(portions), @tables.bundles)
+  rest = back_orders.contents_of_piece(back_orders.rest_of(portions), @tables.bundles)
+  shipment = @ship(order, part, held_back: rest.items, edit warehouses)
+    else panic("the part is all in stock")
+  reason = "back order, {shortage(rest.needs, warehouses)}"
+  back_order = BackOrder.of(@rows, portions, shipment.rest, reason, @columns)
+  :ships(order, shipment, back_order)
 }
 
-fn ship_part(
-  order: Order,
-  portions: [Portion],
-  rows: [Row],
-  columns: Columns,
-  tables: Tables,
-  policy: Policy,
-  earlier: ProofOnly<[Outcome]>,
-  edit warehouses: [Warehouse],
-) -> Outcome {
-  spec turn = Turn { rows, columns, tables, policy, earlier }
-  proved require turn.has_left(warehouses) and columns.are_sound(rows)
-  proved require columns.is_heading_of(rows[0], order)
-    and columns.are_charges_of(rows, order.charges)
-  proved require are_portions_of(portions, rows, columns)
-    and any portion in portions { portion.sent > 0 }
-  claim is_outcome_of(result, rows, columns, tables.bundles)
-  claim follows_option(result, policy.shipping_once)
-  claim result is :ships(sent_for, shipment, some(_))
-    and turn.has_best_route(sent_for.region, shipment)
-    and sends(shipment, portions, tables.bundles)
-  claim every at, warehouse in warehouses { warehouse.is_same_as((old warehouses)[at]) }
-  claim every at in 0..warehouses.size {
-    every sku: Text {
-      assigned(result, at, sku) + warehouses[at].on_hand(sku) == (old warehouses)[at].on_hand(sku)
-    }
+// Returns how much of each row can ship, or none if the policy doesn't let that part go.
+fn Turn.portions_to_send(self, order: Order, warehouses: [Warehouse]) -> List<Portion>? {
+  proved require @has_left(warehouses) and @columns.are_charges_of(@rows, order.charges)
+  proved require order.items.size == @rows.size
+    and every i, row in @rows { @columns.is_item_of(row, order.items[i]) }
+  claim match result {
+    some(portions) => @is_divided_into(portions) and @may_send(portions)
+    none => @may_send_no_part()
   }
 
-  proof portions_add_back(portions, rows, columns, tables.bundles)
-  (items, needs) = back_orders.contents_of(back_orders.part_of(portions), tables.bundles)
-  (held_back, still_needed) = back_orders.contents_of(back_orders.rest_of(portions), tables.bundles)
-  offers = offers_for(needs, order.region, tables.distances, warehouses)
-  proof offers_stand_for_turn(turn, order.region, offers, needs, items, warehouses)
-  route = routing.choose(offers, needs.values()) else panic("the part is all in stock")
-  proof fewest_are_just_enough(route, offers, needs, items, warehouses)
-  shipment =
-    Shipment.pack(items, held_back, order.charges, policy.shipping_once, route, edit warehouses)
-  reason = "back order, {shortage(still_needed, warehouses)}"
-  :ships(order, shipment, BackOrder.of(rows, portions, shipment.rest, reason, columns))
+  least = try @policy.partial
+  portions = back_orders.portions_of(order.items, @tables.bundles, warehouses)
+  prove @is_divided_into(portions)
+  part = back_orders.part_of(portions)
+  if back_orders.is_worth_sending(part, order.charges.subtotal, least) { portions } else { none }
+}
+
+// Sends all of an order or a part of it by the best route, or returns none if no route has enough.
+fn Turn.ship(
+  self,
+  order: Order,
+  sent: Contents,
+  held_back: [Item],
+  edit warehouses: [Warehouse],
+) -> Shipment? {
+  proved require @has_left(warehouses) and not sent.items.is_empty()
+  proved require cents_in(sent.items) + cents_in(held_back) == order.charges.subtotal.units
+  claim if result is some(shipment) {
+    shipment.is_packed_from(sent.items, held_back, order.charges, @policy.shipping_once)
+      and shipment.is_taken_from(old warehouses, warehouses)
+      and @has_best_route(order.region, shipment)
+  } else {
+    identical(warehouses, old warehouses)
+      and every route: List<Size> { not @can_supply(route, sent.items) }
+  }
+
+  offers = offers_for(sent.needs, order.region, @tables.distances, warehouses)
+  proof offers_stand_for_turn(self, order.region, offers, sent.needs, sent.items, warehouses)
+  route = try routing.choose(offers, sent.needs.values())
+  proof fewest_are_just_enough(route, offers, sent.needs, sent.items, warehouses)
+  Shipment.pack(sent.items, held_back, order.charges, @policy.shipping_once, route, edit warehouses)
 }
 
 const too_many = "the order has too many units to count"

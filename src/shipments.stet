@@ -98,6 +98,29 @@ pub spec fn is_just_enough(route: [Size], warehouses: [Warehouse], items: [Item]
     and every i in 0..route.size { not can_send(route.without(i), warehouses, items) }
 }
 
+pub spec fn Shipment.is_packed_from(
+  self,
+  items: [Item],
+  held_back: [Item],
+  order_charges: Charges,
+  shipping_once: Bool,
+) -> Bool {
+  @items_sent == items
+    and @order_charges == order_charges
+    and @shipping_once == shipping_once
+    and @rest.subtotal.units == cents_in(held_back)
+    and if held_back.is_empty() { @rest == no_charges }
+}
+
+// Whatever goes into a parcel comes out of its warehouse's stock, and nothing else does.
+pub spec fn Shipment.is_taken_from(self, earlier: [Warehouse], now: [Warehouse]) -> Bool {
+  now.size == earlier.size and every at, warehouse in now {
+    warehouse.is_same_as(earlier[at]) and every sku: Text {
+      units_from(@parcels, at, sku) + warehouse.on_hand(sku) == earlier[at].on_hand(sku)
+    }
+  }
+}
+
 // Takes all that it can from each warehouse on the route in turn. The items that are `held_back`
 // share the charges as if they were one more parcel, the last. With `shipping_once`, the shipping
 // then moves to the first.
@@ -109,22 +132,12 @@ pub fn Shipment.pack(
   route: [Size],
   edit warehouses: [Warehouse],
 ) -> Shipment {
+  proved require not items.is_empty() and order_charges.is_payable()
   proved require cents_in(items) + cents_in(held_back) == order_charges.subtotal.units
   proved require is_just_enough(route, warehouses, items)
-  claim result.items_sent == items and result.order_charges == order_charges
-  claim result.shipping_once == shipping_once
-  claim result.rest.subtotal.units == cents_in(held_back)
-  claim if held_back.is_empty() { result.rest == no_charges }
-  claim every at, warehouse in warehouses { warehouse.is_same_as((old warehouses)[at]) }
+  claim result.is_packed_from(items, held_back, order_charges, shipping_once)
+  claim result.is_taken_from(old warehouses, warehouses)
   claim result.parcels.map(parcel => parcel.warehouse) == route
-
-  // Whatever goes into a parcel comes out of its warehouse's stock.
-  claim every at in 0..warehouses.size {
-    every sku: Text {
-      units_from(result.parcels, at, sku) + warehouses[at].on_hand(sku)
-        == (old warehouses)[at].on_hand(sku)
-    }
-  }
 
   picked = pick_along(route, items, edit warehouses)
   var goods = picked.map(parcel => goods_in(parcel.items))
