@@ -10,7 +10,7 @@ import ./orders { Columns, Export, Item, Order, are_needs_of, cents_in, units_of
 import ./regions { Distances, Region }
 import ./routing { Offer, are_offers, distance_of, fills, is_route, supply }
 import ./sheet { Row, Sheet }
-import ./shipments { Shipment, can_send, is_just_enough, no_charges, on_hand_along, units_from }
+import ./shipments { Shipment, can_send, is_just_enough, on_hand_along, units_from }
 import ./stock { Warehouse }
 
 pub data Tables {
@@ -57,10 +57,10 @@ spec fn is_shipment_of(
   columns.are_sound(rows)
     and columns.is_heading_of(rows[0], order)
     and columns.are_charges_of(rows, shipment.order_charges)
-    and (if left.is_empty() {
-      shipment.rest == no_charges
+    and (if shipment.rest is some(rest) {
+      columns.are_charges_of(left, rest)
     } else {
-      columns.are_charges_of(left, shipment.rest)
+      left.is_empty()
     })
     and every sku: Text {
       shipment.parcels.sum(parcel => units_of(parcel.items, sku))
@@ -289,7 +289,8 @@ fn Turn.decide(self, edit warehouses: [Warehouse]) -> Outcome {
   shipment = @ship(order, part, held_back: rest.items, edit warehouses)
     else panic("the part is all in stock")
   reason = "back order, {shortage(rest.needs, warehouses)}"
-  back_order = BackOrder.of(@rows, portions, shipment.rest, reason, @columns)
+  charges = shipment.rest else panic("an order that's short holds something back")
+  back_order = BackOrder.of(@rows, portions, charges, reason, @columns)
   :ships(order, shipment, back_order)
 }
 

@@ -9,10 +9,13 @@ import ./stock { Count, Warehouse }
 // `warehouse` is a position in the list of warehouses.
 pub data Parcel { warehouse: Size, items: List<Item>, charges: Charges }
 
+// The items that one warehouse sends. It becomes a parcel once it has its share of the charges.
+type Carton = List<Item>
+
 // The parcels that an order ships in now, and the charges of any goods that are held back.
 pub type Shipment {
   pub readonly parcels: List<Parcel>,
-  pub readonly rest: Charges,
+  pub readonly rest: Charges?,  // This is none if nothing is held back.
   pub readonly shipping_once: Bool,
   pub readonly items_sent: ProofOnly<List<Item>>,  // What the parcels were packed from.
   pub readonly order_charges: ProofOnly<Charges>,  // What the parcels and the rest share.
@@ -21,18 +24,18 @@ pub type Shipment {
   claim every sku: Text {
     @parcels.sum(parcel => units_of(parcel.items, sku)) == units_of(@items_sent, sku)
   }
-  claim @parcels.sum(parcel => parcel.charges.subtotal.units) + @rest.subtotal.units
+  claim @parcels.sum(parcel => parcel.charges.subtotal.units) + (@rest?.subtotal.units else 0)
     == @order_charges.subtotal.units
-  claim @parcels.sum(parcel => parcel.charges.discount.units) + @rest.discount.units
+  claim @parcels.sum(parcel => parcel.charges.discount.units) + (@rest?.discount.units else 0)
     == @order_charges.discount.units
-  claim @parcels.sum(parcel => parcel.charges.tax.units) + @rest.tax.units
+  claim @parcels.sum(parcel => parcel.charges.tax.units) + (@rest?.tax.units else 0)
     == @order_charges.tax.units
-  claim @parcels.sum(parcel => parcel.charges.shipping.units) + @rest.shipping.units
+  claim @parcels.sum(parcel => parcel.charges.shipping.units) + (@rest?.shipping.units else 0)
     == @order_charges.shipping.units
   claim every parcel in @parcels { not parcel.items.is_empty() }
   claim every parcel in @parcels { cents_in(parcel.items) == parcel.charges.subtotal.units }
   claim every parcel in @parcels { costs_zero_or_more(parcel.charges) }
-  claim costs_zero_or_more(@rest)
+  claim if @rest is some(charges) { costs_zero_or_more(charges) }
   claim every share in @shares { share.is_fair_part_of(@order_charges) }
   claim if @shipping_once {
     has_shipping_on_first(charges_of(@parcels, @rest), @shares)
@@ -42,23 +45,23 @@ pub type Shipment {
 
   // The customer sees one shipping charge, and there's none to refund on what stays behind.
   claim if @shipping_once {
-    @rest.shipping == 0 and every at, parcel in @parcels {
+    (@rest?.shipping.units else 0) == 0 and every at, parcel in @parcels {
       parcel.charges.shipping == if at == 0 { @order_charges.shipping } else { 0 }
     }
   }
 
   // However many parcels a row's product is in, each pays for its own units, and they add back.
-  claim are_priced_from(@parcels, @items_sent)
+  claim are_priced_from(@parcels.map(parcel => parcel.items), @items_sent)
 
-spec fn are_priced_from(parcels: [Parcel], items: [Item]) -> Bool {
-  (every parcel in parcels {
-    every piece in parcel.items {
+spec fn are_priced_from(cartons: [Carton], items: [Item]) -> Bool {
+  (every carton in cartons {
+    every piece in carton {
       any item in items { is_piece_of(piece, item) }
     }
   })
     and every line: Int {
       every sku: Text {
-        parcels.sum(parcel => cents_for(parcel.items, line, sku)) == cents_for(items, line, sku)
+        cartons.sum(carton => cents_for(carton, line, sku)) == cents_for(items, line, sku)
       }
     }
 }
@@ -73,8 +76,9 @@ spec fn cents_for(items: [Item], line: Int, sku: Text) -> Int {
   items.sum(item => if item.line == line and item.sku == sku { item.amount.units } else { 0 })
 }
 
-spec fn charges_of(parcels: [Parcel], rest: Charges) -> [Charges] {
-  parcels.map(parcel => parcel.charges) + [rest]
+spec fn charges_of(parcels: [Parcel], rest: Charges?) -> [Charges] {
+  own = parcels.map(parcel => parcel.charges)
+  if rest is some(charges) { own + [charges] } else { own }
 }
 
 pub spec fn units_from(parcels: [Parcel], warehouse: Int, sku: Text) -> Int {
@@ -108,8 +112,8 @@ pub spec fn Shipment.is_packed_from(
   @items_sent == items
     and @order_charges == order_charges
     and @shipping_once == shipping_once
-    and @rest.subtotal.units == cents_in(held_back)
-    and if held_back.is_empty() { @rest == no_charges }
+    and (@rest is none) == held_back.is_empty()
+    and (@rest?.subtotal.units else 0) == cents_in(held_back)
 }
 
 // Whatever goes into a parcel comes out of its warehouse's stock, and nothing else does.
@@ -139,22 +143,22 @@ pub fn Shipment.pack(
   claim result.is_taken_from(old warehouses, warehouses)
   claim result.parcels.map(parcel => parcel.warehouse) == route
 
-  picked = pick_along(route, items, edit warehouses)
-  var goods = picked.map(parcel => goods_in(parcel.items))
+  cartons = fill_cartons(items, route, edit warehouses)
+  var goods = cartons.map(carton => goods_in(carton))
   if not held_back.is_empty() { goods.push(goods_in(held_back)) }
   var charges = order_charges.share_among(goods)
-  if held_back.is_empty() { charges.push(no_charges) }
   spec shares = charges
   if shipping_once { money.put_shipping_on_first(edit charges) }
-  prove charges.sum(part => part.shipping.units) == order_charges.shipping.units
-  prove charges == charges[..picked.size] + [charges[picked.size]]
-  parcels = List.filled_by(picked.size, at => Parcel { ..picked[at], charges: charges[at] })
-  prove parcels.sum(parcel => parcel.charges.shipping.units)
-    == charges[..picked.size].sum(part => part.shipping.units)
-  prove charges_of(parcels, charges[picked.size]) == charges
+  parcels = List.filled_by(route.size, at => {
+    Parcel { warehouse: route[at], items: cartons[at], charges: charges[at] }
+  })
+
+  rest = charges.get(route.size)
+  proof parcels_hold_cartons(parcels, route, cartons)
+  proof parcels_have_charges(parcels, rest, charges)
   Shipment {
     parcels,
-    rest: charges[picked.size],
+    rest,
     shipping_once,
     items_sent: proof_only(items),
     order_charges: proof_only(order_charges),
@@ -162,77 +166,96 @@ pub fn Shipment.pack(
   }
 }
 
-// Returns parcels that have their items, but no charges yet.
-fn pick_along(route: [Size], items: [Item], edit warehouses: [Warehouse]) -> List<Parcel> {
+proof fn parcels_hold_cartons(parcels: [Parcel], route: [Size], cartons: [Carton]) {
+  require parcels.size == route.size == cartons.size, every at: Size { route.count_of(at) <= 1 }
+  require every i, parcel in parcels { parcel.warehouse == route[i] and parcel.items == cartons[i] }
+  claim parcels.map(parcel => parcel.items) == cartons
+  claim every sku: Text {
+    parcels.sum(parcel => units_of(parcel.items, sku)) == units_in(cartons, sku)
+  }
+
+  claim every at: Size {
+    every sku: Text {
+      units_from(parcels, at, sku)
+        == if route.find(at) is some(i) { units_of(cartons[i], sku) } else { 0 }
+    }
+  } by {
+    one_parcel_from_each(route, parcels, at)
+  }
+}
+
+proof fn parcels_have_charges(parcels: [Parcel], rest: Charges?, charges: [Charges]) {
+  require parcels.size <= charges.size <= parcels.size + 1, rest == charges.get(parcels.size)
+  require every i, parcel in parcels { parcel.charges == charges[i] }
+  claim charges_of(parcels, rest) == charges
+  claim parcels.sum(parcel => parcel.charges.subtotal.units) + (rest?.subtotal.units else 0)
+    == charges.sum(part => part.subtotal.units)
+  claim parcels.sum(parcel => parcel.charges.discount.units) + (rest?.discount.units else 0)
+    == charges.sum(part => part.discount.units)
+  claim parcels.sum(parcel => parcel.charges.tax.units) + (rest?.tax.units else 0)
+    == charges.sum(part => part.tax.units)
+  claim parcels.sum(parcel => parcel.charges.shipping.units) + (rest?.shipping.units else 0)
+    == charges.sum(part => part.shipping.units)
+}
+
+spec fn units_in(cartons: [Carton], sku: Text) -> Int {
+  cartons.sum(carton => units_of(carton, sku))
+}
+
+// Returns a carton for each warehouse on the route.
+fn fill_cartons(items: [Item], route: [Size], edit warehouses: [Warehouse]) -> List<Carton> {
   proved require is_just_enough(route, warehouses, items)
   claim items.is_empty() or not result.is_empty()
-  claim every parcel in result { not parcel.items.is_empty() }
-  claim result.map(parcel => parcel.warehouse) == route
-  claim every at, warehouse in warehouses { warehouse.is_same_as((old warehouses)[at]) }
-  claim result.sum(parcel => cents_in(parcel.items)) == cents_in(items)
-  claim are_priced_from(result, items)
-  claim every sku: Text {
-    result.sum(parcel => units_of(parcel.items, sku)) == units_of(items, sku)
-  }
+  claim every carton in result { not carton.is_empty() }
+  claim result.sum(carton => cents_in(carton)) == cents_in(items) and are_priced_from(result, items)
+  claim every sku: Text { units_in(result, sku) == units_of(items, sku) }
+  claim are_filled_from(result, route, old warehouses, warehouses)
 
-  claim every at in 0..warehouses.size {
-    every sku: Text {
-      units_from(result, at, sku) + warehouses[at].on_hand(sku) == (old warehouses)[at].on_hand(sku)
-    }
-  }
-
-  var parcels = route.map(warehouse => Parcel { warehouse, items: [], charges: no_charges })
+  var cartons = route.map(_ => List<Item>())
   for done, item in items {
-    invariant parcels.size == route.size
-      and every i, parcel in parcels { parcel.warehouse == route[i] }
-    invariant differ_only_along(route, warehouses, old warehouses)
-    invariant parcels.sum(parcel => cents_in(parcel.items)) == cents_in(items[..done])
-    invariant are_priced_from(parcels, items[..done])
-    invariant every sku: Text {
-      parcels.sum(parcel => units_of(parcel.items, sku)) == units_of(items[..done], sku)
-    }
-
-    invariant every i, at in route {
-      every sku: Text {
-        units_of(parcels[i].items, sku) + warehouses[at].on_hand(sku)
-          == (old warehouses)[at].on_hand(sku)
-      }
-    }
+    invariant are_filled_from(cartons, route, old warehouses, warehouses)
+    invariant cartons.sum(carton => cents_in(carton)) == cents_in(items[..done])
+    invariant are_priced_from(cartons, items[..done])
+    invariant every sku: Text { units_in(cartons, sku) == units_of(items[..done], sku) }
 
     // The earlier items have left enough for this one.
     prove item.quantity <= on_hand_along(route, warehouses, item.sku) by {
       prove units_of(items[..done + 1], item.sku) <= units_of(items, item.sku)
-      prove parcels.sum(parcel => units_of(parcel.items, item.sku))
-          + on_hand_along(route, warehouses, item.sku)
+      prove units_in(cartons, item.sku) + on_hand_along(route, warehouses, item.sku)
         == on_hand_along(route, old warehouses, item.sku)
     }
 
-    units = take_along(route, item, edit warehouses)
-    divide(item, units, edit parcels)
+    units = take_off_shelves(item, route, edit warehouses)
+    put_in_cartons(item, units, edit cartons)
   }
 
   // A warehouse that had nothing to send could have been left off the route.
-  prove every i in 0..route.size { not parcels[i].items.is_empty() } by {
-    prove if parcels[i].items.is_empty() { can_send(route.without(i), old warehouses, items) } by {
+  prove every i in 0..route.size { not cartons[i].is_empty() } by {
+    prove if cartons[i].is_empty() { can_send(route.without(i), old warehouses, items) } by {
       prove every sku: Text {
         units_of(items, sku) <= on_hand_along(route.without(i), old warehouses, sku)
       } by {
-        prove parcels.without(i).sum(parcel => units_of(parcel.items, sku))
+        prove units_in(cartons.without(i), sku)
           <= on_hand_along(route.without(i), old warehouses, sku)
       }
     }
   }
 
-  prove every at in 0..warehouses.size {
-    every sku: Text {
-      units_from(parcels, at, sku) + warehouses[at].on_hand(sku)
-        == (old warehouses)[at].on_hand(sku)
-    }
-  } by {
-    one_parcel_from_each(route, parcels, at)
-  }
+  cartons
+}
 
-  parcels
+// Each warehouse on the route has lost just what's in its carton, and the others have lost nothing.
+spec fn are_filled_from(
+  cartons: [Carton],
+  route: [Size],
+  earlier: [Warehouse],
+  now: [Warehouse],
+) -> Bool {
+  cartons.size == route.size and differ_only_along(route, now, earlier) and every i, at in route {
+    at < now.size and every sku: Text {
+      units_of(cartons[i], sku) + now[at].on_hand(sku) == earlier[at].on_hand(sku)
+    }
+  }
 }
 
 proof fn one_parcel_from_each(route: [Size], parcels: [Parcel], warehouse: Size) {
@@ -256,7 +279,7 @@ spec fn differ_only_along(route: [Size], now: [Warehouse], earlier: [Warehouse])
 }
 
 // Takes all that it can of an item from each warehouse in turn, and returns how many each gave.
-fn take_along(route: [Size], item: Item, edit warehouses: [Warehouse]) -> List<Int> {
+fn take_off_shelves(item: Item, route: [Size], edit warehouses: [Warehouse]) -> List<Int> {
   proved require is_route(route, warehouses.size)
   proved require item.quantity <= on_hand_along(route, warehouses, item.sku)
   claim result.size == route.size and result.sum() == item.quantity
@@ -291,32 +314,29 @@ fn take_along(route: [Size], item: Item, edit warehouses: [Warehouse]) -> List<I
   units
 }
 
-// Puts so many units of an item in each parcel. Its amount is shared among all of them at once, so
+// Puts so many units of an item in each carton. Its amount is shared among all of them at once, so
 // that each is rounded only once.
-fn divide(item: Item, units: [Int], edit parcels: [Parcel]) {
-  proved require units.size == parcels.size and units.sum() == item.quantity
+fn put_in_cartons(item: Item, units: [Int], edit cartons: [Carton]) {
+  proved require units.size == cartons.size and units.sum() == item.quantity
   proved require every count in units { count >= 0 }
-  claim every i, parcel in parcels { parcel.warehouse == (old parcels)[i].warehouse }
-  claim every i, parcel in parcels {
+  claim every i, carton in cartons {
     every sku: Text {
-      units_of(parcel.items, sku)
-        == units_of((old parcels)[i].items, sku) + if sku == item.sku { units[i] } else { 0 }
+      units_of(carton, sku)
+        == units_of((old cartons)[i], sku) + if sku == item.sku { units[i] } else { 0 }
     }
   }
 
-  claim every i, parcel in parcels {
-    every piece in parcel.items {
-      (old parcels)[i].items.has(piece) or is_piece_of(piece, item)
-    }
+  claim every i, carton in cartons {
+    every piece in carton { (old cartons)[i].has(piece) or is_piece_of(piece, item) }
   }
 
-  claim gains(parcels, old parcels, item, item.quantity, item.amount.units)
+  claim gains(cartons, old cartons, item, item.quantity, item.amount.units)
 
   amounts = money.share(item.amount, units)
   for at, quantity in units {
     invariant gains(
-      parcels,
-      old parcels,
+      cartons,
+      old cartons,
       item,
       units[..at].sum(),
       amounts[..at].sum(part => part.units),
@@ -324,29 +344,26 @@ fn divide(item: Item, units: [Int], edit parcels: [Parcel]) {
 
     prove quantity > 0 or amounts[at].units == 0
     if quantity > 0 {
-      parcels[at].items.push(Item { ..item, quantity, amount: amounts[at] })
+      cartons[at].push(Item { ..item, quantity, amount: amounts[at] })
     }
   }
 }
 
-// Between them, the parcels have this many more units and cents of an item than they had.
-spec fn gains(now: [Parcel], earlier: [Parcel], item: Item, units: Int, cents: Int) -> Bool {
-  now.sum(parcel => cents_in(parcel.items)) == earlier.sum(parcel => cents_in(parcel.items)) + cents
+// Between them, the cartons have this many more units and cents of an item than they had.
+spec fn gains(now: [Carton], earlier: [Carton], item: Item, units: Int, cents: Int) -> Bool {
+  now.sum(carton => cents_in(carton)) == earlier.sum(carton => cents_in(carton)) + cents
     and (every sku: Text {
-      now.sum(parcel => units_of(parcel.items, sku))
-        == earlier.sum(parcel => units_of(parcel.items, sku))
-          + if sku == item.sku { units } else { 0 }
+      now.sum(carton => units_of(carton, sku))
+        == earlier.sum(carton => units_of(carton, sku)) + if sku == item.sku { units } else { 0 }
     })
     and every line: Int {
       every sku: Text {
-        now.sum(parcel => cents_for(parcel.items, line, sku))
-          == earlier.sum(parcel => cents_for(parcel.items, line, sku))
+        now.sum(carton => cents_for(carton, line, sku))
+          == earlier.sum(carton => cents_for(carton, line, sku))
             + if line == item.line and sku == item.sku { cents } else { 0 }
       }
     }
 }
-
-pub const no_charges = Charges { subtotal: 0, discount: 0, tax: 0, shipping: 0 }
 
 fn goods_in(items: [Item]) -> Goods {
   proved require not items.is_empty()

@@ -25,6 +25,7 @@ test "the first warehouse on the route sends all it can, and the next sends the 
       charges: Charges { subtotal: 20.00, discount: 0.67, tax: 1.33, shipping: 0.01 },
     },
   ]
+  expect shipment.rest is none
   expect warehouses.map(warehouse => warehouse.on_hand("MUG")) == [8, 0]
 }
 
@@ -33,14 +34,14 @@ test "two rows of one product are picked in turn and priced apart, even if they 
     Sheet.parse("warehouse,region,sku,quantity\nA,west,MUG,3\nB,east,MUG,2\nB,east,TEA,1\n")
   )
   items = [item(1, "MUG", 2, 8.00), item(1, "TEA", 1, 6.00), item(1, "MUG", 3, 10.00)]
-  expect pick_along([0, 1], items, edit warehouses).map(parcel => parcel.items) == [
+  expect fill_cartons(items, [0, 1], edit warehouses) == [
     [item(1, "MUG", 2, 8.00), item(1, "MUG", 1, 3.33)],
     [item(1, "TEA", 1, 6.00), item(1, "MUG", 2, 6.67)],
   ]
 }
 
 // Ships one mug, and returns the charges of its parcel and of the tea that's held back.
-fn share_with_rest(mug: Money, tea: Item, charges: Charges) -> (Charges, Charges) {
+fn share_with_rest(mug: Money, tea: Item, charges: Charges) -> (Charges, Charges?) {
   var warehouses = stock.read_warehouses(Sheet.parse("warehouse,region,sku,quantity\nA,east,MUG,1"))
   items: List<Item> = [item(1, "MUG", 1, mug)]
   shipment = Shipment.pack(items, [tea], charges, shipping_once: false, route: [0], edit warehouses)
