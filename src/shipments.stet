@@ -1,4 +1,6 @@
 // Packs one order into parcels.
+part shipment_proofs
+
 import ./money {
   Cents, Charges, Goods, costs_zero_or_more, has_shipping_on_first, is_in_proportion,
 }
@@ -53,78 +55,6 @@ pub type Shipment {
   // However many parcels a row's product is in, each pays for its own units, and they add back.
   claim are_priced_from(@parcels.map(parcel => parcel.items), @items_sent)
 
-spec fn are_priced_from(cartons: [Carton], items: [Item]) -> Bool {
-  (every carton in cartons {
-    every piece in carton {
-      any item in items { is_piece_of(piece, item) }
-    }
-  })
-    and every line: Int {
-      every sku: Text {
-        cartons.sum(carton => cents_for(carton, line, sku)) == cents_for(items, line, sku)
-      }
-    }
-}
-
-spec fn is_piece_of(piece: Item, item: Item) -> Bool {
-  piece.line == item.line
-    and piece.sku == item.sku
-    and is_in_proportion(piece.amount.units, item.amount.units, piece.quantity, item.quantity)
-}
-
-spec fn cents_for(items: [Item], line: Int, sku: Text) -> Int {
-  items.sum(item => if item.line == line and item.sku == sku { item.amount.units } else { 0 })
-}
-
-spec fn charges_of(parcels: [Parcel], rest: Charges?) -> [Charges] {
-  own = parcels.map(parcel => parcel.charges)
-  if rest is some(charges) { own + [charges] } else { own }
-}
-
-pub spec fn units_from(parcels: [Parcel], warehouse: Int, sku: Text) -> Int {
-  parcels.sum(parcel => if parcel.warehouse == warehouse { units_of(parcel.items, sku) } else { 0 })
-}
-
-pub spec fn on_hand_along(route: [Size], warehouses: [Warehouse], sku: Text) -> Int {
-  route.sum(at => if at < warehouses.size { warehouses[at].on_hand(sku) } else { 0 })
-}
-
-pub spec fn can_send(route: [Size], warehouses: [Warehouse], items: [Item]) -> Bool {
-  every sku: Text {
-    units_of(items, sku) <= on_hand_along(route, warehouses, sku)
-  }
-}
-
-// The route can send the items, but couldn't without any one of its warehouses.
-pub spec fn is_just_enough(route: [Size], warehouses: [Warehouse], items: [Item]) -> Bool {
-  is_route(route, warehouses.size)
-    and can_send(route, warehouses, items)
-    and every i in 0..route.size { not can_send(route.without(i), warehouses, items) }
-}
-
-pub spec fn Shipment.is_packed_from(
-  self,
-  items: [Item],
-  held_back: [Item],
-  order_charges: Charges,
-  shipping_once: Bool,
-) -> Bool {
-  @items_sent == items
-    and @order_charges == order_charges
-    and @shipping_once == shipping_once
-    and (@rest is none) == held_back.is_empty()
-    and (@rest?.subtotal.units else 0) == cents_in(held_back)
-}
-
-// Whatever goes into a parcel comes out of its warehouse's stock, and nothing else does.
-pub spec fn Shipment.is_taken_from(self, earlier: [Warehouse], now: [Warehouse]) -> Bool {
-  now.size == earlier.size and every at, warehouse in now {
-    warehouse.is_same_as(earlier[at]) and every sku: Text {
-      units_from(@parcels, at, sku) + warehouse.on_hand(sku) == earlier[at].on_hand(sku)
-    }
-  }
-}
-
 // Takes all that it can from each warehouse on the route in turn. The items that are `held_back`
 // share the charges as if they were one more parcel, the last. With `shipping_once`, the shipping
 // then moves to the first.
@@ -166,116 +96,26 @@ pub fn Shipment.pack(
   }
 }
 
-proof fn parcels_hold_cartons(parcels: [Parcel], route: [Size], cartons: [Carton]) {
-  require parcels.size == route.size == cartons.size, every at: Size { route.count_of(at) <= 1 }
-  require every i, parcel in parcels { parcel.warehouse == route[i] and parcel.items == cartons[i] }
-  claim parcels.map(parcel => parcel.items) == cartons
-  claim every sku: Text {
-    parcels.sum(parcel => units_of(parcel.items, sku)) == units_in(cartons, sku)
-  }
-
-  claim every at: Size {
-    every sku: Text {
-      units_from(parcels, at, sku)
-        == if route.find(at) is some(i) { units_of(cartons[i], sku) } else { 0 }
-    }
-  } by {
-    one_parcel_from_each(route, parcels, at)
-  }
-}
-
-proof fn parcels_have_charges(parcels: [Parcel], rest: Charges?, charges: [Charges]) {
-  require parcels.size <= charges.size <= parcels.size + 1, rest == charges.get(parcels.size)
-  require every i, parcel in parcels { parcel.charges == charges[i] }
-  claim charges_of(parcels, rest) == charges
-  claim parcels.sum(parcel => parcel.charges.subtotal.units) + (rest?.subtotal.units else 0)
-    == charges.sum(part => part.subtotal.units)
-  claim parcels.sum(parcel => parcel.charges.discount.units) + (rest?.discount.units else 0)
-    == charges.sum(part => part.discount.units)
-  claim parcels.sum(parcel => parcel.charges.tax.units) + (rest?.tax.units else 0)
-    == charges.sum(part => part.tax.units)
-  claim parcels.sum(parcel => parcel.charges.shipping.units) + (rest?.shipping.units else 0)
-    == charges.sum(part => part.shipping.units)
-}
-
-spec fn units_in(cartons: [Carton], sku: Text) -> Int {
-  cartons.sum(carton => units_of(carton, sku))
-}
-
-// Returns a carton for each warehouse on the route.
+// Moves all of the items from the shelves into cartons, one for each warehouse on the route.
 fn fill_cartons(items: [Item], route: [Size], edit warehouses: [Warehouse]) -> List<Carton> {
   proved require is_just_enough(route, warehouses, items)
   claim items.is_empty() or not result.is_empty()
   claim every carton in result { not carton.is_empty() }
-  claim result.sum(carton => cents_in(carton)) == cents_in(items) and are_priced_from(result, items)
-  claim every sku: Text { units_in(result, sku) == units_of(items, sku) }
+  claim hold_just(result, items)
   claim are_filled_from(result, route, old warehouses, warehouses)
 
   var cartons = route.map(_ => List<Item>())
   for done, item in items {
     invariant are_filled_from(cartons, route, old warehouses, warehouses)
-    invariant cartons.sum(carton => cents_in(carton)) == cents_in(items[..done])
-    invariant are_priced_from(cartons, items[..done])
-    invariant every sku: Text { units_in(cartons, sku) == units_of(items[..done], sku) }
+    invariant hold_just(cartons, items[..done])
 
-    // The earlier items have left enough for this one.
-    prove item.quantity <= on_hand_along(route, warehouses, item.sku) by {
-      prove units_of(items[..done + 1], item.sku) <= units_of(items, item.sku)
-      prove units_in(cartons, item.sku) + on_hand_along(route, warehouses, item.sku)
-        == on_hand_along(route, old warehouses, item.sku)
-    }
-
+    proof enough_is_left(items, done, cartons, route, old warehouses, warehouses)
     units = take_off_shelves(item, route, edit warehouses)
     put_in_cartons(item, units, edit cartons)
   }
 
-  // A warehouse that had nothing to send could have been left off the route.
-  prove every i in 0..route.size { not cartons[i].is_empty() } by {
-    prove if cartons[i].is_empty() { can_send(route.without(i), old warehouses, items) } by {
-      prove every sku: Text {
-        units_of(items, sku) <= on_hand_along(route.without(i), old warehouses, sku)
-      } by {
-        prove units_in(cartons.without(i), sku)
-          <= on_hand_along(route.without(i), old warehouses, sku)
-      }
-    }
-  }
-
+  proof no_carton_is_empty(items, cartons, route, old warehouses, warehouses)
   cartons
-}
-
-// Each warehouse on the route has lost just what's in its carton, and the others have lost nothing.
-spec fn are_filled_from(
-  cartons: [Carton],
-  route: [Size],
-  earlier: [Warehouse],
-  now: [Warehouse],
-) -> Bool {
-  cartons.size == route.size and differ_only_along(route, now, earlier) and every i, at in route {
-    at < now.size and every sku: Text {
-      units_of(cartons[i], sku) + now[at].on_hand(sku) == earlier[at].on_hand(sku)
-    }
-  }
-}
-
-proof fn one_parcel_from_each(route: [Size], parcels: [Parcel], warehouse: Size) {
-  require route.count_of(warehouse) <= 1
-  require parcels.size == route.size, every i, parcel in parcels { parcel.warehouse == route[i] }
-  claim every sku: Text {
-    units_from(parcels, warehouse, sku)
-      == if route.find(warehouse) is some(i) { units_of(parcels[i].items, sku) } else { 0 }
-  }
-
-  if route.size > 0 {
-    one_parcel_from_each(route[..route.size - 1], parcels[..route.size - 1], warehouse)
-  }
-}
-
-// They're the same warehouses, and those that aren't on the route have the same stock.
-spec fn differ_only_along(route: [Size], now: [Warehouse], earlier: [Warehouse]) -> Bool {
-  now.size == earlier.size and every at, warehouse in now {
-    warehouse.is_same_as(earlier[at]) and (route.has(at) or identical(warehouse, earlier[at]))
-  }
 }
 
 // Takes all that it can of an item from each warehouse in turn, and returns how many each gave.
@@ -284,26 +124,14 @@ fn take_off_shelves(item: Item, route: [Size], edit warehouses: [Warehouse]) -> 
   proved require item.quantity <= on_hand_along(route, warehouses, item.sku)
   claim result.size == route.size and result.sum() == item.quantity
   claim every count in result { count >= 0 }
-  claim differ_only_along(route, warehouses, old warehouses)
-  claim every i, at in route {
-    every sku: Text {
-      warehouses[at].on_hand(sku) + (if sku == item.sku { result[i] } else { 0 })
-        == (old warehouses)[at].on_hand(sku)
-    }
-  }
+  claim are_units_taken(result, item.sku, route, old warehouses, warehouses)
 
   var units = List<Int>(), wanted: Count = item.quantity
   for done, warehouse in route {
     invariant units.size == done and units.sum() + wanted == item.quantity
     invariant wanted
       == max(0, item.quantity - on_hand_along(route[..done], old warehouses, item.sku))
-    invariant differ_only_along(route[..done], warehouses, old warehouses)
-    invariant every i in 0..done {
-      every sku: Text {
-        warehouses[route[i]].on_hand(sku) + (if sku == item.sku { units[i] } else { 0 })
-          == (old warehouses)[route[i]].on_hand(sku)
-      }
-    }
+    invariant are_units_taken(units, item.sku, route[..done], old warehouses, warehouses)
 
     prove not route[..done].has(warehouse)
     taken = warehouses[warehouse].pick(item.sku, wanted)
@@ -319,17 +147,7 @@ fn take_off_shelves(item: Item, route: [Size], edit warehouses: [Warehouse]) -> 
 fn put_in_cartons(item: Item, units: [Int], edit cartons: [Carton]) {
   proved require units.size == cartons.size and units.sum() == item.quantity
   proved require every count in units { count >= 0 }
-  claim every i, carton in cartons {
-    every sku: Text {
-      units_of(carton, sku)
-        == units_of((old cartons)[i], sku) + if sku == item.sku { units[i] } else { 0 }
-    }
-  }
-
-  claim every i, carton in cartons {
-    every piece in carton { (old cartons)[i].has(piece) or is_piece_of(piece, item) }
-  }
-
+  claim each_gains(cartons, old cartons, item, units)
   claim gains(cartons, old cartons, item, item.quantity, item.amount.units)
 
   amounts = money.share(item.amount, units)
@@ -347,22 +165,6 @@ fn put_in_cartons(item: Item, units: [Int], edit cartons: [Carton]) {
       cartons[at].push(Item { ..item, quantity, amount: amounts[at] })
     }
   }
-}
-
-// Between them, the cartons have this many more units and cents of an item than they had.
-spec fn gains(now: [Carton], earlier: [Carton], item: Item, units: Int, cents: Int) -> Bool {
-  now.sum(carton => cents_in(carton)) == earlier.sum(carton => cents_in(carton)) + cents
-    and (every sku: Text {
-      now.sum(carton => units_of(carton, sku))
-        == earlier.sum(carton => units_of(carton, sku)) + if sku == item.sku { units } else { 0 }
-    })
-    and every line: Int {
-      every sku: Text {
-        now.sum(carton => cents_for(carton, line, sku))
-          == earlier.sum(carton => cents_for(carton, line, sku))
-            + if line == item.line and sku == item.sku { cents } else { 0 }
-      }
-    }
 }
 
 fn goods_in(items: [Item]) -> Goods {
