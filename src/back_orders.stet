@@ -2,8 +2,9 @@
 part back_order_proofs
 
 import ./bundles { Bundles, Contents, units_ordered }
+import ./items { Item, Quantity, cents_in, units_of }
 import ./money { Cents, Charges }
-import ./orders { Columns, Item, Quantity, cents_in, units_of }
+import ./orders { Columns }
 import ./sheet { Row }
 import ./stock { Count, Warehouse, units_on_hand }
 

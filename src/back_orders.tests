@@ -1,5 +1,5 @@
+import ./exports { Export }
 import ./money { Money }
-import ./orders { Export }
 import ./sheet { Sheet }
 
 fn item(sku: Str, quantity: Quantity, amount: Money = 0) -> Item {

@@ -11,7 +11,7 @@ import system
 import unix { Process }
 import ./back_orders { Percent }
 import ./bundles { Bundles }
-import ./orders { Export }
+import ./exports { Export }
 import ./plan { Policy, Tables }
 import ./regions { Distances }
 import ./reports { Report }

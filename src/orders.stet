@@ -1,46 +1,8 @@
 // Rebuilds orders from the shop's export, which has a row for each item.
-import unicode
+import ./items { Item, Quantity, cents_in }
 import ./money { Cents, Charges, Money }
 import ./regions { Region }
-import ./sheet { Column, Row, Sheet, group_rows }
-
-pub type Quantity = Int where it >= 1
-
-pub data Item {
-  line: Int,  // Its place in the shop's order, from 1. A bundle's parts all have the bundle's.
-  ordered_sku: Text,
-  sku: Text,  // This differs from ordered_sku for a part of a bundle.
-  quantity: Quantity,
-  amount: Money,  // This is for the whole quantity, before any discount.
-}
-
-pub spec fn cents_in(items: [Item]) -> Int { items.sum(item => item.amount.units) }
-
-pub spec fn units_of(items: [Item], sku: Text) -> Int {
-  items.sum(item => if item.sku == sku { item.quantity } else { 0 })
-}
-
-pub spec fn are_needs_of(needs: Map<Text, Int>, items: [Item]) -> Bool {
-  (every sku: Text { (needs.get(sku) else 0) == units_of(items, sku) })
-    and (every _, need in needs { need > 0 })
-    and (needs.size == 0) == (items.size == 0)
-}
-
-// Returns the units of each product, or none if there are too many in all to count.
-pub fn needs_of(items: [Item]) -> Map<Text, Int>? {
-  claim if result is some(needs) { are_needs_of(needs, items) }
-  claim (result is none) == (items.sum(item => item.quantity) > Int.max_value())
-
-  var needs = Map<Text, Int>(), total = 0
-  for at, item in items {
-    invariant are_needs_of(needs, items[..at]) and total == items[..at].sum(each => each.quantity)
-
-    total = try total.checked_add(item.quantity)
-    needs.get_or_insert(item.sku, 0) += item.quantity
-  }
-
-  needs
-}
+import ./sheet { Column, Row, Sheet }
 
 pub data Order {
   id: Text,
@@ -100,7 +62,7 @@ spec fn are_named(columns: [Column], wanted: [Text], names: [Text]) -> Bool {
   columns.size == wanted.size and every i, column in columns { is_named(column, wanted[i], names) }
 }
 
-fn Columns.of(sheet: Sheet) -> Columns {
+pub fn Columns.of(sheet: Sheet) -> Columns {
   claim if succeeds { result.match_names(sheet.names) }
 
   address_names = sheet.names.filter(name => name.starts_with(address_prefix))
@@ -123,59 +85,6 @@ fn Columns.of(sheet: Sheet) -> Columns {
     total: sheet.optional_column("total"),
     original_line: sheet.optional_column(line_column),
   }
-}
-
-pub data Export {
-  names: List<Text>,
-  columns: Columns,
-  rows_by_order: Map<Text, List<Row>>,  // The orders are in the order of their first rows.
-}
-
-// A second row of names refuses the whole export, since the rows below it may have other columns.
-pub fn Export.parse(text: Str) -> Export {
-  Export.of(Sheet.parse_with(text, (names, row) => {
-    if has_column_names(row) and not starts_back_order(names, row) {
-      fail row.mistake("this row repeats the column names")
-    }
-  }))
-}
-
-const item_names: List<Text> = ["order_id", "sku", "quantity", "unit_price"]
-const byte_order_mark: Char = '\u{feff}'
-
-fn has_column_names(row: Row) -> Bool {
-  item_names.all(name => row.cells.any(cell => {
-    unicode.trim_where(cell, c => c.is_space() or c == byte_order_mark).equals_no_case_ascii(name)
-  }))
-}
-
-// A back order's first row has cells from two of the shop's rows, which could say all of the names
-// between them. It still has to be possible to run it.
-fn starts_back_order(names: [Text], row: Row) -> Bool {
-  line_at = names.find(line_column) else return false
-  reason_at = names.find(reason_column) else return false
-  row.cells.size == names.size
-    and row.cells[line_at].to_int() is not none
-    and row.cells[reason_at] != ""
-}
-
-// A row with no order id refuses the whole export, since any order might be missing that item.
-fn Export.of(take sheet: Sheet) -> Export {
-  claim if succeeds {
-    result.names == (old sheet).names and result.columns.match_names(result.names)
-  }
-
-  // An order's rows are all those with its id, and no others, in their original order.
-  claim if succeeds {
-    every id: Text {
-      (result.rows_by_order.get(id) else [])
-        == (old sheet).rows.filter(row => row.text_in(result.columns.id) == id)
-    }
-  }
-
-  columns = Columns.of(sheet)
-  rows_by_order = group_rows(take sheet.rows, columns.id)
-  Export { names: sheet.names, columns, rows_by_order }
 }
 
 // The address comes from the same row as the id, so it can't be another order's.

@@ -1,3 +1,4 @@
+import ./exports { Export }
 import ./sheet { Mistake }
 
 const header = "order_id,sku,quantity,unit_price,ship_name,ship_street,ship_flat,ship_city,"
@@ -62,7 +63,11 @@ fn with_cell(row: Str, column: Str, value: Str) -> Text {
 }
 
 test "a row with only some of the column names is read like any other" {
-  names = with_cell(header.trim(), each(item_names), each("7", "order_ids", "my sku"))
+  names = with_cell(
+    header.trim(),
+    each("order_id", "sku", "quantity", "unit_price"),
+    each("7", "order_ids", "my sku"),
+  )
   expect export_of([ann, names]).rows_by_order.size == 2
   expect mistake_in([with_cell(ann, "ship_flat", `"order_id,sku,quantity,unit_price"`)])
     == "no mistake"

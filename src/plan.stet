@@ -6,7 +6,9 @@ import ./back_orders {
   units_sent,
 }
 import ./bundles { Bundles, Contents, units_ordered }
-import ./orders { Columns, Export, Item, Order, are_needs_of, cents_in, units_of }
+import ./exports { Export }
+import ./items { Item, are_needs_of, cents_in, units_of }
+import ./orders { Columns, Order }
 import ./regions { Distances, Region }
 import ./routing { Offer, are_offers, distance_of, fills, is_route, supply }
 import ./sheet { Row, Sheet }

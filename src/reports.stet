@@ -1,6 +1,7 @@
 // Turns the outcomes into the files that a run writes.
 import csv
-import ./orders { Export, Order, reason_column }
+import ./exports { Export }
+import ./orders { Order, reason_column }
 import ./plan { Outcome, Plan, Policy, Tables }
 import ./sheet { Sheet }
 import ./shipments { Parcel, Shipment }

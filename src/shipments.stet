@@ -1,10 +1,10 @@
 // Packs one order into parcels.
 part shipment_proofs
 
+import ./items { Item, cents_in, units_of }
 import ./money {
   Cents, Charges, Goods, costs_zero_or_more, has_shipping_on_first, is_in_proportion,
 }
-import ./orders { Item, cents_in, units_of }
 import ./routing { is_route }
 import ./stock { Count, Warehouse }
 

@@ -1,5 +1,5 @@
+import ./items { Quantity }
 import ./money { Money }
-import ./orders { Quantity }
 import ./sheet { Sheet }
 
 fn item(line: Int, sku: Str, quantity: Quantity, amount: Money) -> Item {

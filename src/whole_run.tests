@@ -4,7 +4,7 @@ import csv
 import random { Rng }
 import ./back_orders { Percent }
 import ./bundles { Bundles }
-import ./orders { Export }
+import ./exports { Export }
 import ./plan { Policy, Tables }
 import ./regions { Distances }
 import ./reports
