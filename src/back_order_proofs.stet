@@ -58,7 +58,7 @@ spec fn are_rows_left(kept: [Row], portions: [Portion], rows: [Row], columns: Co
       }
     })
     and every row in kept {
-      any original in rows { columns.has_same_item(row, original) }
+      any original in rows { has_same_item(row, original, columns) }
     }
 }
 
@@ -87,4 +87,33 @@ pub spec fn take_all_they_can(
   every i in 0..portions.size {
     last_takes_all_it_can(portions[..i + 1], bundles, warehouses)
   }
+}
+
+// The rows are for the same thing in the same order, though maybe not for as many of it.
+pub spec fn has_same_item(row: Row, other: Row, columns: Columns) -> Bool {
+  row.text_in(columns.id) == other.text_in(columns.id)
+    and row.text_in(columns.sku) == other.text_in(columns.sku)
+    and row.text_in(columns.unit_price) == other.text_in(columns.unit_price)
+    and if columns.original_line is some(column) { row.text_in(column) == other.text_in(column) }
+}
+
+pub spec fn has_same_address(row: Row, other: Row, columns: Columns) -> Bool {
+  every column in columns.address { row.text_in(column) == other.text_in(column) }
+}
+
+spec fn has_total(row: Row, columns: Columns) -> Bool {
+  columns.total is some(column) and row.text_in(column) != ""
+}
+
+spec fn lists_charges(row: Row, charges: Charges, columns: Columns) -> Bool {
+  row.cents_in(columns.discount) == charges.discount.units
+    and row.cents_in(columns.tax) == charges.tax.units
+    and row.cents_in(columns.shipping) == charges.shipping.units
+    and if columns.total is some(column) and row.text_in(column) != "" {
+      row.cents_in(column)
+        == charges.subtotal.units
+          + charges.tax.units
+          + charges.shipping.units
+          - charges.discount.units
+    }
 }

@@ -2,9 +2,9 @@
 part back_order_proofs
 
 import ./bundles { Bundles, Contents, units_ordered }
+import ./columns { Columns, are_apart }
 import ./items { Item, Quantity, cents_in, units_of }
 import ./money { Cents, Charges }
-import ./orders { Columns }
 import ./sheet { Row }
 import ./stock { Count, Warehouse, units_on_hand }
 
@@ -142,24 +142,65 @@ pub fn BackOrder.of(
   proved require columns.are_sound(rows) and are_portions_of(portions, rows, columns)
   proved require charges.subtotal.units == cents_left(portions) and charges.is_payable()
   claim columns.are_sound(result.rows) and columns.are_charges_of(result.rows, charges)
-  claim columns.has_same_address(result.rows[0], rows[0])
+  claim has_same_address(result.rows[0], rows[0], columns)
   claim are_rows_left(result.rows, portions, rows, columns)
 
   var kept = List<Row>(), lines = List<Int>()
   for at, portion in portions {
     invariant are_rows_left(kept, portions[..at], rows, columns) and kept.size <= at
     invariant every row in kept {
-      columns.has_item(row) and (columns.has_total(rows[0]) or not columns.has_total(row))
+      columns.has_item(row) and (has_total(rows[0], columns) or not has_total(row, columns))
     }
 
     invariant every i in 1..kept.size { columns.has_no_heading(kept[i]) }
 
     left = Quantity.of(portion.left()) else continue
     proof price_is_exact(portion.item, columns.price_in(rows[at]))
-    kept.push(columns.with_quantity(rows[at], left))
+    kept.push(with_row_quantity(rows[at], left, columns))
     lines.push(portion.item.line)
   }
 
-  columns.write_heading(edit kept[0], rows[0], charges)
+  write_heading(edit kept[0], rows[0], charges, columns)
   BackOrder { rows: kept, lines, reason }
+}
+
+fn with_row_quantity(take row: Row, quantity: Quantity, columns: Columns) -> Row {
+  claim columns.quantity_in(result) == quantity and has_same_item(result, old row, columns)
+  claim columns.has_no_heading(result) == columns.has_no_heading(old row)
+  claim has_total(result, columns) == has_total(old row, columns)
+  claim if columns.has_item(old row) and quantity <= columns.quantity_in(old row) {
+    columns.has_item(result)
+  }
+
+  proof are_apart(columns)
+  row.set(columns.quantity, "{quantity}")
+  row
+}
+
+// Makes a row the first of an order that goes to the address on `first`, and has these charges.
+fn write_heading(edit row: Row, first: Row, charges: Charges, columns: Columns) {
+  proved require has_total(first, columns) or not has_total(row, columns)
+  claim has_same_item(row, old row, columns)
+    and columns.quantity_in(row) == columns.quantity_in(old row)
+  claim has_same_address(row, first, columns) and lists_charges(row, charges, columns)
+
+  proof are_apart(columns)
+  prove columns.facts_at(columns.discount.index) == 1
+    and columns.facts_at(columns.tax.index) == 1
+    and columns.facts_at(columns.shipping.index) == 1
+  prove if columns.total is some(column) { columns.facts_at(column.index) == 1 }
+  for column in columns.address {
+    invariant has_same_item(row, old row, columns)
+      and columns.quantity_in(row) == columns.quantity_in(old row)
+    invariant has_total(row, columns) == has_total(old row, columns)
+
+    row.set(column, first.cells[column.index])
+  }
+
+  row.set_amount(columns.discount, charges.discount)
+  row.set_amount(columns.tax, charges.tax)
+  row.set_amount(columns.shipping, charges.shipping)
+  if columns.total is some(column) and not first.is_blank(column) {
+    row.set_amount(column, charges.total())
+  }
 }

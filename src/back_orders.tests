@@ -1,5 +1,6 @@
 import ./exports { Export }
 import ./money { Money }
+import ./orders { read_order }
 import ./sheet { Sheet }
 
 fn item(sku: Str, quantity: Quantity, amount: Money = 0) -> Item {
@@ -70,11 +71,11 @@ fn left_after(sent: [Count], total: Str, charges: Charges) -> List<(Int, Text)> 
     """)
 
   rows = export.rows_by_order["1"]
-  items = export.columns.read_order(rows).items
+  items = read_order(rows, export.columns).items
   portions = List.filled_by(sent.size, at => Portion { item: items[at], sent: sent[at] })
   back_order = BackOrder.of(rows, portions, charges, "short", export.columns)
 
-  read_again = export.columns.read_order(back_order.rows)
+  read_again = read_order(back_order.rows, export.columns)
   expect read_again.charges == charges
   expect read_again.items.map(each => each.amount) == rest_of(portions).map(each => each.amount)
   List.filled_by(

@@ -1,9 +1,9 @@
 // The bundle table, and breaking a bundle up into the things that warehouses stock.
 import graph { Graph }
 import unicode
+import ./columns { Columns }
 import ./items { Item, Quantity, are_needs_of, cents_in, needs_of, units_of }
 import ./money
-import ./orders { Columns }
 import ./sheet { Column, Mistake, Row, Sheet, group_rows }
 
 // A part's weight sets its share of the bundle's price.

@@ -1,6 +1,6 @@
 // Reads the shop's export, and groups its rows by order.
 import unicode
-import ./orders { Columns, line_column, reason_column }
+import ./columns { Columns, line_column, reason_column }
 import ./sheet { Row, Sheet, group_rows }
 
 pub data Export {

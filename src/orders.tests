@@ -7,7 +7,7 @@ const header = "order_id,sku,quantity,unit_price,ship_name,ship_street,ship_flat
 fn export_of(rows: [Str]) -> Export { Export.parse(header + rows.join("\n")) }
 
 fn order_in(export: Export, id: Str) -> Order {
-  export.columns.read_order(export.rows_by_order[id])
+  read_order(export.rows_by_order[id], export.columns)
 }
 
 fn mistake_in(rows: [Str]) -> Text {

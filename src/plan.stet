@@ -2,13 +2,14 @@
 part plan_proofs
 
 import ./back_orders {
-  BackOrder, Percent, Portion, are_portions_of, cents_sent, portions_add_back, take_all_they_can,
-  units_sent,
+  BackOrder, Percent, Portion, are_portions_of, cents_sent, has_same_address, has_same_item,
+  portions_add_back, take_all_they_can, units_sent,
 }
 import ./bundles { Bundles, Contents, units_ordered }
+import ./columns { Columns }
 import ./exports { Export }
 import ./items { Item, are_needs_of, cents_in, units_of }
-import ./orders { Columns, Order }
+import ./orders { Order, is_heading_of, read_order }
 import ./regions { Distances, Region }
 import ./routing { Offer, are_offers, distance_of, fills, is_route, supply }
 import ./sheet { Row, Sheet }
@@ -57,7 +58,7 @@ spec fn is_shipment_of(
   bundles: Bundles,
 ) -> Bool {
   columns.are_sound(rows)
-    and columns.is_heading_of(rows[0], order)
+    and is_heading_of(rows[0], order, columns)
     and columns.are_charges_of(rows, shipment.order_charges)
     and (if shipment.rest is some(rest) {
       columns.are_charges_of(left, rest)
@@ -75,9 +76,9 @@ spec fn is_shipment_of(
 spec fn is_back_order_of(left: [Row], rows: [Row], columns: Columns) -> Bool {
   rows.size > 0
     and columns.are_sound(left)
-    and columns.has_same_address(left[0], rows[0])
+    and has_same_address(left[0], rows[0], columns)
     and every row in left {
-      any original in rows { columns.has_same_item(row, original) }
+      any original in rows { has_same_item(row, original, columns) }
     }
 }
 
@@ -274,7 +275,7 @@ fn Turn.decide(self, edit warehouses: [Warehouse]) -> Outcome {
     }
   }
 
-  order = @columns.read_order(@rows) catch mistake { return :waits(@rows, "{mistake}") }
+  order = read_order(@rows, @columns) catch mistake { return :waits(@rows, "{mistake}") }
   proof items_count_as_rows(order.items, @rows, @columns, @tables.bundles)
   whole = @tables.bundles.contents_of(order.items) else return :waits(@rows, too_many)
   if @ship(order, whole, held_back: [], edit warehouses) is some(shipment) {

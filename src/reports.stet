@@ -1,7 +1,8 @@
 // Turns the outcomes into the files that a run writes.
 import csv
+import ./columns { line_column, reason_column }
 import ./exports { Export }
-import ./orders { Order, reason_column }
+import ./orders { Order }
 import ./plan { Outcome, Plan, Policy, Tables }
 import ./sheet { Sheet }
 import ./shipments { Parcel, Shipment }
@@ -94,7 +95,7 @@ fn waiting_file(export: Export, policy: Policy, plan: Plan) -> Text {
   adds_lines = policy.allows_parts() and export.columns.original_line is none
   line_at = export.columns.original_line?.index else export.names.size
   var names = copy export.names
-  if adds_lines { names.push(orders.line_column) }
+  if adds_lines { names.push(line_column) }
 
   var file = new_file(waiting_row(names, names, reason_column))
   for outcome in plan.outcomes {
