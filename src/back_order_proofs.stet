@@ -89,12 +89,19 @@ pub spec fn take_all_they_can(
   }
 }
 
-// The rows are for the same thing in the same order, though maybe not for as many of it.
+// The rows are for the same thing in the same order, though maybe not for as many of it. If the
+// other gives its line, this one gives the same.
 pub spec fn has_same_item(row: Row, other: Row, columns: Columns) -> Bool {
   row.text_in(columns.id) == other.text_in(columns.id)
     and row.text_in(columns.sku) == other.text_in(columns.sku)
     and row.text_in(columns.unit_price) == other.text_in(columns.unit_price)
-    and if columns.original_line is some(column) { row.text_in(column) == other.text_in(column) }
+    and if columns.line_in(other) is some(line) { columns.line_in(row) == line }
+}
+
+spec fn has_same_item_cells(row: Row, other: Row, columns: Columns) -> Bool {
+  has_same_item(row, other, columns)
+    and row.text_in(columns.quantity) == other.text_in(columns.quantity)
+    and row.text_in(columns.line_to_write) == other.text_in(columns.line_to_write)
 }
 
 pub spec fn has_same_address(row: Row, other: Row, columns: Columns) -> Bool {

@@ -1,9 +1,9 @@
-// Divides an order that's short into the part that can ship now, and the rest.
+// Divides an order that's short into the part that can ship now, and the rows of a back order.
 part back_order_proofs
 
 import ./bundles { Bundles, Contents, units_ordered }
 import ./columns { Columns, are_apart }
-import ./items { Item, Quantity, cents_in, units_of }
+import ./items { Item, Line, Quantity, cents_in, units_of }
 import ./money { Cents, Charges }
 import ./sheet { Row }
 import ./stock { Count, Warehouse, units_on_hand }
@@ -128,24 +128,21 @@ pub fn is_worth_sending(part: [Item], subtotal: Cents, least: Percent) -> Bool {
   not part.is_empty() and value * 100 >= i128(subtotal.units) * least
 }
 
-// The rows of an order for the units that are left, and the line that each has in the shop's order.
-pub data BackOrder { rows: List<Row>, lines: List<Int>, reason: Text }
-
-// There's a portion for each of the order's rows, and `charges` are the rest's own.
-pub fn BackOrder.of(
+// Returns the back order's rows, just as they go in the waiting file. There's a portion for each of
+// the order's rows, and `charges` are the rest's own.
+pub fn rows_left(
   rows: [Row],
   portions: [Portion],
   charges: Charges,
-  take reason: Text,
   columns: Columns,
-) -> BackOrder {
+) -> List<Row> {
   proved require columns.are_sound(rows) and are_portions_of(portions, rows, columns)
   proved require charges.subtotal.units == cents_left(portions) and charges.is_payable()
-  claim columns.are_sound(result.rows) and columns.are_charges_of(result.rows, charges)
-  claim has_same_address(result.rows[0], rows[0], columns)
-  claim are_rows_left(result.rows, portions, rows, columns)
+  claim columns.are_sound(result) and columns.are_charges_of(result, charges)
+  claim has_same_address(result[0], rows[0], columns)
+  claim are_rows_left(result, portions, rows, columns)
 
-  var kept = List<Row>(), lines = List<Int>()
+  var kept = List<Row>()
   for at, portion in portions {
     invariant are_rows_left(kept, portions[..at], rows, columns) and kept.size <= at
     invariant every row in kept {
@@ -156,15 +153,17 @@ pub fn BackOrder.of(
 
     left = Quantity.of(portion.left()) else continue
     proof price_is_exact(portion.item, columns.price_in(rows[at]))
-    kept.push(with_row_quantity(rows[at], left, columns))
-    lines.push(portion.item.line)
+    kept.push(row_for(rows[at], left, portion.item.line, columns))
   }
 
   write_heading(edit kept[0], rows[0], charges, columns)
-  BackOrder { rows: kept, lines, reason }
+  kept
 }
 
-fn with_row_quantity(take row: Row, quantity: Quantity, columns: Columns) -> Row {
+// Returns the row with another quantity. It also says which line it is in the shop's order, since
+// the rows above it may have shipped.
+fn row_for(take row: Row, quantity: Quantity, line: Line, columns: Columns) -> Row {
+  proved require if columns.line_in(row) is some(given) { line == given }
   claim columns.quantity_in(result) == quantity and has_same_item(result, old row, columns)
   claim columns.has_no_heading(result) == columns.has_no_heading(old row)
   claim has_total(result, columns) == has_total(old row, columns)
@@ -174,14 +173,14 @@ fn with_row_quantity(take row: Row, quantity: Quantity, columns: Columns) -> Row
 
   proof are_apart(columns)
   row.set(columns.quantity, "{quantity}")
+  row.set(columns.line_to_write, "{line}")
   row
 }
 
 // Makes a row the first of an order that goes to the address on `first`, and has these charges.
 fn write_heading(edit row: Row, first: Row, charges: Charges, columns: Columns) {
   proved require has_total(first, columns) or not has_total(row, columns)
-  claim has_same_item(row, old row, columns)
-    and columns.quantity_in(row) == columns.quantity_in(old row)
+  claim has_same_item_cells(row, old row, columns)
   claim has_same_address(row, first, columns) and lists_charges(row, charges, columns)
 
   proof are_apart(columns)
@@ -190,8 +189,7 @@ fn write_heading(edit row: Row, first: Row, charges: Charges, columns: Columns) 
     and columns.facts_at(columns.shipping.index) == 1
   prove if columns.total is some(column) { columns.facts_at(column.index) == 1 }
   for column in columns.address {
-    invariant has_same_item(row, old row, columns)
-      and columns.quantity_in(row) == columns.quantity_in(old row)
+    invariant has_same_item_cells(row, old row, columns)
     invariant has_total(row, columns) == has_total(old row, columns)
 
     row.set(column, first.cells[column.index])

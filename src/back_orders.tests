@@ -61,8 +61,8 @@ test "a free part may ship, but an empty one never does" {
   expect not is_worth_sending([], each(0.00, 9.00), 0)
 }
 
-// Returns the line and the cells of each row that's left of a three-row order.
-fn left_after(sent: [Count], total: Str, charges: Charges) -> List<(Int, Text)> {
+// Returns the cells of each row that's left of a three-row order. The last is the row's line.
+fn left_after(sent: [Count], total: Str, charges: Charges) -> List<Text> {
   export = Export.parse("""
     order_id,sku,quantity,unit_price,ship_name,ship_street,ship_city,ship_region,discount,tax,shipping,total,note
     1,MUG,2,8, Ann ,1 Elm St,Ely,East,,1,2,{total},gift
@@ -73,28 +73,23 @@ fn left_after(sent: [Count], total: Str, charges: Charges) -> List<(Int, Text)> 
   rows = export.rows_by_order["1"]
   items = read_order(rows, export.columns).items
   portions = List.filled_by(sent.size, at => Portion { item: items[at], sent: sent[at] })
-  back_order = BackOrder.of(rows, portions, charges, "short", export.columns)
+  back_order = rows_left(rows, portions, charges, export.columns)
 
-  read_again = read_order(back_order.rows, export.columns)
+  read_again = read_order(back_order, export.columns)
   expect read_again.charges == charges
   expect read_again.items.map(each => each.amount) == rest_of(portions).map(each => each.amount)
-  List.filled_by(
-    back_order.rows.size,
-    at => (back_order.lines[at], back_order.rows[at].cells.join(",")),
-  )
+  back_order.map(row => row.cells.join(","))
 }
 
 test "a back order has the rows with units left, and its own charges on the first" {
   charges = Charges { subtotal: 35.00, discount: 0, tax: 0.79, shipping: 1.57 }
-  expect left_after([1, 1, 0], "", charges) == [
-    (1, "1,MUG,1,8, Ann ,1 Elm St,Ely,East,0.00,0.79,1.57,,gift"),
-    (3, "1 ,POT,3,9,,,,,,,,,blue"),
-  ]
+  expect left_after([1, 1, 0], "", charges)
+    == ["1,MUG,1,8, Ann ,1 Elm St,Ely,East,0.00,0.79,1.57,,gift,1", "1 ,POT,3,9,,,,,,,,,blue,3"]
 }
 
 test "a later row that becomes the first gets the address, and a total if the order had one" {
   (total, own_total) = each(("47.5", "9.60"), (" ", ""))
   charges = Charges { subtotal: 9.00, discount: 0, tax: 0.20, shipping: 0.40 }
   expect left_after([2, 1, 2], total, charges)
-    == [(3, "1 ,POT,1,9, Ann ,1 Elm St,Ely,East,0.00,0.20,0.40,{own_total},blue")]
+    == ["1 ,POT,1,9, Ann ,1 Elm St,Ely,East,0.00,0.20,0.40,{own_total},blue,3"]
 }

@@ -12,7 +12,8 @@ pub spec fn Columns.match_names(self, names: [Text]) -> Bool {
     and is_named(@tax, "tax", names)
     and is_named(@shipping, "shipping", names)
     and is_named_if_there(@total, "total", names)
-    and is_named_if_there(@original_line, "original_line", names)
+    and is_named_if_there(@added.line, "original_line", names)
+    and @line_to_write.index == (@added.line?.index else names.size)
     and are_named(@required_address, ["ship_name", "ship_street", "ship_city"], names)
     and are_named(@address, names.filter(name => name.starts_with("ship_")), names)
 }
@@ -31,6 +32,7 @@ spec fn are_named(columns: [Column], wanted: [Text], names: [Text]) -> Bool {
 
 pub spec fn Columns.sku_in(self, row: Row) -> Str { row.text_in(@sku) }
 pub spec fn Columns.quantity_in(self, row: Row) -> Int { row.number_in(@quantity) else 0 }
+pub spec fn Columns.line_in(self, row: Row) -> Int? { row.number_in(try @added.line) }
 
 pub spec fn Columns.price_in(self, row: Row) -> Int { row.cents_in(@unit_price) else 0 }
 pub spec fn Columns.amount_in(self, row: Row) -> Int { @quantity_in(row) * @price_in(row) }
@@ -39,6 +41,7 @@ pub spec fn Columns.is_item_of(self, row: Row, item: Item) -> Bool {
   item.sku == @sku_in(row)
     and item.quantity == @quantity_in(row)
     and item.amount.units == @amount_in(row)
+    and if @line_in(row) is some(line) { item.line == line }
 }
 
 // The subtotal comes from all of the rows, and the rest from the first, where a blank is 0.
@@ -74,7 +77,7 @@ pub spec fn Columns.has_item(self, row: Row) -> Bool {
     and row.cents_in(@unit_price) is some(price)
     and price >= 0
     and @amount_in(row) <= Int.max_value()
-    and if @original_line is some(column) and row.text_in(column) != "" {
+    and if @added.line is some(column) and row.text_in(column) != "" {
       row.number_in(column) is some(line) and line >= 1
     }
 }
@@ -111,7 +114,7 @@ pub spec fn Columns.facts_at(self, index: Int) -> Int {
     + one_if_at(@tax, index)
     + one_if_at(@shipping, index)
     + one_if_at(@total, index)
-    + one_if_at(@original_line, index)
+    + one_if_at(@line_to_write, index)
 }
 
 spec fn one_if_at(column: Column?, index: Int) -> Int {

@@ -6,8 +6,26 @@ import ./money { Charges }
 import ./sheet { Column, Row, Sheet }
 
 const address_prefix = "ship_"
-pub const line_column = "original_line"
+const line_column = "original_line"
 pub const reason_column = "wait_reason"
+
+// The two columns that waiting.csv adds. An export has them if it's an earlier run's waiting file.
+pub data AddedColumns { line: Column?, reason: Column? }
+
+pub fn AddedColumns.of(sheet: Sheet) -> AddedColumns {
+  AddedColumns {
+    line: sheet.optional_column(line_column),
+    reason: sheet.optional_column(reason_column),
+  }
+}
+
+// In a waiting file, only a back order's first row is sure to have both a line and a reason.
+pub fn AddedColumns.are_filled_in(self, row: Row) -> Bool {
+  @line is some(line)
+    and @reason is some(reason)
+    and row.as_written(line).to_int() is not none
+    and row.as_written(reason) != ""
+}
 
 // Where each fact is in the export's rows.
 pub type Columns {
@@ -22,7 +40,8 @@ pub type Columns {
   pub readonly tax: Column,
   pub readonly shipping: Column,
   pub readonly total: Column?,
-  pub readonly original_line: Column?,
+  pub readonly added: AddedColumns,
+  pub readonly line_to_write: Column,  // This is added.line, or else a new column after the last.
 }
   claim any names: List<Text> { @match_names(names) }
   claim @address.has(@region) and every column in @required_address { @address.has(column) }
@@ -36,6 +55,7 @@ pub fn Columns.of(sheet: Sheet) -> Columns {
     if name.starts_with("ship_") { address.has(sheet.named(name)) }
   }
 
+  added = AddedColumns.of(sheet)
   Columns {
     id: sheet.column("order_id"),
     sku: sheet.column("sku"),
@@ -48,6 +68,7 @@ pub fn Columns.of(sheet: Sheet) -> Columns {
     tax: sheet.column("tax"),
     shipping: sheet.column("shipping"),
     total: sheet.optional_column("total"),
-    original_line: sheet.optional_column(line_column),
+    added,
+    line_to_write: added.line else Column { name: line_column, index: sheet.names.size },
   }
 }

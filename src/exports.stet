@@ -1,6 +1,6 @@
 // Reads the shop's export, and groups its rows by order.
 import unicode
-import ./columns { Columns, line_column, reason_column }
+import ./columns { AddedColumns, Columns }
 import ./sheet { Row, Sheet, group_rows }
 
 pub data Export {
@@ -11,8 +11,8 @@ pub data Export {
 
 // A second row of names refuses the whole export, since the rows below it may have other columns.
 pub fn Export.parse(text: Str) -> Export {
-  Export.of(Sheet.parse_with(text, (names, row) => {
-    if has_column_names(row) and not starts_back_order(names, row) {
+  Export.of(Sheet.parse_with(text, (sheet, row) => {
+    if has_column_names(row) and not starts_back_order(sheet, row) {
       fail row.mistake("this row repeats the column names")
     }
   }))
@@ -29,12 +29,8 @@ fn has_column_names(row: Row) -> Bool {
 
 // A back order's first row has cells from two of the shop's rows, which could say all of the names
 // between them. It still has to be possible to run it.
-fn starts_back_order(names: [Text], row: Row) -> Bool {
-  line_at = names.find(line_column) else return false
-  reason_at = names.find(reason_column) else return false
-  row.cells.size == names.size
-    and row.cells[line_at].to_int() is not none
-    and row.cells[reason_at] != ""
+fn starts_back_order(sheet: Sheet, row: Row) -> Bool {
+  row.cells.size == sheet.names.size and AddedColumns.of(sheet).are_filled_in(row)
 }
 
 // A row with no order id refuses the whole export, since any order might be missing that item.

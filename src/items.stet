@@ -1,10 +1,11 @@
 // One product of an order, and counting the units and cents in a list of them.
 import ./money { Money }
 
+pub type Line = Int where it >= 1
 pub type Quantity = Int where it >= 1
 
 pub data Item {
-  line: Int,  // Its place in the shop's order, from 1. A bundle's parts all have the bundle's.
+  line: Line,  // Its place in the shop's order. A bundle's parts all have the bundle's.
   ordered_sku: Text,
   sku: Text,  // This differs from ordered_sku for a part of a bundle.
   quantity: Quantity,

@@ -1,6 +1,6 @@
 // Rebuilds one order from its rows in the shop's export, or finds the mistake in them.
 import ./columns { Columns, is_blank_or_amount }
-import ./items { Item, cents_in }
+import ./items { Item, Line, cents_in }
 import ./money { Cents, Charges, Money }
 import ./regions { Region }
 import ./sheet { Column, Row }
@@ -82,7 +82,7 @@ fn refuse_if_filled(row: Row, column: Column) {
   }
 }
 
-fn read_item(row: Row, place: Int, columns: Columns) -> Item {
+fn read_item(row: Row, place: Line, columns: Columns) -> Item {
   claim succeeds == columns.has_item(row)
   claim if succeeds { columns.is_item_of(row, result) }
 
@@ -93,8 +93,8 @@ fn read_item(row: Row, place: Int, columns: Columns) -> Item {
 }
 
 // A back order lacks the rows that have shipped, so each of its rows says which line it was.
-fn read_line(row: Row, place: Int, columns: Columns) -> Int {
-  if columns.original_line is some(column) and not row.is_blank(column) {
+fn read_line(row: Row, place: Line, columns: Columns) -> Line {
+  if columns.added.line is some(column) and not row.is_blank(column) {
     row.whole_number(column, least: 1)
   } else {
     place

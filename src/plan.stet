@@ -2,8 +2,8 @@
 part plan_proofs
 
 import ./back_orders {
-  BackOrder, Percent, Portion, are_portions_of, cents_sent, has_same_address, has_same_item,
-  portions_add_back, take_all_they_can, units_sent,
+  Percent, Portion, are_portions_of, cents_sent, has_same_address, has_same_item, portions_add_back,
+  take_all_they_can, units_sent,
 }
 import ./bundles { Bundles, Contents, units_ordered }
 import ./columns { Columns }
@@ -29,10 +29,11 @@ pub data Policy { partial: Percent? = none, shipping_once: Bool = false }
 
 pub fn Policy.allows_parts(self) -> Bool { @partial is not none }
 
+// The rows of an order, or of a back order, that go in the waiting file, and why.
+pub data Waiting { rows: List<Row>, reason: Text }
+
 // An order that ships only a part leaves a back order.
-pub type Outcome =
-  | ships(order: Order, shipment: Shipment, back_order: BackOrder?)
-  | waits(rows: List<Row>, reason: Text)
+pub type Outcome = ships(order: Order, shipment: Shipment, back_order: Waiting?) | waits(Waiting)
 
 // What becomes of each order, and the warehouses once those that ship have been picked.
 pub data Plan { outcomes: List<Outcome>, left: List<Warehouse> }
@@ -88,7 +89,7 @@ spec fn is_outcome_of(outcome: Outcome, rows: [Row], columns: Columns, bundles: 
     :ships(order, shipment, none) => is_shipment_of(order, shipment, [], rows, columns, bundles)
     :ships(order, shipment, some(back_order)) => is_back_order_of(back_order.rows, rows, columns)
       and is_shipment_of(order, shipment, back_order.rows, rows, columns, bundles)
-    :waits(kept, _) => kept == rows
+    :waits(waiting) => waiting.rows == rows
   }
 }
 
@@ -191,7 +192,7 @@ spec fn Turn.has_best_outcome(self, outcome: Outcome) -> Bool {
           and @may_send(portions)
           and sends(shipment, portions, @tables.bundles)
       }
-    :waits(_, _) => not @columns.are_sound(@rows)
+    :waits(_) => not @columns.are_sound(@rows)
       or size_ordered(@rows, @columns, @tables.bundles) > Int.max_value()
       or (@is_short() and @may_send_no_part())
   }
@@ -275,16 +276,16 @@ fn Turn.decide(self, edit warehouses: [Warehouse]) -> Outcome {
     }
   }
 
-  order = read_order(@rows, @columns) catch mistake { return :waits(@rows, "{mistake}") }
+  order = read_order(@rows, @columns) catch mistake { return @wait("{mistake}") }
   proof items_count_as_rows(order.items, @rows, @columns, @tables.bundles)
-  whole = @tables.bundles.contents_of(order.items) else return :waits(@rows, too_many)
+  whole = @tables.bundles.contents_of(order.items) else return @wait(too_many)
   if @ship(order, whole, held_back: [], edit warehouses) is some(shipment) {
     return :ships(order, shipment, none)
   }
 
   prove @is_short()
-  portions = @portions_to_send(order, warehouses)
-    else return :waits(@rows, shortage(whole.needs, warehouses))
+  portions =
+    @portions_to_send(order, warehouses) else return @wait(shortage(whole.needs, warehouses))
 
   proof portions_add_back(portions, @rows, @columns, @tables.bundles)
   part = back_orders.contents_of_piece(back_orders.part_of(portions), @tables.bundles)
@@ -293,9 +294,11 @@ fn Turn.decide(self, edit warehouses: [Warehouse]) -> Outcome {
     else panic("the part is all in stock")
   reason = "back order, {shortage(rest.needs, warehouses)}"
   charges = shipment.rest else panic("an order that's short holds something back")
-  back_order = BackOrder.of(@rows, portions, charges, reason, @columns)
-  :ships(order, shipment, back_order)
+  rows = back_orders.rows_left(@rows, portions, charges, @columns)
+  :ships(order, shipment, Waiting { rows, reason })
 }
+
+fn Turn.wait(self, take reason: Text) -> Outcome { :waits(Waiting { rows: @rows, reason }) }
 
 // Returns how much of each row can ship, or none if the policy doesn't let that part go.
 fn Turn.portions_to_send(self, order: Order, warehouses: [Warehouse]) -> List<Portion>? {

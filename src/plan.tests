@@ -18,7 +18,7 @@ fn outcomes_of(stock_rows: [Str], wanted: [(Str, Str, List<Text>)]) -> List<Text
   }
 
   split(Export.parse(text), tables, Policy {}).outcomes.map(outcome => match outcome {
-    :waits(_, reason) => reason
+    :waits(waiting) => waiting.reason
     :ships(_, shipment, _) => shipment.parcels
       .map(parcel => {
         items = parcel.items.map(item => "{item.quantity} {item.sku}").join(" ")

@@ -1,10 +1,10 @@
 // Turns the outcomes into the files that a run writes.
 import csv
-import ./columns { line_column, reason_column }
+import ./columns { reason_column }
 import ./exports { Export }
 import ./orders { Order }
 import ./plan { Outcome, Plan, Policy, Tables }
-import ./sheet { Sheet }
+import ./sheet { Column, Sheet }
 import ./shipments { Parcel, Shipment }
 import ./stock { Warehouse }
 
@@ -92,37 +92,29 @@ fn write_details(edit file: csv.Writer, order: Order, parcel: Parcel) {
 
 // The waiting file is itself an export, to be run again later.
 fn waiting_file(export: Export, policy: Policy, plan: Plan) -> Text {
-  adds_lines = policy.allows_parts() and export.columns.original_line is none
-  line_at = export.columns.original_line?.index else export.names.size
-  var names = copy export.names
-  if adds_lines { names.push(line_column) }
-
-  var file = new_file(waiting_row(names, names, reason_column))
+  kept = columns_before_reason(export, policy)
+  var file = new_file(kept.map(column => column.name) + [reason_column])
   for outcome in plan.outcomes {
-    (rows, reason) = match outcome {
-      :ships(_, _, none) => continue
-      :ships(_, _, some(back_order)) => (back_order.rows[..], back_order.reason[..])
-      :waits(rows, reason) => (rows[..], reason[..])
-    }
-
-    for index, row in rows {
-      var cells = copy row.cells
-      if adds_lines { cells.push("") }
-      if outcome is :ships(_, _, some(back_order)) { cells[line_at] = "{back_order.lines[index]}" }
+    (:waits(waiting) | :ships(_, _, some(waiting))) = outcome else continue
+    for index, row in waiting.rows {
+      for column in kept { file.write_cell(row.as_written(column)) }
 
       // A reason can be as long as the whole order, so it's only written once.
-      file.write_row(waiting_row(names, cells, if index == 0 { reason } else { "" }))
+      file.write_cell(if index == 0 { waiting.reason } else { "" })
+      file.end_row()
     }
   }
 
   file.take_text()
 }
 
-// The last column has the reason, which takes the place of any from an earlier run.
-fn waiting_row(names: [Text], take cells: List<Text>, reason: Str) -> List<Text> {
-  if names.find_where(name => name == reason_column) is some(earlier) { _ = cells.remove(earlier) }
-  cells.push(reason)
-  cells
+// These are the export's own but for an earlier run's reason, and any that back orders need.
+fn columns_before_reason(export: Export, policy: Policy) -> List<Column> {
+  added = export.columns.added
+  var kept = List.filled_by(export.names.size, index => Column { name: export.names[index], index })
+  if added.reason is some(earlier) { _ = kept.remove(earlier.index) }
+  if policy.allows_parts() and added.line is none { kept.push(export.columns.line_to_write) }
+  kept
 }
 
 // The next run's stock table is this one as it was written, but for its quantities.
@@ -143,10 +135,10 @@ fn stock_left(sheet: Sheet, left: [Warehouse]) -> Text {
 pub fn summary(policy: Policy, plan: Plan) -> Text {
   whole = plan.outcomes.count(outcome => outcome is :ships(_, _, none)).with_noun("order", "orders")
   in_part = plan.outcomes.count(outcome => outcome is :ships(_, _, some(_))).with_commas()
-  waiting = plan.outcomes.count(outcome => outcome is :waits(_, _)).with_commas()
+  waiting = plan.outcomes.count(outcome => outcome is :waits(_)).with_commas()
   parcels = plan.outcomes.sum(outcome => match outcome {
     :ships(_, shipment, _) => shipment.parcels.size
-    :waits(_, _) => 0
+    :waits(_) => 0
   })
 
   how = if policy.allows_parts() { " whole and {in_part} in part," } else { "" }

@@ -25,9 +25,9 @@ pub fn Sheet.parse(text: Str) -> Sheet {
   Sheet.parse_with(text, (_, _) => {})
 }
 
-// `check` is given the names and each row below them, and may refuse it. It gets a rough reading of
+// `check` is given the sheet so far and each row, and may refuse it. It gets a rough reading of
 // a row that's broken CSV, so that it can give a better reason.
-pub fn Sheet.parse_with(text: Str, check: fn([Text], Row) fails Mistake) -> Sheet {
+pub fn Sheet.parse_with(text: Str, check: fn(Sheet, Row) fails Mistake) -> Sheet {
   found = find_names(text) catch e { fail broken_csv(e.line, e.kind) }
   names_line = found else return Sheet { names_line: 1, headings: [], names: [], rows: [] }
   skipped = names_line - 1
@@ -43,14 +43,14 @@ pub fn Sheet.parse_with(text: Str, check: fn([Text], Row) fails Mistake) -> Shee
   var sheet = Sheet { names_line, headings, names: reader.names, rows: [] }
   loop {
     has_row = reader.next() catch e {
-      check(sheet.names, rough_row(text, skipped + e.line))
+      check(sheet, rough_row(text, skipped + e.line))
       fail broken_csv(skipped + e.line, e.kind)
     }
 
     if not has_row { return sheet }
     if are_blank(reader.row) { continue }
     row = Row { line: skipped + reader.line, cells: reader.row }
-    check(sheet.names, row)
+    check(sheet, row)
     sheet.rows.push(row)
   }
 }
@@ -166,13 +166,21 @@ pub fn Row.cell(self, column: Column) -> Str {
   unicode.trim(@cells[column.index])
 }
 
+// Returns a cell with any spaces around it. It's blank in a column that the row was never given.
+pub fn Row.as_written(self, column: Column) -> Str {
+  from self
+
+  if column.index < @cells.size { @cells[column.index] } else { "" }
+}
+
+// The column may be a new one, after the row's last.
 pub fn Row.set(edit self, column: Column, text: Str) {
   claim every each: Column {
     @text_in(each)
       == if each.index == column.index { unicode.trim(text) } else { (old self).text_in(each) }
   }
 
-  @cells[column.index] = text
+  if column.index == @cells.size { @cells.push(text) } else { @cells[column.index] = text }
 }
 
 pub fn Row.set_amount(edit self, column: Column, amount: Cents) {

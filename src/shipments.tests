@@ -1,8 +1,8 @@
-import ./items { Quantity }
+import ./items { Line, Quantity }
 import ./money { Money }
 import ./sheet { Sheet }
 
-fn item(line: Int, sku: Str, quantity: Quantity, amount: Money) -> Item {
+fn item(line: Line, sku: Str, quantity: Quantity, amount: Money) -> Item {
   Item { line, ordered_sku: sku, sku, quantity, amount }
 }
 
