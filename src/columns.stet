@@ -19,14 +19,6 @@ pub fn AddedColumns.of(sheet: Sheet) -> AddedColumns {
   }
 }
 
-// In a waiting file, only a back order's first row is sure to have both a line and a reason.
-pub fn AddedColumns.are_filled_in(self, row: Row) -> Bool {
-  @line is some(line)
-    and @reason is some(reason)
-    and row.as_written(line).to_int() is not none
-    and row.as_written(reason) != ""
-}
-
 // Where each fact is in the export's rows.
 pub type Columns {
   pub readonly id: Column,

@@ -1,7 +1,7 @@
 // Reads the shop's export, and groups its rows by order.
 import unicode
 import ./columns { AddedColumns, Columns }
-import ./sheet { Row, Sheet, group_rows }
+import ./sheet { Mistake, Reader, Row, Sheet, byte_order_mark, group_rows, line_of }
 
 pub data Export {
   names: List<Text>,
@@ -11,15 +11,19 @@ pub data Export {
 
 // A second row of names refuses the whole export, since the rows below it may have other columns.
 pub fn Export.parse(text: Str) -> Export {
-  Export.of(Sheet.parse_with(text, (sheet, row) => {
-    if has_column_names(row) and not starts_back_order(sheet, row) {
-      fail row.mistake("this row repeats the column names")
-    }
-  }))
+  var reader = Reader.new(text)
+  var sheet = reader.read_names()
+  added = AddedColumns.of(sheet)
+  loop {
+    next = reader.next_row() catch broken { fail explain_broken_line(broken, text, sheet) }
+    row = next else return Export.of(sheet)
+    if has_column_names(row) and not starts_back_order(row, added) { fail row.mistake(names_again) }
+    sheet.rows.push(row)
+  }
 }
 
+const names_again = "this row repeats the column names"
 const item_names: List<Text> = ["order_id", "sku", "quantity", "unit_price"]
-const byte_order_mark: Char = '\u{feff}'
 
 fn has_column_names(row: Row) -> Bool {
   item_names.all(name => row.cells.any(cell => {
@@ -29,8 +33,21 @@ fn has_column_names(row: Row) -> Bool {
 
 // A back order's first row has cells from two of the shop's rows, which could say all of the names
 // between them. It still has to be possible to run it.
-fn starts_back_order(sheet: Sheet, row: Row) -> Bool {
-  row.cells.size == sheet.names.size and AddedColumns.of(sheet).are_filled_in(row)
+fn starts_back_order(row: Row, added: AddedColumns) -> Bool {
+  added.line is some(line)
+    and added.reason is some(reason)
+    and row.as_written(line).to_int() is not none
+    and row.as_written(reason) != ""
+}
+
+// A second export's names may be broken CSV here, as when it has more columns. To tell, this cuts
+// the line at every comma and drops its quotes.
+fn explain_broken_line(broken: Mistake, text: Str, sheet: Sheet) -> Mistake {
+  cells = line_of(text, broken.line).split(',').map(cell => cell.replace("\"", ""))
+  row = Row { line: broken.line, cells }
+  is_back_order =
+    row.cells.size == sheet.names.size and starts_back_order(row, AddedColumns.of(sheet))
+  if has_column_names(row) and not is_back_order { row.mistake(names_again) } else { broken }
 }
 
 // A row with no order id refuses the whole export, since any order might be missing that item.

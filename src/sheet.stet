@@ -20,38 +20,72 @@ pub spec fn Column.is_among(self, names: [Text]) -> Bool {
 // `names` are the headings, trimmed and in lower case. Headings and cells are as they were written.
 pub data Sheet { names_line: Int, headings: List<Text>, names: List<Text>, rows: List<Row> }
 
-// Rows with nothing in them, which spreadsheets leave behind, are skipped, even above the names.
 pub fn Sheet.parse(text: Str) -> Sheet {
-  Sheet.parse_with(text, (_, _) => {})
+  var reader = Reader.new(text)
+  var sheet = reader.read_names()
+  while reader.next_row() is some(row) { sheet.rows.push(row) }
+  sheet
 }
 
-// `check` is given the sheet so far and each row, and may refuse it. It gets a rough reading of
-// a row that's broken CSV, so that it can give a better reason.
-pub fn Sheet.parse_with(text: Str, check: fn(Sheet, Row) fails Mistake) -> Sheet {
-  found = find_names(text) catch e { fail broken_csv(e.line, e.kind) }
-  names_line = found else return Sheet { names_line: 1, headings: [], names: [], rows: [] }
-  skipped = names_line - 1
-  var reader = csv.named_reader(from_line(text, names_line), ',') catch e {
-    fail broken_csv(skipped + e.line, e.kind)
-  }
+// Reads a sheet's names, and then its rows one at a time. Rows with nothing in them, which
+// spreadsheets leave behind, are skipped, even above the names. Every row has to be just as wide.
+pub type Reader { text: Str, cursor: csv.Reader }
 
-  headings = reader.names
-  reader.rename_columns(name => unicode.trim(name).lower_ascii()) catch e {
-    fail broken_csv(skipped + e.line, e.kind)
-  }
+pub fn Reader.new(text: Str) -> Reader { Reader { text, cursor: csv.reader(text, ',') } }
 
-  var sheet = Sheet { names_line, headings, names: reader.names, rows: [] }
+// Returns a sheet that has no rows yet.
+pub fn Reader.read_names(edit self) -> Sheet {
+  var blanks = List<(Size, Size)>()
   loop {
-    has_row = reader.next() catch e {
-      check(sheet, rough_row(text, skipped + e.line))
-      fail broken_csv(skipped + e.line, e.kind)
+    if not @advance() {
+      return Sheet { names_line: 1, headings: [], names: [], rows: [] }
     }
 
-    if not has_row { return sheet }
-    if are_blank(reader.row) { continue }
-    row = Row { line: skipped + reader.line, cells: reader.row }
-    check(sheet, row)
-    sheet.rows.push(row)
+    if not are_blank(@cursor.row) { break }
+    blanks.push((@cursor.line, @cursor.row.size))
+  }
+
+  for (line, width) in blanks {
+    if width != @cursor.row.size { fail broken_csv(line, :wrong_cell_count) }
+  }
+
+  names_line = @cursor.line
+  headings = @read_headings()
+  names = headings.map(heading => unicode.trim(heading).lower_ascii())
+  if has_repeat(headings) or has_repeat(names) { fail broken_csv(@cursor.line, :duplicate_column) }
+  @cursor.max_cells = names.size
+  Sheet { names_line, headings, names, rows: [] }
+}
+
+pub const byte_order_mark: Char = '\u{feff}'
+
+// The cursor drops a byte-order mark at the top of the file. This drops one that blank rows have
+// pushed down, along with its line if there's nothing else on it.
+fn Reader.read_headings(edit self) -> List<Text> {
+  mark = "{byte_order_mark}"
+  var headings = copy @cursor.row
+  if @cursor.line == 1 or not line_of(@text, @cursor.line).starts_with(mark) { return headings }
+  if headings == [mark] {
+    return if @advance() { @cursor.row } else { [] }
+  }
+
+  headings[0] = @cursor.row[0].trim_prefix(mark)
+  headings
+}
+
+pub fn Reader.next_row(edit self) -> Row? {
+  while @advance() {
+    if @cursor.row.size < @cursor.max_cells { fail broken_csv(@cursor.line, :wrong_cell_count) }
+    if not are_blank(@cursor.row) { return Row { line: @cursor.line, cells: @cursor.row } }
+  }
+
+  none
+}
+
+// Moves the cursor to the next row, blank or not, and returns false if there's none.
+fn Reader.advance(edit self) -> Bool {
+  @cursor.next() catch e {
+    fail broken_csv(e.line, if e.kind is :too_many_cells { :wrong_cell_count } else { e.kind })
   }
 }
 
@@ -59,40 +93,19 @@ fn broken_csv(line: Int, kind: csv.ErrorKind) -> Mistake {
   Mistake { line, message: "{kind.message()}" }
 }
 
-// Returns the line of the first row that isn't blank. Those above it have to be just as wide.
-fn find_names(text: Str) -> Size? {
-  var reader = csv.reader(text, ','), blanks = List<(Size, Size)>()
-  while reader.next() {
-    if are_blank(reader.row) {
-      blanks.push((reader.line, reader.row.size))
-      continue
-    }
-
-    for (line, width) in blanks {
-      if width != reader.row.size { fail csv.ParseError { line, kind: :wrong_cell_count } }
-    }
-
-    return reader.line
-  }
-
-  none
-}
-
-// Cuts a line at every comma, and drops its quotes.
-fn rough_row(text: Str, line: Int) -> Row {
-  Row {
-    line,
-    cells: from_line(text, line).cut('\n').0.split(',').map(cell => cell.replace("\"", "")),
-  }
-}
-
 fn are_blank(cells: [Text]) -> Bool { cells.all(cell => unicode.trim(cell).is_empty()) }
 
-// Returns the text from the start of one of its lines to its end.
-fn from_line(text: Str, line: Int) -> Str {
+// Any number of columns may have no name.
+fn has_repeat(names: [Text]) -> Bool {
+  filled = names.filter(name => not name.is_empty())
+  Set.of(filled).size < filled.size
+}
+
+// Returns one line of a text, counting from 1.
+pub fn line_of(text: Str, line: Int) -> Str {
   var rest = text
   for _ in 1..line { rest = rest.cut('\n').1 else panic("the text has that line") }
-  rest
+  rest.cut('\n').0
 }
 
 pub fn Sheet.optional_column(self, name: Str) -> Column? {

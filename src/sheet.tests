@@ -60,6 +60,21 @@ test "a mistake in the column names is on their line" (gap: List<Filler>) {
   expect Sheet.parse(text) fails Mistake { line, .. }
 }
 
+test "a byte-order mark below blank rows isn't part of the first name, unless it's quoted" {
+  expect Sheet.parse(each(",\n\u{feff}a,b\n", "\n\u{feff}\na,b\n")).names == ["a", "b"]
+  expect Sheet.parse(",\n\"\u{feff}a\",b\n").names == ["\u{feff}a", "b"]
+}
+
+test "only columns whose headings are empty may have the same one" {
+  expect Sheet.parse("a,,, \n").names == ["a", "", "", ""]
+  expect Sheet.parse("a, , \n") fails Mistake { line: 1, message: "two columns have the same name" }
+}
+
+test "a row is too wide as soon as it has a cell too many, whatever is in that cell" {
+  message = "a row has a different number of cells than the header"
+  expect Sheet.parse("a,b\n\"1\n\",2,3\"\n") fails Mistake { line: 2, message }
+}
+
 test "a file of only blank rows has no columns" {
   sheet = Sheet.parse(each("", "\n\n", ",,\n , , \n"))
   expect sheet.column("a") fails Mistake { line: 1, message: "there's no column named a" }
