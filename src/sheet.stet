@@ -193,7 +193,12 @@ pub fn Row.set(edit self, column: Column, text: Str) {
       == if each.index == column.index { unicode.trim(text) } else { (old self).text_in(each) }
   }
 
-  if column.index == @cells.size { @cells.push(text) } else { @cells[column.index] = text }
+  if column.index == @cells.size {
+    @cells.reserve_exact(1)  // A run may hold a million rows, so none should double its room.
+    @cells.push(text)
+  } else {
+    @cells[column.index] = text
+  }
 }
 
 pub fn Row.set_amount(edit self, column: Column, amount: Cents) {
