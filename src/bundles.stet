@@ -185,7 +185,7 @@ fn nesting(skus: [Text], parts: [List<Part>]) -> Graph {
 }
 
 // An order for so many bundles that their parts can't be counted.
-pub data TooMany { sku: Text }
+pub data TooMany {}
 
 // Items with their bundles broken up, and how many units of each product they come to.
 pub type Contents { pub readonly items: List<Item>, pub readonly needs: Map<Text, Int> }
@@ -276,7 +276,7 @@ fn Bundles.parts_of(self, item: Item) -> List<Item> {
       invariant cents_in(parts) + amounts[index..].sum(each => each.units) == item.amount.units
 
       proof first_parts_are_fewer(self, bundle.parts, bundle.rank, index, whole.quantity)
-      quantity = whole.quantity.checked_mul(part.quantity) else fail TooMany { sku: part.sku }
+      quantity = whole.quantity.checked_mul(part.quantity) else fail TooMany {}
       add(edit parts, Item { ..whole, sku: part.sku, quantity, amount: amounts[index] })
     }
   }
@@ -322,7 +322,7 @@ fn add(edit items: List<Item>, take item: Item) {
 
   if items.find_where(each => each.sku == item.sku) is some(index) {
     edit same = items[index]
-    same.quantity = same.quantity.checked_add(item.quantity) else fail TooMany { sku: item.sku }
+    same.quantity = same.quantity.checked_add(item.quantity) else fail TooMany {}
     same.amount += item.amount
   } else {
     items.push(item)

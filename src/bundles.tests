@@ -37,11 +37,11 @@ test "bundles that share bundles are opened once each" {
 
   bundles = bundles_of(rows.map(row => row[..]))
   expect bundles.show("A0", 1, 1.00) == "{1 << 59} A60 0.50, {1 << 59} B60 0.50"
-  expect bundles.show("A0", 16, 1.00) fails TooMany { .. }
+  expect bundles.show("A0", 16, 1.00) fails TooMany {}
 }
 
 test "too many parts to count is a failure, and not a crash" {
-  expect bundles_of(["SET,MUG,2,"]).show("SET", Int.max_value(), 0) fails TooMany { sku: "MUG" }
+  expect bundles_of(["SET,MUG,2,"]).show("SET", Int.max_value(), 0) fails TooMany {}
 }
 
 test "the heaviest weights don't overflow" {

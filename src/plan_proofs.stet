@@ -83,7 +83,6 @@ proof fn fewest_are_just_enough(
     }
   }
 
-  require route.size <= 1 << 48
   claim is_just_enough(route, warehouses, items)
 
   prove every i in 0..route.size { not can_send(route.without(i), warehouses, items) } by {

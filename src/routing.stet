@@ -1,7 +1,8 @@
 // Chooses the warehouses for one order: the fewest that can fill it, and of those the nearest.
 //
-// This is a set cover problem, so the search is exact but can take exponential time. Its bounds
-// keep that from showing until an order needs a dozen or so parcels out of many warehouses.
+// This is a set cover problem, so the search is exact but can take exponential time. That shows
+// when one order needs several parcels out of dozens of warehouses: seven among 100 have taken 25
+// seconds.
 part routing_proofs
 
 import ./regions { Distance }

@@ -22,7 +22,8 @@ data Line { product: Size, quantity: Int, cents: Int }
 // A mistake in an order's rows, which makes it wait.
 type Flaw = no_address | blank(column: Text) | repeated(column: Text) | wrong_total | overpaid
 
-// Order n goes to a street of its own, Sn. A line that has all shipped stays, with a quantity of 0.
+// Its id is its place in the shop's list, and is in each cell of its address but the region. A line
+// that has all shipped stays, with a quantity of 0.
 data Sale {
   flaw: Flaw?,
   left_blank: List<Text>,  // These are columns that an order needn't fill in.
