@@ -1,17 +1,13 @@
 import ./exports { Export }
+import ./helpers { item, warehouses_of }
 import ./money { Money }
 import ./orders { read_order }
 import ./sheet { Sheet }
 
-fn item(sku: Str, quantity: Quantity, amount: Money = 0) -> Item {
-  Item { line: 1, ordered_sku: sku, sku, quantity, amount }
-}
-
 // Returns how many units of each item can ship, given rows of stock such as "E,east,MUG,2".
 fn sent_of(items: [Item], stock_rows: [Str]) -> List<Int> {
   recipes = "bundle,sku,quantity\nSET,MUG,2\nSET,POT,1\nGIFT,SET,1\nGIFT,MUG,1\n"
-  listed = Sheet.parse("warehouse,region,sku,quantity\n" + stock_rows.join("\n"))
-  portions = portions_of(items, Bundles.of(Sheet.parse(recipes)), stock.read_warehouses(listed))
+  portions = portions_of(items, Bundles.of(Sheet.parse(recipes)), warehouses_of(stock_rows))
   portions.map(portion => portion.sent)
 }
 

@@ -1,3 +1,4 @@
+import ./helpers { item }
 import ./money { Money }
 
 fn bundles_of(rows: [Str]) -> Bundles {
@@ -5,7 +6,7 @@ fn bundles_of(rows: [Str]) -> Bundles {
 }
 
 fn Bundles.show(self, sku: Str, quantity: Quantity, amount: Money) -> Text {
-  parts = @break_up([Item { line: 7, ordered_sku: sku, sku, quantity, amount }])
+  parts = @break_up([item(sku, quantity, amount, line: 7)])
   expect parts.all(part => part.line == 7 and part.ordered_sku == sku)
   parts.map(part => "{part.quantity} {part.sku} {part.amount}").join(", ")
 }

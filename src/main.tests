@@ -5,6 +5,7 @@ import server/scenarios {
   CommandResult, check_all_or_nothing, check_concurrent, main_host, read_file, run_command,
   set_disk_fault, start_command, write_file,
 }
+import ./helpers { stock_columns, stock_table, usual_columns }
 
 const example_orders: [u8] = embed "../example/orders.csv"
 const example_stock: [u8] = embed "../example/stock.csv"
@@ -56,9 +57,6 @@ test "the bundle and distance tables are optional" with scenarios {
   })
 }
 
-const usual_columns = "order_id,sku,quantity,unit_price,ship_name,ship_street,ship_city,"
-  + "ship_region,discount,tax,shipping"
-
 // Writes an export that has these rows, and any more columns after the usual ones.
 fn write_export(name: Str, rows: [Str], more_columns: Str = "") {
   write_file(name, "{usual_columns}{more_columns}\n{rows.join("\n")}\n")
@@ -66,7 +64,7 @@ fn write_export(name: Str, rows: [Str], more_columns: Str = "") {
 
 test "each run gives out only the stock that the one before it left" with scenarios {
   with_tool(() => {
-    listed = "warehouse,region,sku,quantity,bin\nnewark,east,MUG,3,A1\nreno,west,MUG,2,B7\n"
+    listed = "{stock_columns},bin\nnewark,east,MUG,3,A1\nreno,west,MUG,2,B7\n"
       + "reno,west,TEAPOT,1,B8\nreno,west,TEA-SET,4,B9\n"
     write_file("stock", listed)
     write_file("bundles", "bundle,sku,quantity\nTEA-SET,TEAPOT,1\nTEA-SET,MUG,2\n")
@@ -77,7 +75,7 @@ test "each run gives out only the stock that the one before it left" with scenar
     ])
     expect run_command("monday --stock stock --bundles bundles --out mon")
       == CommandResult { stdout: "2 orders assigned in 2 parcels, 1 waiting\n" }
-    left = "warehouse,region,sku,quantity,bin\nnewark,east,MUG,2,A1\nreno,west,MUG,0,B7\n"
+    left = "{stock_columns},bin\nnewark,east,MUG,2,A1\nreno,west,MUG,0,B7\n"
       + "reno,west,TEAPOT,0,B8\nreno,west,TEA-SET,4,B9\n"
     expect read_file("mon/stock-left.csv") == left
     expect read_file("stock") == listed
@@ -124,7 +122,7 @@ test "an order takes from each warehouse that sends it, and one that waits takes
 
 test "a filled original_line is the row's line in the detail files" with scenarios {
   with_tool(() => {
-    write_file("stock", "warehouse,region,sku,quantity\nnewark,east,MUG,3\n")
+    write_stock(["newark,east,MUG,3"])
     rows: List<Str> = [
       "1,MUG,1,8.00,Ann Lee,1 Elm St,Boston,east,,,,,4",
       "2,MUG,1,8.00,Bo Diaz,22 Oak Ave,Albany,east,,,,,0",
@@ -140,9 +138,7 @@ test "a filled original_line is the row's line in the detail files" with scenari
   })
 }
 
-fn write_stock(rows: [Str]) {
-  write_file("stock", "warehouse,region,sku,quantity\n{rows.join("\n")}\n")
-}
+fn write_stock(rows: [Str]) { write_file("stock", stock_table(rows)) }
 
 test "an order ships in three runs, and its parcels keep the shop's lines" with scenarios {
   with_tool(() => {
@@ -457,16 +453,13 @@ test "blank rows above the column names are skipped in all four files" with scen
     blank = ",,,,,,,,,,,"
     set = "1,TEA-SET,1,45.00,Ann Lee,1 Elm St,Boston,east,,,,45.00"
     write_file("orders", "\u{feff}{blank}\n\n{blank}\n{usual_columns},total\n{set}\n")
-    write_file(
-      "stock",
-      ",,,\nwarehouse,region,sku,quantity\nnewark,east,MUG,9\nnewark,east,TEAPOT,9\n",
-    )
+    write_file("stock", ",,,\n{stock_columns}\nnewark,east,MUG,9\nnewark,east,TEAPOT,9\n")
     write_file("bundles", " , ,\nbundle,sku,quantity\nTEA-SET,TEAPOT,1\nTEA-SET,MUG,2\n")
     write_file("distances", ",,\nship_region,warehouse_region,distance\neast,east,0\n")
     expect run_command(command)
       == CommandResult { stdout: "1 order assigned in 1 parcel, 0 waiting\n" }
     expect read_file("out/stock-left.csv")
-      == "warehouse,region,sku,quantity\nnewark,east,MUG,7\nnewark,east,TEAPOT,8\n"
+      == "{stock_columns}\nnewark,east,MUG,7\nnewark,east,TEAPOT,8\n"
   })
 }
 

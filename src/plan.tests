@@ -1,7 +1,8 @@
+import ./helpers { Inputs, mugs_and_tea, stock_table, usual_columns }
+
 // Each order is an id, a region and its items, such as "MUG,2". Returns a line for each order.
 fn outcomes_of(stock_rows: [Str], wanted: [(Str, Str, List<Text>)]) -> List<Text> {
-  var text = "order_id,sku,quantity,unit_price,ship_name,ship_street,ship_city,ship_region,"
-    + "discount,tax,shipping\n"
+  var text = "{usual_columns}\n"
   for (id, region, items) in wanted {
     for index, item in items {
       heading = if index == 0 { "Ann,1 Elm St,Ely,{region}" } else { ",,," }
@@ -9,14 +10,7 @@ fn outcomes_of(stock_rows: [Str], wanted: [(Str, Str, List<Text>)]) -> List<Text
     }
   }
 
-  stock_sheet = Sheet.parse("warehouse,region,sku,quantity\n" + stock_rows.join("\n"))
-  tables = Tables {
-    stock_sheet,
-    warehouses: stock.read_warehouses(stock_sheet),
-    bundles: Bundles.of(Sheet.parse("bundle,sku,quantity\nSET,MUG,2\nSET,TEA,1\n")),
-    distances: Distances.unknown(),
-  }
-
+  tables = Inputs { orders: text, stock: stock_table(stock_rows), bundles: mugs_and_tea }.tables()
   split(Export.parse(text), tables, Policy {}).outcomes.map(outcome => match outcome {
     :waits(waiting) => waiting.reason
     :ships(_, shipment, _) => shipment.parcels

@@ -1,30 +1,10 @@
 import ./back_orders { Percent }
-import ./bundles { Bundles }
-import ./regions { Distances }
+import ./helpers { Inputs, mugs_and_tea, run, stock_table, usual_columns }
 
-const usual_columns =
-  "order_id,sku,quantity,unit_price,ship_name,ship_street,ship_city,ship_region,"
-    + "discount,tax,shipping"
+const usual_stock: Text = stock_table(["E,east,MUG,2", "W,west,TEA,9", "N,north,POT,0"])
 
-const usual_stock = "warehouse,region,sku,quantity\nE,east,MUG,2\nW,west,TEA,9\nN,north,POT,0\n"
-
-fn files_for(
-  text: Str,
-  stock_table: Str = usual_stock,
-  partial: Percent? = none,
-) -> Map<Text, Text> {
-  stock_sheet = Sheet.parse(stock_table)
-  tables = Tables {
-    stock_sheet,
-    warehouses: stock.read_warehouses(stock_sheet),
-    bundles: Bundles.of(Sheet.parse("bundle,sku,quantity\nSET,MUG,2\nSET,TEA,1\n")),
-    distances: Distances.unknown(),
-  }
-
-  export = Export.parse(text)
-  policy = Policy { partial }
-  reports = render(export, tables, policy, plan.split(export, tables, policy))
-  Map.of(reports, report => (report.name, report.text))
+fn files_for(orders: Str, listed: Str = usual_stock, partial: Percent? = none) -> Map<Text, Text> {
+  run(Inputs { orders, stock: listed, bundles: mugs_and_tea }, Policy { partial }).files
 }
 
 test "each warehouse gets a header and a detail file, even if they have no rows" {

@@ -1,8 +1,5 @@
+import ./helpers { warehouses_of }
 import ./sheet { Mistake }
-
-fn warehouses_of(rows: [Str]) -> List<Warehouse> {
-  read_warehouses(Sheet.parse("warehouse,region,sku,quantity\n" + rows.join("\n")))
-}
 
 test "a warehouse's rows needn't be together" {
   warehouses = warehouses_of(["Reno,west,MUG,3", "Newark,east,MUG,0", "Reno,West,TEA,5"])

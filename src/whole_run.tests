@@ -3,13 +3,9 @@
 import csv
 import random { Rng }
 import ./back_orders { Percent }
-import ./bundles { Bundles }
-import ./exports { Export }
-import ./plan { Policy, Tables }
-import ./regions { Distances }
-import ./reports
-import ./sheet { Mistake, Sheet }
-import ./stock
+import ./helpers { Inputs, run, usual_columns }
+import ./plan { Policy }
+import ./sheet { Mistake }
 
 // Products below this are stocked. The rest are bundles, which hold products with lower numbers.
 const stocked = 3
@@ -264,8 +260,7 @@ fn Shop.export_rows(self, is_wanted: fn(Int) -> Bool) -> Text {
   text
 }
 
-// Returns the export, stock, distances and bundles.
-fn Shop.inputs(self) -> List<Text> {
+fn Shop.inputs(self) -> Inputs {
   export = "{@columns.join(",")}\n" + @export_rows(_ => true)
   counts = @stock_table(@depots.map(depot => depot.shelves), count => if count % 2 == 0 {
     "{count}"
@@ -273,9 +268,14 @@ fn Shop.inputs(self) -> List<Text> {
     " +0{count}"
   })
 
-  var distances = "ship_region,warehouse_region,distance\n"
-  for (to, source), distance in @distances { distances.add("r{to},R{source},{distance}\n") }
-  [export, counts, if @distances.is_empty() { "" } else { distances }, @bundle_table()]
+  Inputs { orders: export, stock: counts, distances: @distance_table(), bundles: @bundle_table() }
+}
+
+fn Shop.distance_table(self) -> Text? {
+  if @distances.is_empty() { return none }
+  var text = "ship_region,warehouse_region,distance\n"
+  for (to, source), distance in @distances { text.add("r{to},R{source},{distance}\n") }
+  text
 }
 
 // Regions are spelled in another case here. A row under a bundle's own code always lists 9.
@@ -298,8 +298,8 @@ fn Shop.stock_table(self, shelves: [List<Int>], spell: fn(Int) -> Text) -> Text 
 
 // The bundles' rows are mixed in with each other, and an outer one may come before or after an
 // inner.
-fn Shop.bundle_table(self) -> Text {
-  if @recipes.is_empty() { return "" }
+fn Shop.bundle_table(self) -> Text? {
+  if @recipes.is_empty() { return none }
   var text = "bundle,sku,quantity,list_price\n"
   for position in 0..3 {
     for index in indexes(@recipes.size).sorted_by(index => @recipes[index].parts[0].list_price) {
@@ -310,28 +310,6 @@ fn Shop.bundle_table(self) -> Text {
   }
 
   text
-}
-
-// Returns the text of each file by its name, and the summary too.
-fn run(inputs: [Text], policy: Policy = Policy {}) -> Map<Text, Text> {
-  export = Export.parse(inputs[0])
-  stock_sheet = Sheet.parse(inputs[1])
-  tables = Tables {
-    stock_sheet,
-    warehouses: stock.read_warehouses(stock_sheet),
-    distances: if inputs[2] == "" {
-      Distances.unknown()
-    } else {
-      Distances.of(Sheet.parse(inputs[2]))
-    },
-    bundles: if inputs[3] == "" { Bundles.empty() } else { Bundles.of(Sheet.parse(inputs[3])) },
-  }
-
-  planned = plan.split(export, tables, policy)
-  var files =
-    Map.of(reports.render(export, tables, policy, planned), file => (file.name, file.text))
-  files["summary"] = reports.summary(policy, planned)
-  files
 }
 
 // A row of a file, by column name.
@@ -595,7 +573,7 @@ test "the files keep every rule" (seed: u64) {
   var rng = random.new(seed)
   for _ in 0..3 {
     shop = random_shop(edit rng)
-    files = run(shop.inputs())
+    files = run(shop.inputs()).files
     var left = shop.depots.map(depot => depot.shelves)
     for id in 0..shop.sales.size { _ = check_order(shop, id, files, edit left) }
     expect files.get("stock-left.csv") == shop.stock_table(left, count => "{count}")
@@ -620,7 +598,7 @@ test "the files keep every rule when packs are spread over many parcels" (seed: 
 
   policy = Policy { partial: 0 }
   var left = shop.depots.map(depot => depot.shelves)
-  _ = check_order(shop, 0, run(shop.inputs(), policy), edit left, policy)
+  _ = check_order(shop, 0, run(shop.inputs(), policy).files, edit left, policy)
 }
 
 fn random_percent(edit rng: Rng) -> Percent? {
@@ -642,14 +620,14 @@ fn run_for_days(edit rng: Rng, edit shop: Shop, check: fn(edit Shop, Policy, Map
   var inputs = shop.inputs()
   for _ in 0..4 {
     policy = random_policy(edit rng)
-    files = run(inputs, policy)
+    files = run(inputs, policy).files
     check(edit shop, policy, files)
     for edit depot in shop.depots {
       for edit count in depot.shelves { count = rng.below(3) * rng.below(3) }
     }
 
-    inputs[0] = files["waiting.csv"]
-    inputs[1] = shop.stock_table(shop.depots.map(depot => depot.shelves), count => "{count}")
+    inputs.orders = files["waiting.csv"]
+    inputs.stock = shop.stock_table(shop.depots.map(depot => depot.shelves), count => "{count}")
   }
 }
 
@@ -729,8 +707,10 @@ test "--shipping-once changes only shipping and total, unless a cost would be ne
   var rng = random.new(seed)
   shop = random_shop(edit rng)
   partial = random_percent(edit rng)
-  shared = run(shop.inputs(), Policy { partial })
-  once = run(shop.inputs(), Policy { partial, shipping_once: true })
+  usual = run(shop.inputs(), Policy { partial })
+  with_option = run(shop.inputs(), Policy { partial, shipping_once: true })
+  expect with_option.summary == usual.summary
+  (shared, once) = (usual.files, with_option.files)
   expect once.keys() == shared.keys()
   for name, text in shared {
     if not name.ends_with("header.csv") and name != "waiting.csv" {
@@ -775,13 +755,13 @@ test "two runs, the second with the stock that's left, give the same parcels as 
     second_rows = shop.export_rows(id => not is_first[id])
 
     var inputs = shop.inputs()
-    inputs[0] = names + first_rows + second_rows
-    together = run(inputs, policy)
-    inputs[0] = names + first_rows
-    first = run(inputs, policy)
-    inputs[0] = names + second_rows
-    inputs[1] = first.get("stock-left.csv") else panic("the first run left no stock table")
-    second = run(inputs, policy)
+    inputs.orders = names + first_rows + second_rows
+    together = run(inputs, policy).files
+    inputs.orders = names + first_rows
+    first = run(inputs, policy).files
+    inputs.orders = names + second_rows
+    inputs.stock = first.get("stock-left.csv") else panic("the first run left no stock table")
+    second = run(inputs, policy).files
 
     expect second.keys() == together.keys()
     expect second["stock-left.csv"] == together["stock-left.csv"]
@@ -814,8 +794,8 @@ test "any two exports that are joined are refused where the second starts" (seed
   if rng.below(3) > 0 { second.columns = first.columns }
   if rng.below(2) > 0 { rng.shuffle(edit second.columns) }
 
-  line = inputs[0].count("\n") + 1
-  inputs[0] += respelled(edit rng, second.columns) + second.export_rows(_ => true)
+  line = inputs.orders.count("\n") + 1
+  inputs.orders += respelled(edit rng, second.columns) + second.export_rows(_ => true)
   expect run(inputs) fails Mistake { line, message: "this row repeats the column names" }
 }
 
@@ -827,8 +807,7 @@ test "any text in a stock table's other columns is kept" (heading: Text, cell: T
 
   var writer = csv.Writer.for_programs(',')
   for row in rows { writer.write_row(row) }
-  no_orders = (item_columns + required_address + charge_columns).join(",")
-  files = run([no_orders, "\u{feff}{writer.take_text()}", "", ""])
+  files = run(Inputs { orders: usual_columns, stock: "\u{feff}{writer.take_text()}" }).files
   expect files.get("stock-left.csv") is some(left) and csv.rows(left, ',') == rows
 }
 
@@ -836,7 +815,7 @@ test "the random shops reach the cases that the checks are for" {
   var rng = random.new(1), seen = Set<Text>()
   for _ in 0..300 {
     shop = random_shop(edit rng)
-    files = run(shop.inputs())
+    files = run(shop.inputs()).files
     for id, sale in shop.sales {
       if indexes(shop.depots.size).count(at => rows_for(id, files["W{at}-header.csv"]).size > 0)
           < 2 {
@@ -931,15 +910,23 @@ table Damage | text: Str {
   accent     | "é"
 }
 
+// Puts the damage in place of one character.
+fn Damage.apply(self, edit rng: Rng, edit input: Text) {
+  before = input.first_bytes(rng.below(input.size))
+  after = input.last_bytes(input.size - before.size - 1)
+  input = "{before}{@text}{after}"
+}
+
 test "damaged input is refused or split, and never crashes" (seed: u64, damages: List<Damage>) {
   var rng = random.new(seed)
   var inputs = random_shop(edit rng).inputs()
   for damage in damages.first_items(3) {
-    edit input = inputs[rng.below(inputs.size)]
-    if input.is_empty() { continue }
-    before = input.first_bytes(rng.below(input.size))
-    after = input.last_bytes(input.size - before.size - 1)
-    input = "{before}{damage.text}{after}"
+    match rng.below(4) {
+      0 => damage.apply(edit rng, edit inputs.orders)
+      1 => damage.apply(edit rng, edit inputs.stock)
+      2 => if edit inputs.distances is some(text) { damage.apply(edit rng, edit text) }
+      else => if edit inputs.bundles is some(text) { damage.apply(edit rng, edit text) }
+    }
   }
 
   _ = run(inputs) catch _mistake { return }
