@@ -370,6 +370,16 @@ fn Shop.part_to_send(self, sale: Sale, left: [List<Int>], partial: Percent?) -> 
 
 data Parcel { depot: Size, header: Record, details: List<Record> }
 
+// Returns an order's parcels, in the order of their numbers.
+fn parcels_of(shop: Shop, id: Int, files: Map<Text, Text>) -> List<Parcel> {
+  parcels = indexes(shop.depots.size).flat_map(depot => {
+    details = rows_for(id, files["W{depot}-detail.csv"])
+    rows_for(id, files["W{depot}-header.csv"]).map(header => Parcel { depot, header, details })
+  })
+
+  parcels.sorted_by(parcel => number(parcel.header["parcel"]))
+}
+
 // Checks one order's rows in every file, and takes what it was assigned out of `left`.
 // Returns what remains of the order.
 fn check_order(
@@ -380,33 +390,59 @@ fn check_order(
   policy: Policy = Policy {},
 ) -> Sale {
   sale = shop.sales[id]
-  to_send = shop.part_to_send(sale, left, policy.partial)
-
   before = copy left
-  var headers = List<Record>(), details = List<Record>(), parcels = List<Parcel>(), distance = 0
-  for at in 0..left.size {
-    own_headers = rows_for(id, files["W{at}-header.csv"])
-    own_details = rows_for(id, files["W{at}-detail.csv"])
-    expect own_headers.size == if own_details.is_empty() { 0 } else { 1 }
-    expect sum_of(own_headers, "subtotal") == sum_of(own_details, "amount")
-    for row in own_details { left[at][number(row["sku"][1..])] -= number(row["quantity"]) }
-    expect left[at].all(count => count >= 0)
-    distance += own_headers.size * shop.distance(sale, at)
-    for header in own_headers {
-      parcels.push(Parcel { depot: at, header, details: own_details })
-    }
-
-    headers.append(own_headers)
-    details.append(own_details)
-  }
+  parcels = parcels_of(shop, id, files)
+  check_files_agree(shop, id, files)
+  take_from_stock(parcels, edit left)
 
   waiting = rows_for(id, files["waiting.csv"])
-  part = to_send else {
-    expect headers.is_empty()
+  part = shop.part_to_send(sale, before, policy.partial) else {
+    expect parcels.is_empty()
     check_waiting(shop, id, sale, waiting, "", left)
     return sale
   }
 
+  headers = parcels.map(parcel => parcel.header)
+  rest = rest_of(sale, part, headers)
+  is_whole = rest.open_lines().is_empty()
+  expect sum_of(headers, "subtotal") == part.subtotal()
+  expect not is_whole or [rest.discount, rest.tax, rest.shipping] == [0, 0, 0]
+  expect shop.best_cost(part, before)
+    == (parcels.size, parcels.sum(parcel => shop.distance(sale, parcel.depot)))
+
+  to_follow: Text? = if policy.partial is none { none } else if is_whole { "no" } else { "yes" }
+  check_headers(shop, id, headers, to_follow, policy.shipping_once)
+  check_details(shop, part, parcels.flat_map(parcel => parcel.details))
+  held_back = Lot { units: shop.needs_of(rest).sum(), cents: rest.subtotal() }
+  check_shares(sale, parcels, held_back, policy.shipping_once)
+  check_picking(shop, part, parcels, before)
+  check_waiting(shop, id, rest, waiting, "back order, ", left)
+  rest
+}
+
+// A warehouse has one header row for an order if it has any detail rows, and their amounts match.
+fn check_files_agree(shop: Shop, id: Int, files: Map<Text, Text>) {
+  for depot in 0..shop.depots.size {
+    headers = rows_for(id, files["W{depot}-header.csv"])
+    details = rows_for(id, files["W{depot}-detail.csv"])
+    expect headers.size == if details.is_empty() { 0 } else { 1 }
+    expect sum_of(headers, "subtotal") == sum_of(details, "amount")
+  }
+}
+
+// No warehouse may be left with less than nothing.
+fn take_from_stock(parcels: [Parcel], edit left: List<List<Int>>) {
+  for parcel in parcels {
+    for row in parcel.details {
+      left[parcel.depot][number(row["sku"][1..])] -= number(row["quantity"])
+    }
+  }
+
+  expect left.all(shelves => shelves.all(count => count >= 0))
+}
+
+// Returns what remains of an order once a part of it has shipped under these header rows.
+fn rest_of(sale: Sale, part: Sale, headers: [Record]) -> Sale {
   var rest = Sale {
     ..sale,
     discount: sale.discount - sum_of(headers, "discount"),
@@ -416,23 +452,6 @@ fn check_order(
   }
 
   for index, line in part.lines { rest.lines[index].quantity -= line.quantity }
-  is_whole = rest.open_lines().is_empty()
-  expect sum_of(headers, "subtotal") == part.subtotal()
-  expect not is_whole or [rest.discount, rest.tax, rest.shipping] == [0, 0, 0]
-  expect shop.best_cost(part, before) == (headers.size, distance)
-  check_headers(
-    shop,
-    id,
-    headers,
-    if policy.partial is none { none } else if is_whole { "no" } else { "yes" },
-    policy.shipping_once,
-  )
-  check_details(shop, part, details)
-  parcels.sort_by(parcel => number(parcel.header["parcel"]))
-  held_back = Lot { units: shop.needs_of(rest).sum(), cents: rest.subtotal() }
-  check_shares(sale, parcels, held_back, policy.shipping_once)
-  check_picking(shop, part, parcels, before)
-  check_waiting(shop, id, rest, waiting, "back order, ", left)
   rest
 }
 
