@@ -12,6 +12,10 @@ const example_stock: [u8] = embed "../example/stock.csv"
 const example_bundles: [u8] = embed "../example/bundles.csv"
 const example_distances: [u8] = embed "../example/distances.csv"
 
+const command = "orders --stock stock --bundles bundles --distances distances --out out"
+const ann = "Ann Lee,1 Elm St,Boston,east"
+const anns_mug = "1,MUG,1,8.00,Ann Lee,1 Elm St,Boston,east,,0.50,5.00,13.50"
+
 fn with_tool(scene: fn()) {
   scenarios.run(main, autostart: false, () => {
     write_file("orders", example_orders)
@@ -22,11 +26,69 @@ fn with_tool(scene: fn()) {
   })
 }
 
-const command = "orders --stock stock --bundles bundles --distances distances --out out"
-
 fn rows_of(name: Str, folder: Str = "out") -> List<Text> {
   text = read_file("{folder}/{name}") else panic("{name} wasn't written")
   text.lines()[1..].map(line => copy line)
+}
+
+// Writes an export that has these rows, and any more columns after the usual ones.
+fn write_export(name: Str, rows: [Str], more_columns: Str = "") {
+  write_file(name, "{usual_columns}{more_columns}\n{rows.join("\n")}\n")
+}
+
+fn write_stock(rows: [Str]) { write_file("stock", stock_table(rows)) }
+
+// The stock is short of a teapot and three mugs.
+fn write_mondays_order_and_stock() {
+  write_stock(["newark,east,MUG,5", "newark,east,SENCHA,5", "reno,west,TEAPOT,2"])
+  write_export(
+    "monday",
+    [
+      "1,SENCHA,2,6.00,Ann Lee,1 Elm St,Boston,east,10.00,9.55,7.99,170.54",
+      "1,TEA-SET,3,45.00,,,,,,,,",
+      "1,MUG,2,8.00,,,,,,,,",
+    ],
+    ",total",
+  )
+}
+
+fn has_results() -> Bool { read_file("out/waiting.csv") is not none }
+
+fn expect_refusal(args: Str, message: Str) {
+  expect run_command(args) == CommandResult { exit_code: 1, stderr: "split-orders: {message}\n" }
+  expect not io.exists("out")
+}
+
+// Order 1 should go from İzmir, which leaves Ankara's mug for order 2.
+fn expect_parcel_from_izmir(place: Str, args: Str) {
+  (ali, ece) = ("Ali Can,1 Elm St,{place}", "Ece Kaya,2 Oak St,Çankaya,ANKARA")
+  write_export(
+    "orders",
+    ["1,MUG,1,8.00,{ali},,,,", "2,MUG,1,8.00,{ece},,,,", "2,TEAPOT,1,34.00,,,,,,,,"],
+    ",total",
+  )
+  expect run_command(args)
+    == CommandResult { stdout: "2 orders assigned in 2 parcels, 0 waiting\n" }
+  expect rows_of("near-header.csv") == ["1,1,1,{ali},8.00,0.00,0.00,0.00,8.00"]
+  expect rows_of("far-header.csv") == ["2,1,1,{ece},42.00,0.00,0.00,0.00,42.00"]
+}
+
+// What --out may name, besides a new or empty folder of the user's own. If there's no `obstacle`,
+// it's just that the name is taken.
+table Place     | path: Str | obstacle: Str {
+  current       | "."       | "the current folder"
+  current_twice | "./."     | "the current folder"
+  link_to_empty | "today"   | "a link"
+  link_to_full  | "latest"  | "a link"
+  dot_in_empty  | "empty/." | "a path that ends in . or .."
+  dot_in_link   | "today/." | "a path that ends in . or .."
+  parent        | "full/.." | "a path that ends in . or .."
+  theirs_empty  | "theirs"  | "another user's folder"
+  theirs_full   | "used"    | ""
+  full          | "full"    | ""
+  file          | "stock"   | ""
+  link_to_file  | "counts"  | ""
+  broken_link   | "broken"  | ""
 }
 
 test "the example" with scenarios {
@@ -55,11 +117,6 @@ test "the bundle and distance tables are optional" with scenarios {
       == "2 orders assigned in 2 parcels, 2 waiting\n"
     expect rows_of("newark-detail.csv") == ["1002,1,,MUG,2,16.00"]
   })
-}
-
-// Writes an export that has these rows, and any more columns after the usual ones.
-fn write_export(name: Str, rows: [Str], more_columns: Str = "") {
-  write_file(name, "{usual_columns}{more_columns}\n{rows.join("\n")}\n")
 }
 
 test "each run gives out only the stock that the one before it left" with scenarios {
@@ -138,26 +195,14 @@ test "a filled original_line is the row's line in the detail files" with scenari
   })
 }
 
-fn write_stock(rows: [Str]) { write_file("stock", stock_table(rows)) }
-
 test "an order ships in three runs, and its parcels keep the shop's lines" with scenarios {
   with_tool(() => {
-    write_stock(["newark,east,MUG,5", "newark,east,SENCHA,5", "reno,west,TEAPOT,2"])
-    write_export(
-      "monday",
-      [
-        "1,SENCHA,2,6.00,Ann Lee,1 Elm St,Boston,east,10.00,9.55,7.99,170.54",
-        "1,TEA-SET,3,45.00,,,,,,,,",
-        "1,MUG,2,8.00,,,,,,,,",
-      ],
-      ",total",
-    )
+    write_mondays_order_and_stock()
     expect run_command("monday --stock stock --bundles bundles --partial 50 --out mon")
       == CommandResult {
         stdout: "0 orders assigned whole and 1 in part, in 2 parcels, 0 waiting\n",
       }
 
-    ann = "Ann Lee,1 Elm St,Boston,east"
     expect read_file("mon/newark-header.csv")
       == "order_id,parcel,parcels,ship_name,ship_street,ship_city,ship_region,"
         + "subtotal,discount,tax,shipping,total,to_follow\n"
@@ -224,7 +269,6 @@ test "a part ships in its order's turn, unless it's too small or there's a mista
 test "in waiting.csv, original_line stays where it was and wait_reason moves last" with scenarios {
   with_tool(() => {
     write_stock(["newark,east,MUG,1"])
-    ann = "Ann Lee,1 Elm St,Boston,east"
     write_file(
       "orders",
       "wait_reason,original_line,{usual_columns}\n"
@@ -287,22 +331,12 @@ test "--partial takes only a whole number from 0 to 100" with scenarios {
 
 test "with --shipping-once, no later parcel or run has any of the shipping" with scenarios {
   with_tool(() => {
-    write_stock(["newark,east,MUG,5", "newark,east,SENCHA,5", "reno,west,TEAPOT,2"])
-    write_export(
-      "monday",
-      [
-        "1,SENCHA,2,6.00,Ann Lee,1 Elm St,Boston,east,10.00,9.55,7.99,170.54",
-        "1,TEA-SET,3,45.00,,,,,,,,",
-        "1,MUG,2,8.00,,,,,,,,",
-      ],
-      ",total",
-    )
+    write_mondays_order_and_stock()
     tables = "--stock stock --bundles bundles"
     expect run_command("monday {tables} --partial 50 --shipping-once --out mon") == CommandResult {
       stdout: "0 orders assigned whole and 1 in part, in 2 parcels, 0 waiting\n",
     }
 
-    ann = "Ann Lee,1 Elm St,Boston,east"
     expect rows_of("newark-header.csv", "mon") == ["1,1,2,{ann},48.80,2.99,2.86,7.99,56.66,yes"]
     expect rows_of("reno-header.csv", "mon") == ["1,2,2,{ann},61.20,3.76,3.59,0.00,61.03,yes"]
     expect rows_of("waiting.csv", "mon") == [
@@ -365,7 +399,6 @@ test "with --shipping-once, free goods still share their tax by units" with scen
 test "a back order that still has shipping puts it on its own first parcel" with scenarios {
   with_tool(() => {
     write_stock(["newark,east,MUG,2", "reno,west,TEAPOT,0"])
-    ann = "Ann Lee,1 Elm St,Boston,east"
     write_export(
       "waiting",
       [
@@ -389,7 +422,6 @@ test "a discount that pays for the shipping goes with it, so the back order can 
     with scenarios {
   with_tool(() => {
     write_stock(["newark,east,MUG,1", "reno,west,MUG,1"])
-    ann = "Ann Lee,1 Elm St,Boston,east"
     write_export("orders", ["1,MUG,3,8.00,{ann},28.50,1.50,6.00,3.00"], ",total")
     expect run_command("orders --stock stock --partial 0 --shipping-once --out out").exit_code == 0
 
@@ -406,7 +438,6 @@ test "a discount that's more than the goods moves from a later parcel and a back
     with scenarios {
   with_tool(() => {
     write_stock(["newark,east,MUG,1", "reno,west,MUG,1"])
-    ann = "Ann Lee,1 Elm St,Boston,east"
     write_export("orders", ["1,MUG,3,10.00,{ann},33.00,1.50,6.00,4.50"], ",total")
     expect run_command("orders --stock stock --partial 0 --shipping-once --out out")
       == CommandResult {
@@ -443,11 +474,6 @@ test "a mistake in any input names the file, and nothing is written" with scenar
   })
 }
 
-fn expect_refusal(args: Str, message: Str) {
-  expect run_command(args) == CommandResult { exit_code: 1, stderr: "split-orders: {message}\n" }
-  expect not io.exists("out")
-}
-
 test "blank rows above the column names are skipped in all four files" with scenarios {
   with_tool(() => {
     blank = ",,,,,,,,,,,"
@@ -462,8 +488,6 @@ test "blank rows above the column names are skipped in all four files" with scen
       == "{stock_columns}\nnewark,east,MUG,7\nnewark,east,TEAPOT,8\n"
   })
 }
-
-const anns_mug = "1,MUG,1,8.00,Ann Lee,1 Elm St,Boston,east,,0.50,5.00,13.50"
 
 test "a missing column is reported on the line that has the column names" with scenarios {
   with_tool(() => {
@@ -572,20 +596,6 @@ test "a bundle that contains itself is refused, even if nobody ordered it" with 
   })
 }
 
-// Order 1 should go from İzmir, which leaves Ankara's mug for order 2.
-fn expect_parcel_from_izmir(place: Str, args: Str) {
-  (ali, ece) = ("Ali Can,1 Elm St,{place}", "Ece Kaya,2 Oak St,Çankaya,ANKARA")
-  write_export(
-    "orders",
-    ["1,MUG,1,8.00,{ali},,,,", "2,MUG,1,8.00,{ece},,,,", "2,TEAPOT,1,34.00,,,,,,,,"],
-    ",total",
-  )
-  expect run_command(args)
-    == CommandResult { stdout: "2 orders assigned in 2 parcels, 0 waiting\n" }
-  expect rows_of("near-header.csv") == ["1,1,1,{ali},8.00,0.00,0.00,0.00,8.00"]
-  expect rows_of("far-header.csv") == ["2,1,1,{ece},42.00,0.00,0.00,0.00,42.00"]
-}
-
 test "a Turkish region in another case is still the warehouse's own" with scenarios {
   region = each("İZMİR", "izmir")
   with_tool(() => {
@@ -617,7 +627,7 @@ test "a row's spare cents go to the parcels that rounding cost the most, and the
     ])
     write_file("bundles", "bundle,sku,quantity\nTRIO,MUG,3\nDOZEN,CUP,12\n")
     write_file("distances", "ship_region,warehouse_region,distance\neast,central,1\neast,west,2\n")
-    (ann, bo) = ("Ann Lee,1 Elm St,Boston,east", "Bo Diaz,2 Oak St,Albany,east")
+    bo = "Bo Diaz,2 Oak St,Albany,east"
     write_export("orders", ["1,TRIO,1,10.00,{ann},,,,", "2,DOZEN,1,19.99,{bo},,,,"], ",total")
     expect run_command(command)
       == CommandResult { stdout: "2 orders assigned in 6 parcels, 0 waiting\n" }
@@ -675,24 +685,6 @@ test "the current folder and a link are refused with what to do instead" with sc
   })
 }
 
-// What --out may name, besides a new or empty folder of the user's own. If there's no `obstacle`,
-// it's just that the name is taken.
-table Place     | path: Str | obstacle: Str {
-  current       | "."       | "the current folder"
-  current_twice | "./."     | "the current folder"
-  link_to_empty | "today"   | "a link"
-  link_to_full  | "latest"  | "a link"
-  dot_in_empty  | "empty/." | "a path that ends in . or .."
-  dot_in_link   | "today/." | "a path that ends in . or .."
-  parent        | "full/.." | "a path that ends in . or .."
-  theirs_empty  | "theirs"  | "another user's folder"
-  theirs_full   | "used"    | ""
-  full          | "full"    | ""
-  file          | "stock"   | ""
-  link_to_file  | "counts"  | ""
-  broken_link   | "broken"  | ""
-}
-
 test "whatever --out names, its refusal says why, and gives advice that works" with scenarios {
   place = each(Place.all)
   out = place.path + each("", "/", "//")
@@ -747,8 +739,6 @@ test "a run whose summary can't be printed has still succeeded" with scenarios {
     expect tool.stderr().starts_with("split-orders: the results were saved, but ")
   })
 }
-
-fn has_results() -> Bool { read_file("out/waiting.csv") is not none }
 
 test "a disk that fails once the files are in place isn't reported as saving nothing"
     with scenarios {
