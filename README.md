@@ -1,103 +1,67 @@
 # split-orders
 
-Rebuilds orders from a shop's export, which has one row for each item, and divides them among
-regional warehouses. It breaks up bundles, prefers fewer parcels and then nearer warehouses, and
-shares discount, tax and shipping to the cent.
+split-orders is a command for an online shop that ships from several warehouses. It reads the shop's
+export, which has one row for each item that was ordered, and decides which warehouse sends what.
+It writes two files for each warehouse, and one of the orders that have to wait.
 
-    stet build
-    tmp/main example/orders.csv --stock example/stock.csv --bundles example/bundles.csv \
-      --distances example/distances.csv --out tmp/today
+An order goes in as few parcels as the stock allows, and then from the nearest warehouses. A bundle,
+such as a tea set, is broken up into its parts. The order's discount, tax and shipping are shared
+among its parcels by the value of their goods, and add back to the cent.
 
-That prints `2 orders assigned in 3 parcels, 2 waiting`. `--bundles` and `--distances` are optional.
+## Splitting a day's orders
+Run the examples in this file in order, from the top of the project. They write their results in
+tmp/, so remove those folders before you run them again. First build the program, as tmp/main.
+
+    $ stet build
+
+An export has the address and the totals only on each order's first row. The stock table says what
+each warehouse has, and the bundle table says that a TEA-SET is a teapot and two mugs.
+
+    $ head -4 example/orders.csv
+    order_id,sku,quantity,unit_price,ship_name,ship_street,ship_city,ship_region,ship_postcode,discount,tax,shipping,total
+    1001,TEA-SET,1,45.00,Ann Lee,1 Elm St,Boston,MA,02108,5.00,3.25,7.99,63.24
+    1001,SENCHA,2,6.00,,,,,,,,,
+    1002,MUG,2,8.00,Bo Diaz,"22 Oak Ave, Apt 4",Fresno,CA,93650,,1.28,4.99,22.27
+    $ cat example/stock.csv
+    warehouse,region,sku,quantity
+    newark,east,MUG,10
+    newark,east,SENCHA,20
+    reno,west,MUG,3
+    reno,west,TEAPOT,1
+    $ cat example/bundles.csv
+    bundle,sku,quantity,list_price
+    TEA-SET,TEAPOT,1,34.00
+    TEA-SET,MUG,2,8.00
+
+Give the program those files and a folder for its results. `--bundles` is optional, and so is
+`--distances`, which says how far each warehouse's region is from each customer's.
+
+    $ tmp/main example/orders.csv --stock example/stock.csv --bundles example/bundles.csv \
+        --distances example/distances.csv --out tmp/today
+    2 orders assigned in 3 parcels, 2 waiting
+
+Only Reno has a teapot and only Newark has sencha, so order 1001 goes in two parcels. A warehouse's
+header file has a row for each of its parcels, and its detail file says what goes in them.
+
+    $ cat tmp/today/reno-header.csv
+    order_id,parcel,parcels,ship_name,ship_street,ship_city,ship_region,ship_postcode,subtotal,discount,tax,shipping,total
+    1001,2,2,Ann Lee,1 Elm St,Boston,MA,02108,30.60,2.68,1.74,4.29,33.95
+    1002,1,1,Bo Diaz,"22 Oak Ave, Apt 4",Fresno,CA,93650,16.00,0.00,1.28,4.99,22.27
+    $ cat tmp/today/reno-detail.csv
+    order_id,line,bundle,sku,quantity,amount
+    1001,1,TEA-SET,TEAPOT,1,30.60
+    1002,1,,MUG,2,16.00
+
+The export's other two orders wait, since one has no address and the other wants a teapot too.
+
+    $ cat tmp/today/waiting.csv
+    order_id,sku,quantity,unit_price,ship_name,ship_street,ship_city,ship_region,ship_postcode,discount,tax,shipping,total,wait_reason
+    1003,SENCHA,1,6.00,,,,,,,,,,line 5: ship_name is blank
+    1004,TEAPOT,1,34.00,Cy Park,3 Pine Rd,Salem,MA,01970,,2.13,7.99,44.12,short of TEAPOT (needs 1 with 0 left)
+
 `--out` has to be a new or empty folder, inside one that exists. An empty one is replaced whole, so
 it has to be yours, can't be a link or `.`, and loses its group and ACL. Set those on the folder
 above it.
-
-## One run after another
-The stock table is never changed. Each run writes what's left of it to stock-left.csv, so give that
-to the next run, whether its export is a new one or a mended waiting.csv.
-
-    tmp/main monday.csv --stock stock.csv --bundles bundles.csv --out mon
-    cp mon/waiting.csv mended.csv  # and mend it
-    tmp/main mended.csv --stock mon/stock-left.csv --bundles bundles.csv --out again
-    tmp/main tuesday.csv --stock again/stock-left.csv --bundles bundles.csv --out tue
-
-Always use the latest one, with any deliveries added. Two runs that are given the same stock table
-give out the same units.
-
-**Take care if you mend waiting.csv in a spreadsheet.** Its cells are just as the customers wrote
-them, and a spreadsheet may run one that starts with `=`, `+`, `-` or `@` as a formula. It may also
-drop a postcode's leading zeros. Import every column as text, or use a text editor.
-
-## Shipping what's in stock
-Orders ship whole or wait whole, unless you add `--partial PERCENT`, a whole number from 0 to 100.
-Then each row of an order that's short takes as many units as the warehouses have, after the rows
-above it, and a bundle takes only complete sets. That part ships if it isn't empty, and is worth at
-least PERCENT of the order's goods, before discount. The rest goes into waiting.csv as a back order,
-and shares the discount, tax and shipping as if it were one more parcel.
-
-Say that Newark has 5 mugs and 5 of sencha, Reno has 2 teapots, and a TEA-SET is a teapot and 2
-mugs, as in example/bundles.csv. This is monday.csv:
-
-    order_id,sku,quantity,unit_price,ship_name,ship_street,ship_city,ship_region,discount,tax,shipping,total
-    1,SENCHA,2,6.00,Ann Lee,1 Elm St,Boston,east,10.00,9.55,7.99,170.54
-    1,TEA-SET,3,45.00,,,,,,,,
-    1,MUG,2,8.00,,,,,,,,
-
-    tmp/main monday.csv --stock stock.csv --bundles bundles.csv --partial 50 --out mon
-
-That prints `0 orders assigned whole and 1 in part, in 2 parcels, 0 waiting`, where "waiting" counts
-the orders that shipped nothing. The sencha, two sets and one mug ship, which is 110.00 of 163.00.
-The two header rows end in `yes`, since more is to follow:
-
-    1,1,2,Ann Lee,1 Elm St,Boston,east,48.80,2.99,2.86,2.39,51.06,yes
-    1,2,2,Ann Lee,1 Elm St,Boston,east,61.20,3.76,3.59,3.00,64.03,yes
-
-mon/waiting.csv has the rest, with its own charges. Its `original_line` says that these were lines 2
-and 3:
-
-    1,TEA-SET,1,45.00,Ann Lee,1 Elm St,Boston,east,3.25,3.10,2.60,55.45,2,"back order, short of TEAPOT (needs 1 with 0 left); MUG (needs 3 with 0 left)"
-    1,MUG,1,8.00,,,,,,,,,3,
-
-On Friday, 3 mugs reach Newark and a teapot reaches Reno. Add them to a copy of mon/stock-left.csv,
-and run the back order as it is, with or without `--partial`:
-
-    tmp/main mon/waiting.csv --stock friday-stock.csv --bundles bundles.csv --partial 50 --out fri
-
-That prints `1 order assigned whole and 0 in part, in 2 parcels, 0 waiting`. The detail files still
-call the set line 2 and the mug line 3, and the parcels are numbered afresh:
-
-    1,1,2,Ann Lee,1 Elm St,Boston,east,22.40,1.37,1.31,1.10,23.44,no
-    1,2,2,Ann Lee,1 Elm St,Boston,east,30.60,1.88,1.79,1.50,32.01,no
-
-The four parcels come to the order's 170.54. Had Friday's stock been short too, the back order could
-have been divided again. Always go on from waiting.csv, since the shop's export still has the units
-that have shipped.
-
-A back order keeps the address, but not the other cells of a row that has shipped in full. So an
-e-mail or a note isn't kept once its row has shipped in full, unless its column is named `ship_…`,
-such as `ship_email`. That makes it part of the address, so it belongs on the order's first row
-only, and is in the header files too.
-
-## Charging shipping once
-Shipping is shared among an order's parcels, unless you add `--shipping-once`, with or without
-`--partial`. Then all of it goes on parcel 1, and the other parcels and any back order get `0.00`.
-Only `shipping` and `total` change. With it, Monday's header rows and back order would be:
-
-    1,1,2,Ann Lee,1 Elm St,Boston,east,48.80,2.99,2.86,7.99,56.66,yes
-    1,2,2,Ann Lee,1 Elm St,Boston,east,61.20,3.76,3.59,0.00,61.03,yes
-
-    1,TEA-SET,1,45.00,Ann Lee,1 Elm St,Boston,east,3.25,3.10,0.00,52.85,2,"back order, short of TEAPOT (needs 1 with 0 left); MUG (needs 3 with 0 left)"
-    1,MUG,1,8.00,,,,,,,,,3,
-
-So Friday's parcels have no shipping, whether or not that run has the option. An order that waits
-whole keeps its cells as they were written. A back order that still has shipping, from a run without
-the option, is treated like any other order.
-
-**There's one exception, for a discount that's more than the order's goods cost.** A later parcel or
-a back order may then have more discount than goods and tax, and would cost less than nothing
-without its shipping. Just that excess moves to parcel 1, with the shipping that it paid for, and
-the later one's total is `0.00`.
 
 ## Input
 Each file is CSV in UTF-8, with a row of column names in any order. example/ has one of each.
@@ -142,6 +106,102 @@ couldn't be saved. After those, nothing was written. It's 4 if the disk failed a
 there, though a power cut could still lose them. Look in the folder before you run it again, or the
 orders could ship twice.
 
+## One run after another
+The stock table is never changed. Each run writes what's left of it to stock-left.csv, so give that
+to the next run, whether its export is a new one or a mended waiting.csv. Here, example/mended.csv
+is a copy of the waiting file above, with an address filled in for order 1003.
+
+    $ tmp/main example/mended.csv --stock tmp/today/stock-left.csv --bundles example/bundles.csv \
+        --distances example/distances.csv --out tmp/mended
+    1 order assigned in 1 parcel, 1 waiting
+    $ tmp/main example/tomorrow.csv --stock tmp/mended/stock-left.csv --bundles example/bundles.csv \
+        --distances example/distances.csv --out tmp/tomorrow
+    1 order assigned in 1 parcel, 0 waiting
+
+Always use the latest stock-left.csv, with any deliveries added. Two runs that are given the same
+stock table give out the same units.
+
+**Take care if you mend waiting.csv in a spreadsheet.** Its cells are just as the customers wrote
+them, and a spreadsheet may run one that starts with `=`, `+`, `-` or `@` as a formula. It may also
+drop a postcode's leading zeros. Import every column as text, or use a text editor.
+
+## Shipping what's in stock
+Orders ship whole or wait whole, unless you add `--partial PERCENT`, a whole number from 0 to 100.
+Then each row of an order that's short takes as many units as the warehouses have, after the rows
+above it, and a bundle takes only complete sets. That part ships if it isn't empty, and is worth at
+least PERCENT of the order's goods, before discount. The rest goes into waiting.csv as a back order,
+and shares the discount, tax and shipping as if it were one more parcel. Without the option, no file
+or summary gains a column or a count for back orders.
+
+On Monday, Newark has 5 mugs and 5 of sencha, and Reno has 2 teapots. That's too little for Ann.
+
+    $ cat example/back-order/monday.csv
+    order_id,sku,quantity,unit_price,ship_name,ship_street,ship_city,ship_region,discount,tax,shipping,total
+    1,SENCHA,2,6.00,Ann Lee,1 Elm St,Boston,east,10.00,9.55,7.99,170.54
+    1,TEA-SET,3,45.00,,,,,,,,
+    1,MUG,2,8.00,,,,,,,,
+    $ tmp/main example/back-order/monday.csv --stock example/back-order/monday-stock.csv \
+        --bundles example/bundles.csv --partial 50 --out tmp/mon
+    0 orders assigned whole and 1 in part, in 2 parcels, 0 waiting
+
+There, "waiting" counts the orders that shipped nothing. The sencha, two sets and one mug ship,
+which is 110.00 of 163.00. The two header rows end in `yes`, since more is to follow.
+
+    $ grep -h '^1,' tmp/mon/*-header.csv
+    1,1,2,Ann Lee,1 Elm St,Boston,east,48.80,2.99,2.86,2.39,51.06,yes
+    1,2,2,Ann Lee,1 Elm St,Boston,east,61.20,3.76,3.59,3.00,64.03,yes
+
+The waiting file has the rest, with its own charges. Its `original_line` says that these were lines
+2 and 3.
+
+    $ cat tmp/mon/waiting.csv
+    order_id,sku,quantity,unit_price,ship_name,ship_street,ship_city,ship_region,discount,tax,shipping,total,original_line,wait_reason
+    1,TEA-SET,1,45.00,Ann Lee,1 Elm St,Boston,east,3.25,3.10,2.60,55.45,2,"back order, short of TEAPOT (needs 1 with 0 left); MUG (needs 3 with 0 left)"
+    1,MUG,1,8.00,,,,,,,,,3,
+
+On Friday, 3 mugs reach Newark and a teapot reaches Reno. friday-stock.csv is a copy of Monday's
+stock-left.csv with those added. Run the back order as it is, with or without `--partial`. The
+parcels are numbered afresh, but the detail files still call the set line 2 and the mug line 3.
+
+    $ tmp/main tmp/mon/waiting.csv --stock example/back-order/friday-stock.csv \
+        --bundles example/bundles.csv --partial 50 --out tmp/fri
+    1 order assigned whole and 0 in part, in 2 parcels, 0 waiting
+    $ grep -h '^1,' tmp/fri/*-header.csv
+    1,1,2,Ann Lee,1 Elm St,Boston,east,22.40,1.37,1.31,1.10,23.44,no
+    1,2,2,Ann Lee,1 Elm St,Boston,east,30.60,1.88,1.79,1.50,32.01,no
+
+The four parcels come to the order's 170.54. Had Friday's stock been short too, the back order could
+have been divided again. Always go on from waiting.csv, since the shop's export still has the units
+that have shipped.
+
+A back order keeps the address, but not the other cells of a row that has shipped in full. So an
+e-mail or a note isn't kept once its row has shipped in full, unless its column is named `ship_…`,
+such as `ship_email`. That makes it part of the address, so it belongs on the order's first row
+only, and is in the header files too.
+
+## Charging shipping once
+Shipping is shared among an order's parcels, unless you add `--shipping-once`, with or without
+`--partial`. Then all of it goes on parcel 1, and the other parcels and any back order get `0.00`.
+Only `shipping` and `total` change. Here are Monday's header rows and back order with the option.
+
+    $ tmp/main example/back-order/monday.csv --stock example/back-order/monday-stock.csv \
+        --bundles example/bundles.csv --partial 50 --shipping-once --out tmp/once
+    0 orders assigned whole and 1 in part, in 2 parcels, 0 waiting
+    $ grep -h '^1,' tmp/once/*-header.csv tmp/once/waiting.csv
+    1,1,2,Ann Lee,1 Elm St,Boston,east,48.80,2.99,2.86,7.99,56.66,yes
+    1,2,2,Ann Lee,1 Elm St,Boston,east,61.20,3.76,3.59,0.00,61.03,yes
+    1,TEA-SET,1,45.00,Ann Lee,1 Elm St,Boston,east,3.25,3.10,0.00,52.85,2,"back order, short of TEAPOT (needs 1 with 0 left); MUG (needs 3 with 0 left)"
+    1,MUG,1,8.00,,,,,,,,,3,
+
+So Friday's parcels have no shipping, whether or not that run has the option. An order that waits
+whole keeps its cells as they were written. A back order that still has shipping, from a run without
+the option, is treated like any other order.
+
+**There's one exception, for a discount that's more than the order's goods cost.** A later parcel or
+a back order may then have more discount than goods and tax, and would cost less than nothing
+without its shipping. Just that excess moves to parcel 1, with the shipping that it paid for, and
+the later one's total is `0.00`.
+
 ## Limits
 - A misspelled optional column, such as `Ship Postcode` or `order_total`, is ignored with no
   warning. That postcode never reaches the header files, and that total isn't checked.
@@ -150,6 +210,10 @@ orders could ship twice.
   accent was typed as a character of its own. `I`, `i`, `İ` and `ı` count as one letter, and `ß` as
   `ss`. So `İZMİR` is `izmir` and `QUÉBEC` is `Québec`, but `Quebec` isn't, and `Mass.` isn't `MA`.
 - A point is always the decimal mark, so `12.990` is 12.99.
+- A last line with no line end is trusted. If a stock table is cut short from `MUG,120` to `MUG,12`,
+  it's accepted, and stock-left.csv hands the smaller count on to every later run.
+- With no list prices, an inner bundle weighs as one unit. So a 70.00 box of a six-pack of mugs and
+  a teapot is 35.00 for the mugs and 35.00 for the teapot. Listed flat, it would be 60.00 and 10.00.
 
 The export and the stock table are held in memory. A million rows of orders take about 3 seconds and
 1 GB, and a million rows of stock add about 1.5 seconds and 400 MB. Dividing a third of those orders
@@ -162,6 +226,8 @@ the stock of ten products needs 0.1 seconds among 30 warehouses, 20 seconds amon
 minutes among 50. With `--partial`, the part of a bulk order that's short gets the same search.
 
 ## What's proved
+The program is written in Stet, whose compiler proves the statements below for every input.
+
 The proofs cover one run, from the cells of its input files to the plan that it makes in memory.
 Reading and writing the files is only tested, and that includes waiting.csv and stock-left.csv. So
 what's proved carries over to the next run only if you give it those two files and the same bundles.
@@ -213,15 +279,17 @@ Parts and back orders
   again as an order in its own right, and its shares are then of its own charges.
 
 It isn't proved that a run always finishes, or never crashes. The claims are in the modules, and the
-longer proofs are in src/routing_proofs.stet, src/plan_proofs.stet and src/back_order_proofs.stet.
+longer proofs are beside them, in the files whose names end in `_proofs.stet`. `stet prove` checks
+them.
 
 ## What's checked as it runs
-- That no bundle contains itself, and that each will be opened before those inside it. The proof of
-  quantities relies on this, and it's checked once, as the table is read.
+The proof of quantities relies on no bundle containing itself, and on each being opened before those
+inside it. That's checked once, as the table is read.
 
 ## What's only tested
-Most of these are also checked in the text of the output files, for random shops, against a plain
-model in src/whole_run.tests.
+`stet test --scripts` runs the tests, and the examples in this file. Most of these jobs are also
+checked in the text of the output files, for random shops, against a plain model in
+src/whole_run/model.tests.
 - Cutting the CSV files into cells, which files are refused, such as an export that repeats its
   column names, and writing the plan into the output files.
 - That the command passes each of its files to the plan as the right table, and its options too.
