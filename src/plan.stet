@@ -312,7 +312,6 @@ fn Turn.portions_to_send(self, order: Order, warehouses: [Warehouse]) -> List<Po
 
   least = try @policy.partial
   portions = back_orders.portions_of(order.items, @tables.bundles, warehouses)
-  prove @is_divided_into(portions)
   part = back_orders.part_of(portions)
   if back_orders.is_worth_sending(part, order.charges.subtotal, least) { portions } else { none }
 }

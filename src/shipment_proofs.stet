@@ -162,7 +162,6 @@ proof fn enough_is_left(
   claim items[done].quantity <= on_hand_along(route, now, items[done].sku)
 
   next = items[done].sku
-  prove units_of(items[..done + 1], next) <= units_of(items, next)
   prove units_in(cartons, next) + on_hand_along(route, now, next)
     == on_hand_along(route, earlier, next)
 }
@@ -178,13 +177,7 @@ proof fn no_carton_is_empty(
   require is_just_enough(route, earlier, items), are_filled_from(cartons, route, earlier, now)
   require every sku: Text { units_in(cartons, sku) == units_of(items, sku) }
   claim every i in 0..route.size { not cartons[i].is_empty() } by {
-    prove if cartons[i].is_empty() { can_send(route.without(i), earlier, items) } by {
-      prove every sku: Text {
-        units_of(items, sku) <= on_hand_along(route.without(i), earlier, sku)
-      } by {
-        prove units_in(cartons.without(i), sku) <= on_hand_along(route.without(i), earlier, sku)
-      }
-    }
+    prove if cartons[i].is_empty() { can_send(route.without(i), earlier, items) }
   }
 }
 
